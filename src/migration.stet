@@ -1,0 +1,45 @@
+// The migration that's being planned, and the arithmetic of copying its pages.
+
+pub const max_throttle = 99
+
+pub type Throttle = Int where 0 <= it <= max_throttle  // The percent of vCPU time that's withheld.
+pub type Pages = Int where it >= 0
+pub type Positive = Int where it >= 1, "has to be at least 1"
+pub type Step = Int where it >= 0, "can't be negative"
+pub type Budget = Duration where it >= 0s, "can't be negative"
+
+// How fast memory is dirtied, in bits per second like the link, so that the two compare exactly.
+pub type DirtyRate = Int where it >= 0
+
+pub const bits_per_byte = 8
+const micros_per_second = 1_000_000
+
+pub data Migration {
+  pages: Positive,
+  page_bytes: Positive,
+  bandwidth: Positive,  // bits per second
+  downtime: Budget,
+  max_step: Step,  // percentage points
+  max_rounds: Positive,
+}
+
+// Returns the pages that are dirtied while `sent` pages cross the link. A page that's partly dirty
+// has to be sent again, and no more can be dirty than the machine has.
+pub fn Migration.pages_dirtied(self, sent: Pages, rate: DirtyRate) -> Pages {
+  dirtied = (i128(sent) * rate + @bandwidth - 1) / @bandwidth
+  Int(min(dirtied, i128(@pages)))
+}
+
+// Returns how long the pages take to cross the link, rounded up to a whole microsecond.
+pub fn Migration.micros_to_send(self, pages: i128) -> i128 {
+  require pages >= 0
+
+  bits = pages * @page_bytes * bits_per_byte
+  (bits * micros_per_second + @bandwidth - 1) / @bandwidth
+}
+
+// Returns the most pages that can be sent within the downtime budget.
+pub fn Migration.pages_in_budget(self) -> i128 {
+  bits = i128(@downtime.micros()) * @bandwidth / micros_per_second
+  bits / (i128(@page_bytes) * bits_per_byte)
+}

@@ -1,0 +1,23 @@
+import arrays
+
+fn rates_by(rate_at: fn(Int) -> DirtyRate) -> Rates { arrays.filled_by(rate_at) }
+
+test "a valley is kept as it is" {
+  bottom = each(0, 1, 60, 99)
+  valley = rates_by(throttle => 100 + (throttle - bottom).abs())
+  forecast = Forecast(valley, bottom)
+  expect forecast.rates == valley and forecast.best == bottom
+}
+
+test "of throttles that are equally good, the gentlest is best" {
+  expect Forecast(rates_by(throttle => max(40 - throttle, 5)), 99).best == 35
+  expect Forecast(rates_by(_ => 5), 99).best == 0
+}
+
+test "a dent on either side of the bottom is filled in" {
+  var dented = rates_by(throttle => 100 + (throttle - 50).abs())
+  dented[10] = 138
+  dented[51] = 99
+  forecast = Forecast(dented, 50)
+  expect forecast.rates[10] == 139 and forecast.rates[51] == 100 and forecast.best == 50
+}

@@ -1,0 +1,126 @@
+import arrays
+
+// This link carries 1,000 pages a second, so a page takes a millisecond.
+const page_bits = 4096 * 8
+
+const small = Migration {
+  pages: 8_000,
+  page_bytes: 4096,
+  bandwidth: 1_000 * page_bits,
+  downtime: 300ms,
+  max_step: 25,
+  max_rounds: 30,
+}
+
+// Builds a forecast from rates in pages per second.
+fn valley(bottom: Throttle, rate_at: fn(Int) -> Int) -> Forecast {
+  Forecast(arrays.filled_by(throttle => rate_at(throttle) * page_bits), bottom)
+}
+
+// The machine dirties `unthrottled` pages a second, less the share that its throttle withholds.
+fn proportional(unthrottled: Int) -> Forecast {
+  valley(99, throttle => unthrottled * (100 - throttle) / 100)
+}
+
+fn Plan.steps(self) -> List<(Int, Int)> { @rounds.map(round => (round.throttle, round.left)) }
+
+test "a plan climbs by whole steps, and ends with the first round that fits" {
+  plan = quickest(small, proportional(1_000))
+  expect plan.steps() == [(25, 6_000), (50, 3_000), (75, 750), (99, 8)]
+  expect plan.is_reachable and plan.total_pages() == 17_758
+}
+
+test "a pause of exactly the budget fits" {
+  expect quickest(Migration { ..small, downtime: 750ms }, proportional(1_000)).rounds.size == 3
+  expect quickest(Migration { ..small, downtime: 750ms - 1us }, proportional(1_000)).rounds.size
+    == 4
+}
+
+test "a plan goes on through rounds that gain nothing, to a throttle that does" {
+  plan = quickest(small, proportional(8_000))
+  expect plan.steps() == [(25, 8_000), (50, 8_000), (75, 8_000), (99, 640), (99, 52)]
+}
+
+test "a plan stops climbing where more throttle would dirty more" {
+  plan = quickest(small, valley(40, throttle => 200 + (throttle - 40).abs() * 20))
+  expect plan.steps() == [(25, 4_000), (40, 800), (40, 160)]
+}
+
+test "memory that already fits the budget gets one round" {
+  plan = quickest(Migration { ..small, pages: 100 }, proportional(8_000))
+  expect plan.is_reachable and plan.steps() == [(25, 100)]
+}
+
+test "the last round that's allowed can be the one that fits" {
+  expect quickest(Migration { ..small, max_rounds: 4 }, proportional(1_000)).is_reachable
+  closest = quickest(Migration { ..small, max_rounds: 3 }, proportional(1_000))
+  expect not closest.is_reachable and closest.steps() == [(25, 6_000), (50, 3_000), (75, 750)]
+}
+
+test "the closest plan has no rounds that gain nothing at its end" {
+  endless = Migration { ..small, max_rounds: Int.max_value(), max_step: Int.max_value() }
+  hopeless = quickest(endless, proportional(100_000))
+  expect not hopeless.is_reachable and hopeless.steps() == [(99, 8_000)]
+
+  no_pause = quickest(Migration { ..endless, downtime: 0s }, proportional(1_000))
+  expect not no_pause.is_reachable and no_pause.steps() == [(99, 80), (99, 1)]
+}
+
+test "a step of 0 never throttles" {
+  plan = quickest(Migration { ..small, max_step: 0 }, proportional(100))
+  expect plan.steps() == [(0, 800), (0, 80)]
+}
+
+// Outcomes sort from best to worst: the pages over the budget, and then all the pages sent.
+data Outcome { excess: Int, total: Int }
+Outcome is Ordered
+
+// A world that's small enough to try every plan in. Its rates are in pages per second.
+data World { pages: Int, budget: Int, step: Int, rates: [Int; 100] }
+
+fn World.best_outcome(self, throttle_before: Int, sent: Int, rounds: Int) -> Outcome {
+  var outcomes = List<Outcome>()
+  for throttle in 0..=min(throttle_before + @step, 99) {
+    left = min((sent * @rates[throttle]).ceil_div(1_000), @pages)
+    outcomes.push(Outcome { excess: max(left - @budget, 0), total: sent + left })
+    if left > @budget and rounds > 1 {
+      rest = @best_outcome(throttle, left, rounds - 1)
+      outcomes.push(Outcome { ..rest, total: sent + rest.total })
+    }
+  }
+
+  outcomes.min() else panic("a throttle of 0 is always allowed")
+}
+
+table Limits | step: Int | rounds: Int {
+  fixed      | 0         | 6
+  creeping   | 1         | 6
+  gentle     | 3         | 4
+  brisk      | 20        | 2
+  free       | 99        | 1
+}
+
+test "no plan is better, of all that the limits allow" (
+  limits: Limits,
+  pages: u16,
+  budget: u8,
+  bottom: Throttle,
+  lowest: u8,
+  slope: u8,
+) {
+  rates: [Int; 100] =
+    arrays.filled_by(throttle => Int(lowest) * 5 + (throttle - bottom).abs() * slope / 4)
+  world = World { pages: Int(pages) + 1, budget, step: limits.step, rates }
+  migration = Migration {
+    ..small,
+    pages: world.pages,
+    downtime: Duration.from_ms(budget),
+    max_step: limits.step,
+    max_rounds: limits.rounds,
+  }
+
+  plan = quickest(migration, valley(bottom, throttle => world.rates[throttle]))
+  best = world.best_outcome(0, world.pages, limits.rounds)
+  expect plan.is_reachable == (best.excess == 0)
+  expect max(plan.pages_left() - budget, 0) == best.excess and plan.total_pages() == best.total
+}

@@ -1,0 +1,41 @@
+// The operator's measurements, which are read from CSV.
+import csv
+
+pub type Percent = F64 where 0.0 <= it <= 100.0, "has to be from 0 to 100"
+pub type Megabits = F64 where it > 0.0 and it.is_finite(), "has to be a finite number above 0"
+pub type PageRate = F64 where it >= 0.0 and it.is_finite(), "has to be a finite number, 0 or more"
+
+pub data Sample { throttle: Percent, bandwidth: Megabits, dirty_rate: PageRate }
+
+Sample is csv.Csv {
+  throttle as "throttle_percent", bandwidth as "bandwidth_mbps", dirty_rate as "dirty_pages_per_sec"
+}
+
+pub type Samples = List<Sample> where it.size >= 2
+
+pub type TooFewThrottles {}
+
+pub TooFewThrottles is Shown {
+  fn text(self) -> LogLine { "samples at two or more different throttles are needed" }
+}
+
+// The lowest and the highest of some measurements.
+pub data Span { low: F64, high: F64 }
+
+pub fn Span.covers(self, value: F64) -> Bool { @low <= value <= @high }
+
+pub fn span(samples: Samples, measure: fn(Sample) -> F64) -> Span {
+  var low = F64.infinity(), high = -F64.infinity()
+  for sample in samples {
+    low = min(low, measure(sample))
+    high = max(high, measure(sample))
+  }
+
+  Span { low, high }
+}
+
+pub fn parse(text: Str) -> Samples {
+  samples = csv.decode<Sample>(text, ',', csv.RecordOptions { trim_cells: true })
+  if samples.all(sample => sample.throttle == samples[0].throttle) { fail TooFewThrottles {} }
+  samples
+}

@@ -1,0 +1,103 @@
+// A smooth model of the dirty rate against throttle and bandwidth.
+//
+// With t as the throttle from 0 to 1, and b as the bandwidth over a typical one:
+//
+//     writes = baseline + guest * (1 - t)^(1 + bend) * b^coupling + rebound * t^2
+//     rate   = b^link * writes / (1 + saturation * writes)
+//
+// Only the powers of b may be negative. So `writes` is convex in t, and the rate, which rises with
+// it, has a single valley. The planner relies on that, so a new term has to keep it.
+import arrays
+import extra/dual { Dual, Elementary }
+import ./forecast { Forecast, Rates }
+import ./migration { Migration, Throttle, bits_per_byte, max_throttle }
+
+pub const bits_per_megabit = 1e6
+
+pub table Term | may_be_negative: Bool {
+  baseline     | false  // writes that no throttle stops, such as those of devices
+  guest        | false  // writes by the vCPUs
+  link         | true   // how the whole rate follows the bandwidth
+  bend         | false  // how much more the first steps of throttle do than the last
+  saturation   | false  // writes that land on a page that's already dirty
+  rebound      | false  // writes that throttling causes, such as retries
+  coupling     | true   // how the vCPUs' part follows the bandwidth
+}
+
+pub const term_count = Term.all.size
+
+// One number for each Term, in the table's order.
+pub data Coefficients { values: [F64; term_count] = [0.0; term_count] }
+
+pub Coefficients is vector
+
+// Coefficients are relative to these units, which keeps them near 1 on any machine.
+pub data Units {
+  dirty_rate: F64,  // pages per second
+  bandwidth: F64,   // megabits per second
+}
+
+pub fn Units.log_bandwidth(self, megabits: F64) -> F64 { megabits.ln() - @bandwidth.ln() }
+
+pub data Model { coefficients: Coefficients, units: Units }
+
+pub type RateTooLarge {}
+
+pub RateTooLarge is Shown {
+  fn text(self) -> LogLine {
+    "the dirty rate that's predicted at this bandwidth is too large to count"
+  }
+}
+
+// The formula above. It gives derivatives with respect to whichever arguments are duals' variables.
+pub fn relative_rate<T: Elementary>(
+  coefficients: [T; term_count],
+  percent: T,
+  log_bandwidth: F64,
+) -> T {
+  [baseline, guest, link, bend, saturation, rebound, coupling] = coefficients
+  throttle = percent / 100.0
+  running = 1.0 - throttle
+
+  var writes = baseline + rebound * throttle * throttle
+  if running.real() > 0.0 {  // At a standstill this term is 0, but its derivatives would be NaN.
+    writes += guest * running * (bend * running.ln() + coupling * log_bandwidth).exp()
+  }
+
+  (link * log_bandwidth).exp() * writes / (1.0 + saturation * writes)
+}
+
+// Returns pages per second.
+pub fn Model.dirty_rate(self, percent: F64, megabits: F64) -> F64 {
+  @units.dirty_rate * relative_rate(@coefficients.values, percent, @units.log_bandwidth(megabits))
+}
+
+// Returns whether a little more throttle would lower the dirty rate.
+fn Model.is_falling(self, throttle: Throttle, megabits: F64) -> Bool {
+  constants = arrays.map(@coefficients.values, value => Dual<F64, 1> { v: value, d: [0.0] })
+  log_bandwidth = @units.log_bandwidth(megabits)
+  dual.derivative(percent => relative_rate(constants, percent, log_bandwidth), F64(throttle)) < 0.0
+}
+
+// Returns the whole throttle with the lowest dirty rate, which is beside where the slope turns.
+fn Model.valley_bottom(self, megabits: F64) -> Throttle {
+  for throttle in 0..max_throttle {
+    if @is_falling(throttle + 1, megabits) { continue }
+    is_next_lower = @dirty_rate(F64(throttle + 1), megabits) < @dirty_rate(F64(throttle), megabits)
+    return if is_next_lower { throttle + 1 } else { throttle }
+  }
+
+  max_throttle
+}
+
+pub fn Model.forecast(self, migration: Migration) -> Forecast {
+  megabits = F64(migration.bandwidth) / bits_per_megabit
+  page_bits = F64(migration.page_bytes) * F64(bits_per_byte)
+  var rates: Rates = [0; forecast.throttle_count]
+  for throttle in 0..=max_throttle {
+    bits = @dirty_rate(F64(throttle), megabits) * page_bits
+    rates[throttle] = bits.round().to_int(low: 0) else fail RateTooLarge {}
+  }
+
+  Forecast(rates, @valley_bottom(megabits))
+}

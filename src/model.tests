@@ -1,0 +1,73 @@
+const gigabit = Migration {
+  pages: 1_000_000,
+  page_bytes: 4096,
+  bandwidth: 1_000_000_000,
+  downtime: 300ms,
+  max_step: 10,
+  max_rounds: 30,
+}
+
+const page_bits = 4096 * 8
+
+fn model_of(terms: [(Term, F64)]) -> Model {
+  var coefficients = Coefficients {}
+  for (term, value) in terms { coefficients.values[Int(term)] = value }
+  Model { coefficients, units: Units { dirty_rate: 1000.0, bandwidth: 1000.0 } }
+}
+
+test "each term does what the formula says" {
+  (term, value, expected) = each(
+    (Term.baseline, 0.1, 350.0),
+    (Term.guest, 2.0, 500.0),
+    (Term.link, -0.5, 125.0),
+    (Term.bend, 1.0, 62.5),
+    (Term.saturation, 1.0, 200.0),
+    (Term.rebound, 0.16, 340.0),
+    (Term.coupling, 0.5, 500.0),
+  )
+  expect model_of([(:guest, 1.0), (term, value)]).dirty_rate(75.0, 4000.0).is_near(expected, 1e-9)
+}
+
+test "stopped vCPUs leave the baseline" {
+  expect model_of([(:baseline, 0.5), (:guest, 1.0), (:bend, 0.5)]).dirty_rate(100.0, 1000.0)
+    == 500.0
+}
+
+test "a rate that keeps falling is best at 99" {
+  predicted = model_of([(:guest, 1.0)]).forecast(gigabit)
+  expect predicted.best == 99
+  expect predicted.rates[0] == 1000 * page_bits and predicted.rates[99] == 10 * page_bits
+}
+
+test "a throttle that doesn't help isn't used" {
+  expect model_of([(:baseline, 1.0)]).forecast(gigabit).best == 0
+  expect model_of([(:baseline, 1.0), (:rebound, 1.0)]).forecast(gigabit).best == 0
+}
+
+test "a valley's bottom goes to the nearer whole percent" {
+  (guest, best) = each((1.208, 60), (1.212, 61), (0.012, 1), (1.968, 98), (1.972, 99))
+  expect model_of([(:guest, guest), (:rebound, 1.0)]).forecast(gigabit).best == best
+}
+
+test "a rate that can't be counted is refused" {
+  expect model_of([(:guest, 1e300)]).forecast(gigabit) fails RateTooLarge {}
+}
+
+// If the model had a second valley, or its bottom were missed, the forecast would be filled in.
+test "the forecast is the model's own rate at every throttle" (
+  sizes: [u8; term_count],
+  megabits: u8,
+) {
+  terms = Term.all.map(term => {
+    size = F64(sizes[Int(term)]) / 64.0
+    (term, if term.may_be_negative { size / 2.0 - 1.0 } else { size })
+  })
+
+  model = model_of(terms)
+  link = (Int(megabits) + 1) * 20
+  predicted = model.forecast(Migration { ..gigabit, bandwidth: link * 1_000_000 })
+  for throttle, rate in predicted.rates {
+    exact = model.dirty_rate(F64(throttle), F64(link)) * F64(page_bits)
+    expect (F64(rate) - exact).abs() <= 1.0
+  }
+}

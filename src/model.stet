@@ -2,7 +2,9 @@
 //
 // With t as the throttle from 0 to 1, and b as the bandwidth over a typical one:
 //
-//     writes = baseline + guest * (1 - t)^(1 + bend) * b^coupling + rebound * t^2
+//     writes = baseline * e^(-decay * t)
+//            + guest * (1 - t)^(1 + bend) * b^coupling
+//            + rebound * t^(2 + onset)
 //     rate   = b^link * writes / (1 + saturation * writes)
 //
 // Only the powers of b may be negative. So `writes` is convex in t, and the rate, which rises with
@@ -15,13 +17,15 @@ import ./migration { Migration, Throttle, bits_per_byte, max_throttle }
 pub const bits_per_megabit = 1e6
 
 pub table Term | may_be_negative: Bool {
-  baseline     | false  // writes that no throttle stops, such as those of devices
+  baseline     | false  // writes that go on with the vCPUs stopped, such as those of devices
   guest        | false  // writes by the vCPUs
   link         | true   // how the whole rate follows the bandwidth
   bend         | false  // how much more the first steps of throttle do than the last
   saturation   | false  // writes that land on a page that's already dirty
   rebound      | false  // writes that throttling causes, such as retries
   coupling     | true   // how the vCPUs' part follows the bandwidth
+  decay        | false  // how the baseline fades under throttle
+  onset        | false  // how late and how sharply the rebound sets in
 }
 
 pub const term_count = Term.all.size
@@ -49,20 +53,22 @@ pub RateTooLarge is Shown {
   }
 }
 
+// Going by the logarithm would make the derivatives NaN at a base of 0.
+fn power<T: Elementary>(base: T, exponent: T) -> T {
+  if base.real() > 0.0 { (exponent * base.ln()).exp() } else { T(0.0) }
+}
+
 // The formula above. It gives derivatives with respect to whichever arguments are duals' variables.
 pub fn relative_rate<T: Elementary>(
   coefficients: [T; term_count],
   percent: T,
   log_bandwidth: F64,
 ) -> T {
-  [baseline, guest, link, bend, saturation, rebound, coupling] = coefficients
+  [baseline, guest, link, bend, saturation, rebound, coupling, decay, onset] = coefficients
   throttle = percent / 100.0
-  running = 1.0 - throttle
-
-  var writes = baseline + rebound * throttle * throttle
-  if running.real() > 0.0 {  // At a standstill this term is 0, but its derivatives would be NaN.
-    writes += guest * running * (bend * running.ln() + coupling * log_bandwidth).exp()
-  }
+  writes = baseline * (-decay * throttle).exp()
+    + guest * power(1.0 - throttle, 1.0 + bend) * (coupling * log_bandwidth).exp()
+    + rebound * power(throttle, 2.0 + onset)
 
   (link * log_bandwidth).exp() * writes / (1.0 + saturation * writes)
 }
@@ -74,7 +80,7 @@ pub fn Model.dirty_rate(self, percent: F64, megabits: F64) -> F64 {
 
 // Returns whether a little more throttle would lower the dirty rate.
 fn Model.is_falling(self, throttle: Throttle, megabits: F64) -> Bool {
-  constants = arrays.map(@coefficients.values, value => Dual<F64, 1> { v: value, d: [0.0] })
+  constants = arrays.map(@coefficients.values, value => Dual<F64, 1>(value))
   log_bandwidth = @units.log_bandwidth(megabits)
   dual.derivative(percent => relative_rate(constants, percent, log_bandwidth), F64(throttle)) < 0.0
 }

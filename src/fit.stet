@@ -1,0 +1,190 @@
+// Fits the model to the samples, by Levenberg-Marquardt least squares.
+//
+// The fit starts as a straight line in the throttle, and only gains a term that the samples clearly
+// call for. A term that just followed their noise would mislead beyond the sampled throttles.
+import extra/dual { Dual, Elementary }
+import ./model { Coefficients, Model, Term, Units, relative_rate, term_count }
+import ./samples { Samples }
+
+// Errors count in proportion to the rate, down to about this share of the highest rate. Without it,
+// one sample of 0 would outweigh all the rest.
+const quiet_rate = 0.01
+
+// No term is added to explain a relative error that's smaller than this.
+const negligible_error = 0.001
+
+const max_steps = 200
+const least_gain = 1e-9  // A step that removes less than this share of the misfit is the last.
+const first_damping = 1e-3
+const max_damping = 1e12
+
+// The errors are roughly relative ones, so 0.02 means 2%.
+pub data Fit { model: Model, typical_error: F64, worst_error: F64 }
+
+// A sample in the model's units.
+data Point { percent: F64, log_bandwidth: F64, log_rate: F64 }
+
+fn Point.error<T: Elementary>(self, coefficients: [T; term_count]) -> T {
+  rate = relative_rate(coefficients, T(@percent), @log_bandwidth)
+  (rate + quiet_rate).ln() - @log_rate
+}
+
+// Only the coefficients of `terms` may be other than 0. The misfit is the mean squared error.
+data Candidate { terms: List<Term>, coefficients: Coefficients, misfit: F64 }
+
+fn misfit(points: [Point], coefficients: Coefficients) -> F64 {
+  points.sum(point => point.error(coefficients.values).powi(2)) / F64(points.size)
+}
+
+// The normal equations, `rows * step = downhill`, of the step that would be best if the errors were
+// linear in the coefficients.
+data Equations { rows: [Coefficients; term_count], downhill: Coefficients }
+
+fn linearize(points: [Point], coefficients: Coefficients) -> Equations {
+  variables = Dual.variables(coefficients.values)
+  var rows = [Coefficients {}; term_count], downhill = Coefficients {}
+  for point in points {
+    error = point.error(variables)
+    slopes = Coefficients { values: error.d }
+    downhill -= slopes * error.v
+    for i in 0..term_count { rows[i] += slopes * error.d[i] }
+  }
+
+  Equations { rows, downhill }
+}
+
+// Returns a step in the `free` coefficients alone. More damping gives a shorter and safer one. The
+// damped matrix is positive definite, so elimination needs no pivoting.
+fn Equations.solve(self, free: [Int], damping: F64) -> Coefficients {
+  var rows = @rows, step = Coefficients {}
+  for i in free {
+    rows[i].values[i] += damping
+    step.values[i] = @downhill.values[i]
+  }
+
+  for pivot in free {
+    for i in free {
+      if i == pivot { continue }
+      factor = rows[i].values[pivot] / rows[pivot].values[pivot]
+      rows[i] -= rows[pivot] * factor
+      step.values[i] -= step.values[pivot] * factor
+    }
+  }
+
+  for i in free { step.values[i] /= rows[i].values[i] }
+  step
+}
+
+// Stops each coefficient that mustn't be negative at 0.
+fn within_bounds(take coefficients: Coefficients) -> Coefficients {
+  for term in Term.all {
+    edit value = coefficients.values[Int(term)]
+    if value < 0.0 and not term.may_be_negative { value = 0.0 }
+  }
+
+  coefficients
+}
+
+// Returns a candidate that fits better, or none if no step finds one. The damping that worked is
+// eased, and carried on to the next step.
+fn Candidate.improved(self, points: [Point], edit damping: F64) -> Candidate? {
+  equations = linearize(points, @coefficients)
+
+  // A coefficient that's pressing against its bound is held there, so that the others can move.
+  free = @terms.filter_map(term => {
+    i = Int(term)
+    is_held = not term.may_be_negative
+      and @coefficients.values[i] == 0.0
+      and equations.downhill.values[i] <= 0.0
+    if is_held { none } else { i }
+  })
+
+  while damping <= max_damping {
+    step = equations.solve(free, damping * F64(points.size))
+    coefficients = within_bounds(@coefficients + step)
+    trial_misfit = misfit(points, coefficients)
+    if trial_misfit < @misfit {  // This is false for a step that overflowed.
+      damping = max(damping / 10.0, F64.epsilon())
+      return Candidate { terms: @terms, coefficients, misfit: trial_misfit }
+    }
+
+    damping *= 10.0
+  }
+
+  none
+}
+
+fn refine(points: [Point], take terms: List<Term>, start: Coefficients) -> Candidate {
+  var best = Candidate { terms, coefficients: start, misfit: misfit(points, start) }
+  var damping = first_damping
+  for _ in 0..max_steps {
+    next = best.improved(points, edit damping) else break
+    is_settled = next.misfit > best.misfit * (1.0 - least_gain)
+    best = next
+    if is_settled { break }
+  }
+
+  best
+}
+
+// Lower is better. This is the Bayesian information criterion, with twice the usual price on a
+// term.
+fn Candidate.score(self, sample_count: Int) -> F64 {
+  count = F64(sample_count)
+  count * (@misfit + negligible_error.powi(2)).ln() + 2.0 * F64(@terms.size) * count.ln()
+}
+
+// Returns a curve that falls from the highest sample to 0.
+fn first_guess(terms: [Term]) -> Coefficients {
+  saturation = if terms.has(:saturation) { 0.9 } else { 0.0 }
+  var guess = Coefficients {}
+  guess.values[Int(Term.saturation)] = saturation
+  guess.values[Int(Term.guest)] = 1.0 / (1.0 - saturation)
+  guess
+}
+
+// Adds the most helpful term until all are in, since one may only pay off along with a later one,
+// and returns the candidate that scored best on the way.
+fn choose_terms(points: [Point]) -> Candidate {
+  line: List<Term> = [:baseline, :guest]
+  var latest = refine(points, line, first_guess(line)), best = latest
+  while latest.misfit > negligible_error.powi(2) {
+    unused = Term.all.filter(term => not latest.terms.has(term))
+    var trials = List<Candidate>()
+    for term in unused {
+      terms = latest.terms + [term]
+      trials.push(refine(points, terms, latest.coefficients))
+      trials.push(refine(points, terms, first_guess(terms)))  // In case that's a local minimum.
+    }
+
+    latest = trials.min_by(trial => trial.misfit) else break
+    if latest.score(points.size) < best.score(points.size) { best = latest }
+  }
+
+  best
+}
+
+fn units_for(measured: Samples) -> Units {
+  highest = samples.span(measured, sample => sample.dirty_rate).high
+  Units {
+    dirty_rate: if highest > 0.0 { highest } else { 1.0 },
+    bandwidth: (measured.sum(sample => sample.bandwidth.ln()) / F64(measured.size)).exp(),
+  }
+}
+
+pub fn fit(measured: Samples) -> Fit {
+  units = units_for(measured)
+  points = measured.map(sample => Point {
+    percent: sample.throttle,
+    log_bandwidth: units.log_bandwidth(sample.bandwidth),
+    log_rate: (sample.dirty_rate / units.dirty_rate + quiet_rate).ln(),
+  })
+
+  best = choose_terms(points)
+  errors = points.map(point => point.error(best.coefficients.values).abs())
+  Fit {
+    model: Model { coefficients: best.coefficients, units },
+    typical_error: best.misfit.sqrt(),
+    worst_error: errors.max() else panic("there are samples"),
+  }
+}

@@ -1,0 +1,117 @@
+import random
+import ./samples { Sample }
+
+// Made-up machines. The formula can only approximate the first four.
+type Machine = exponential | square_root | working_set | bowl | thrashing | additive | line | power
+
+// Returns pages per second.
+fn Machine.dirty_rate(self, percent: F64, megabits: F64) -> F64 {
+  t = percent / 100.0
+  link = megabits / 10_000.0
+  400_000.0 * match self {
+    :exponential => (-3.0 * t).exp() * (1.0 + 0.1 * link.ln())
+    :square_root => (1.0 - t).sqrt()
+    :working_set => 1.0 - (-3.0 * (1.0 - t) / link.sqrt()).exp()
+    :bowl => 0.15 + 2.5 * (t - 0.6).powi(2)
+    :thrashing => 1.0 - t + 0.8 * t.powi(12)
+    :additive => 1.0 - t + 0.05 * link
+    :line => 1.0 - t
+    :power => (0.02 + (1.0 - t).pow(1.6)) * link.pow(-0.2)
+  }
+}
+
+const grid = [0.0, 10.0, 20.0, 30.0, 40.0, 50.0, 60.0, 70.0, 80.0, 90.0, 99.0]
+
+fn measure(throttles: [F64], rate_at: fn(F64, F64) -> F64) -> Samples {
+  var measured = List<Sample>()
+  for bandwidth in [2_500.0, 10_000.0, 25_000.0] {
+    for throttle in throttles {
+      measured.push(Sample { throttle, bandwidth, dirty_rate: rate_at(throttle, bandwidth) })
+    }
+  }
+
+  measured
+}
+
+// Adds up to 5% either way.
+fn measure_with_noise(machine: Machine, throttles: [F64], seed: u64) -> Samples {
+  var rng = random.new(seed)
+  measure(throttles, (percent, megabits) => {
+    machine.dirty_rate(percent, megabits) * (0.95 + 0.1 * rng.float())
+  })
+}
+
+// Returns the largest relative error at throttles and a bandwidth that weren't sampled.
+fn Machine.error_between_samples(self, model: Model) -> F64 {
+  errors = [5.0, 35.0, 65.0, 85.0, 95.0].map(percent => {
+    (model.dirty_rate(percent, 5_000.0) / @dirty_rate(percent, 5_000.0) - 1.0).abs()
+  })
+
+  errors.max() else panic("there are throttles")
+}
+
+test "a machine that follows the formula is recovered exactly" {
+  machine: Machine = each(:thrashing, :additive, :line, :power)
+  fitted = fit(measure(grid, (percent, megabits) => machine.dirty_rate(percent, megabits)))
+  expect fitted.worst_error < 1e-6 and machine.error_between_samples(fitted.model) < 1e-6
+}
+
+test "every machine is predicted closely from noisy samples" {
+  machine = each(Machine.all)
+  fitted = fit(measure_with_noise(machine, grid, 1))
+
+  // No term drops as steeply as a square root does just short of 100%, with or without noise.
+  tolerance = if machine is :square_root { 0.1 } else { 0.05 }
+  expect machine.error_between_samples(fitted.model) < tolerance
+}
+
+test "noise on a straight line doesn't bend it" {
+  fitted = fit(measure_with_noise(:line, grid[..7], each(1, 2, 3, 4, 5)))
+  expect fitted.model.coefficients.values[2..].all(value => value == 0.0)
+}
+
+test "two samples give the line through them, at any bandwidth" {
+  fitted = fit([
+    Sample { throttle: 0.0, bandwidth: 1000.0, dirty_rate: 900.0 },
+    Sample { throttle: 50.0, bandwidth: 1000.0, dirty_rate: 500.0 },
+  ])
+  expect fitted.model.dirty_rate(75.0, each(1000.0, 40_000.0)).is_near(300.0, 1e-6)
+}
+
+test "a rate that ignores the throttle is flat, even at 0" {
+  rate = each(0.0, 0.25, 70_000.0)
+  fitted = fit(measure(grid, (_, _) => rate))
+  expect fitted.model.dirty_rate(each(0.0, 99.0), 5_000.0).is_near(rate, 1e-6)
+}
+
+test "samples of stopped vCPUs are used" {
+  fitted = fit(measure([0.0, 50.0, 100.0], (percent, _) => (100.0 - percent).powi(2)))
+  expect fitted.model.dirty_rate(80.0, 5_000.0).is_near(400.0, 1e-3)
+}
+
+test "samples that disagree are reported as a large error" {
+  fitted = fit([
+    Sample { throttle: 0.0, bandwidth: 1000.0, dirty_rate: 1000.0 },
+    Sample { throttle: 50.0, bandwidth: 1000.0, dirty_rate: 800.0 },
+    Sample { throttle: 50.0, bandwidth: 1000.0, dirty_rate: 400.0 },
+  ])
+  gap = (810.0 / 410.0).ln() / 2.0
+  expect fitted.worst_error.is_near(gap, 1e-4)
+  expect fitted.typical_error.is_near(gap * (2.0 / 3.0).sqrt(), 1e-4)
+}
+
+// The model has a single valley only while its coefficients keep their signs.
+test "whatever the samples, the coefficients are finite and keep their signs" (
+  readings: [(u8, u8, u16); 5],
+) {
+  fitted = fit(readings.map(((throttle, bandwidth, rate)) => Sample {
+    throttle: F64(throttle % 101),
+    bandwidth: F64(bandwidth) + 1.0,
+    dirty_rate: F64(rate),
+  }))
+
+  for term in Term.all {
+    value = fitted.model.coefficients.values[Int(term)]
+    expect value.is_finite() and (value >= 0.0 or term.may_be_negative)
+  }
+}

@@ -6,8 +6,7 @@ import io
 import settings
 import system
 import ./fit
-import ./migration { Budget, Migration, Positive, Step }
-import ./model { bits_per_megabit }
+import ./migration { Budget, Migration, Positive, Step, bits_per_megabit }
 import ./plan
 import ./report
 import ./samples
@@ -82,7 +81,10 @@ fn main() -> u8 {
   predicted = fitted.model.forecast(job) catch e { return complain(exit_bad_input, "{e}") }
   chosen = plan.quickest(job, predicted)
 
-  io.with_stdout(add => add(report.describe(job, fitted, predicted, chosen))) catch e {
+  io.with_stdout(add => {
+    add(report.describe(job, fitted, predicted, chosen))
+    add(report.warnings(job, measured, fitted, predicted, chosen))
+  }) catch e {
     return complain(exit_output_lost, "the output is incomplete: {e}")
   }
 

@@ -84,6 +84,36 @@ test "memory is counted in pages of the given size, rounded up" with scenarios {
   })
 }
 
+fn warnings_for(options: Str, rows: Str) -> List<Text> {
+  printed = run_command("- {job} {options}", input: "{header}{rows}").stdout
+  printed.lines().filter_map(text => text.strip_prefix("Warning: ").map(rest => "{rest}"))
+}
+
+test "a throttle beyond the samples earns a warning if the verdict relies on it" with scenarios {
+  rows = "0,32.768,2000\n60,32.768,800\n"
+  warning = "this extrapolates from samples at 0 to 60% throttle."
+  with_tool(() => {
+    expect warnings_for("--max-step 60 --downtime 7s", rows) == []
+    expect warnings_for("--max-step 61 --downtime 7s", rows) == [warning]
+    expect warnings_for("--max-step 60 --max-rounds 1", rows) == [warning]
+  })
+}
+
+test "a bandwidth beyond the samples earns a warning" with scenarios {
+  with_tool(() => {
+    expect warnings_for("", "0,20,900\n99,20,9\n0,40,900\n") == []
+    expect warnings_for("", "0,20,900\n99,20,9\n")
+      == ["this extrapolates from samples at 20 Mbit/s."]
+  })
+}
+
+test "samples with a hump, which the model can't follow, earn a warning" with scenarios {
+  with_tool(() => {
+    expect warnings_for("", "0,32.768,300\n50,32.768,900\n99,32.768,100\n")
+      == ["the model fits the samples poorly."]
+  })
+}
+
 test "bad samples are refused" with scenarios {
   with_tool(() => {
     expect run_command("missing {job}") == refusal("\"missing\": no such file or folder")

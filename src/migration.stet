@@ -12,6 +12,7 @@ pub type Budget = Duration where it >= 0s, "can't be negative"
 pub type DirtyRate = Int where it >= 0
 
 pub const bits_per_byte = 8
+pub const bits_per_megabit = 1e6
 const micros_per_second = 1_000_000
 
 pub data Migration {
@@ -22,6 +23,9 @@ pub data Migration {
   max_step: Step,  // percentage points
   max_rounds: Positive,
 }
+
+// Returns the bandwidth in the samples' unit.
+pub fn Migration.megabits(self) -> F64 { F64(@bandwidth) / bits_per_megabit }
 
 // Returns the pages that are dirtied while `sent` pages cross the link. A page that's partly dirty
 // has to be sent again, and no more can be dirty than the machine has.

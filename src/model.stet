@@ -14,8 +14,6 @@ import extra/dual { Dual, Elementary }
 import ./forecast { Forecast, Rates }
 import ./migration { Migration, Throttle, bits_per_byte, max_throttle }
 
-pub const bits_per_megabit = 1e6
-
 pub table Term | may_be_negative: Bool {
   baseline     | false  // writes that go on with the vCPUs stopped, such as those of devices
   guest        | false  // writes by the vCPUs
@@ -97,7 +95,7 @@ fn Model.valley_bottom(self, megabits: F64) -> Throttle {
 }
 
 pub fn Model.forecast(self, migration: Migration) -> Forecast {
-  megabits = F64(migration.bandwidth) / bits_per_megabit
+  megabits = migration.megabits()
   page_bits = F64(migration.page_bytes) * F64(bits_per_byte)
   var rates: Rates = [0; forecast.throttle_count]
   for throttle in 0..=max_throttle {

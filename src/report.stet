@@ -4,6 +4,9 @@ import ./fit { Fit }
 import ./forecast { Forecast }
 import ./migration { DirtyRate, Migration, bits_per_byte }
 import ./plan { Plan }
+import ./samples { Samples }
+
+const poor_fit = 0.1  // A typical error above this earns a warning.
 
 // Times are exact to the microsecond, so a pause that's over its budget never looks equal to it.
 fn milliseconds(micros: i128) -> Text {
@@ -62,4 +65,31 @@ pub fn describe(migration: Migration, fitted: Fit, predicted: Forecast, chosen: 
     Fit error:   {percent(fitted.typical_error)} typical, {percent(fitted.worst_error)} at worst
 
     """
+}
+
+// Returns a line for each reason to doubt the plan's predictions.
+pub fn warnings(
+  migration: Migration,
+  measured: Samples,
+  fitted: Fit,
+  predicted: Forecast,
+  chosen: Plan,
+) -> Text {
+  var text = ""
+  if fitted.typical_error > poor_fit { text.add("Warning: the model fits the samples poorly.\n") }
+
+  // Calling the budget unreachable relies on the best throttle, even if the plan stops short of it.
+  throttles = samples.span(measured, sample => sample.throttle)
+  is_sampled = chosen.rounds.all(round => throttles.covers(F64(round.throttle)))
+    and (chosen.is_reachable or throttles.covers(F64(predicted.best)))
+  if not is_sampled {
+    text.add("Warning: this extrapolates from samples at {throttles}% throttle.\n")
+  }
+
+  bandwidths = samples.span(measured, sample => sample.bandwidth)
+  if not bandwidths.covers(migration.megabits()) {
+    text.add("Warning: this extrapolates from samples at {bandwidths} Mbit/s.\n")
+  }
+
+  text
 }

@@ -22,6 +22,12 @@ pub TooFewThrottles is Shown {
 // The lowest and the highest of some measurements.
 pub data Span { low: F64, high: F64 }
 
+pub Span is Shown {
+  fn text(self) -> Text {
+    if @low == @high { "{@low}" } else { "{@low} to {@high}" }
+  }
+}
+
 pub fn Span.covers(self, value: F64) -> Bool { @low <= value <= @high }
 
 pub fn span(samples: Samples, measure: fn(Sample) -> F64) -> Span {

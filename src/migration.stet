@@ -27,9 +27,20 @@ pub data Migration {
 // Returns the bandwidth in the samples' unit.
 pub fn Migration.megabits(self) -> F64 { F64(@bandwidth) / bits_per_megabit }
 
+// Sending the pages takes no longer than the budget. Both sides are multiplied by the bandwidth.
+pub spec fn Migration.fits_budget(self, pages: Int) -> Bool {
+  pages * @page_bytes * 8 * 1_000_000 <= @downtime.micros() * @bandwidth
+}
+
+pub spec fn Migration.left_after(self, sent: Int, rate: Int) -> Int {
+  min((sent * rate).ceil_div(@bandwidth), @pages)
+}
+
 // Returns the pages that are dirtied while `sent` pages cross the link. A page that's partly dirty
 // has to be sent again, and no more can be dirty than the machine has.
 pub fn Migration.pages_dirtied(self, sent: Pages, rate: DirtyRate) -> Pages {
+  claim result == @left_after(sent, rate)
+
   dirtied = (i128(sent) * rate + @bandwidth - 1) / @bandwidth
   Int(min(dirtied, i128(@pages)))
 }
@@ -37,6 +48,7 @@ pub fn Migration.pages_dirtied(self, sent: Pages, rate: DirtyRate) -> Pages {
 // Returns how long the pages take to cross the link, rounded up to a whole microsecond.
 pub fn Migration.micros_to_send(self, pages: i128) -> i128 {
   require pages >= 0
+  claim (result <= @downtime.micros()) == @fits_budget(pages)
 
   bits = pages * @page_bytes * bits_per_byte
   (bits * micros_per_second + @bandwidth - 1) / @bandwidth
@@ -44,6 +56,8 @@ pub fn Migration.micros_to_send(self, pages: i128) -> i128 {
 
 // Returns the most pages that can be sent within the downtime budget.
 pub fn Migration.pages_in_budget(self) -> i128 {
+  claim every pages: Int { (pages <= result) == @fits_budget(pages) }
+
   bits = i128(@downtime.micros()) * @bandwidth / micros_per_second
   bits / (i128(@page_bytes) * bits_per_byte)
 }

@@ -2,6 +2,8 @@
 //
 // A round that leaves fewer pages makes every later round shorter, and the forecast is a single
 // valley. So the quickest plan climbs to the valley's bottom as fast as it may, and stays there.
+part proofs/plan
+
 import ./forecast { Forecast }
 import ./migration { Migration, Pages, Throttle }
 
@@ -41,6 +43,15 @@ pub fn quickest(migration: Migration, forecast: Forecast) -> Plan {
     migration.fits_budget(round.left) == (result.is_reachable and i == result.rounds.size - 1)
   }
 
+  // The workload is never slowed by more than lowers the dirty rate.
+  claim every round in result.rounds { round.throttle <= forecast.best }
+
+  // These say which plan it is, for the proof that no other is better.
+  claim is_steepest(migration, forecast, result.rounds)
+  claim if not result.is_reachable {
+    is_soonest_closest(migration, forecast, result.rounds.size, migration.max_rounds)
+  }
+
   budget = migration.pages_in_budget()
   var rounds = List<Round>(), useful_rounds = 1
   var previous = Round { throttle: 0, sent: 0, left: migration.pages }
@@ -53,6 +64,13 @@ pub fn quickest(migration: Migration, forecast: Forecast) -> Plan {
     invariant previous.left
       == if rounds.is_empty() { migration.pages } else { rounds[rounds.size - 1].left }
 
+    invariant is_steepest(migration, forecast, rounds)
+    invariant previous.throttle == steepest_throttle(migration, forecast, rounds.size)
+    invariant if rounds.size > 0 {
+      is_soonest_closest(migration, forecast, useful_rounds, rounds.size)
+    }
+
+    proof steepest_never_grows(migration, forecast, rounds.size, rounds.size + 1)
     round = next_round(migration, forecast, previous)
     rounds.push(round)
     if round.left <= budget { return Plan { rounds, is_reachable: true } }
@@ -60,6 +78,7 @@ pub fn quickest(migration: Migration, forecast: Forecast) -> Plan {
     if round.left < round.sent {
       useful_rounds = rounds.size
     } else if round.throttle == previous.throttle {
+      proof stall_lasts(migration, forecast, rounds.size, migration.max_rounds)
       break  // Every later round would be the same as this one.
     }
 
@@ -68,4 +87,59 @@ pub fn quickest(migration: Migration, forecast: Forecast) -> Plan {
 
   rounds.truncate(useful_rounds)
   Plan { rounds, is_reachable: false }
+}
+
+// A rival is any list of throttles within the limits, which needn't stop once it fits the budget.
+spec fn is_allowed(migration: Migration, rival: [Throttle]) -> Bool {
+  1 <= rival.size <= migration.max_rounds and keeps_step(migration, rival)
+}
+
+spec fn keeps_step(migration: Migration, rival: [Throttle]) -> Bool {
+  every i, throttle in rival {
+    throttle <= migration.max_step + (if i == 0 { 0 } else { rival[i - 1] })
+  }
+}
+
+// The pages that a rival leaves for its pause.
+spec fn rival_left(migration: Migration, forecast: Forecast, rival: [Throttle]) -> Int {
+  claim 0 <= result <= migration.pages
+
+  last = rival.last() else return migration.pages
+  migration.left_after(
+    rival_left(migration, forecast, rival[..rival.size - 1]),
+    forecast.rates[last],
+  )
+}
+
+// The pages that a rival sends in its rounds and its pause. The link's speed is fixed, so this
+// stands for its total time.
+spec fn rival_total(migration: Migration, forecast: Forecast, rival: [Throttle]) -> Int {
+  if rival.is_empty() { return migration.pages }
+  rival_total(migration, forecast, rival[..rival.size - 1]) + rival_left(migration, forecast, rival)
+}
+
+pub proof fn no_rival_is_better(migration: Migration, forecast: Forecast, rival: [Throttle]) {
+  require is_allowed(migration, rival)
+
+  spec plan = quickest(migration, forecast)
+  spec left = rival_left(migration, forecast, rival)
+  spec is_as_quick = plan.total_pages() <= rival_total(migration, forecast, rival)
+
+  // If any plan gets there, ours does, and no later.
+  claim if migration.fits_budget(left) { plan.is_reachable and is_as_quick }
+
+  // Otherwise none comes closer than ours, or as close in less time.
+  claim if not plan.is_reachable {
+    plan.pages_left() < left or (plan.pages_left() == left and is_as_quick)
+  }
+
+  steepest_beats(migration, forecast, rival)
+  total_is_steepest(migration, forecast, plan.rounds)
+  steepest_never_grows(migration, forecast, rival.size, migration.max_rounds)
+  if plan.rounds.size <= rival.size {
+    total_never_shrinks(migration, forecast, plan.rounds.size, rival.size)
+  } else {
+    steepest_never_grows(migration, forecast, rival.size, plan.rounds.size - 1)
+    prove plan.rounds[rival.size - 1].left <= left
+  }
 }

@@ -1,0 +1,122 @@
+// The steepest plan climbs to the best throttle as fast as it may, and never stops. After any
+// number of rounds, it has left no more pages than a rival, and has sent no more.
+part of plan
+
+spec fn steepest_throttle(migration: Migration, forecast: Forecast, rounds: Int) -> Int {
+  claim 0 <= result <= forecast.best
+
+  if rounds <= 0 { return 0 }
+  min(steepest_throttle(migration, forecast, rounds - 1) + migration.max_step, forecast.best)
+}
+
+spec fn steepest_left(migration: Migration, forecast: Forecast, rounds: Int) -> Int {
+  claim 0 <= result <= migration.pages
+
+  if rounds <= 0 { return migration.pages }
+  rate = forecast.rates[steepest_throttle(migration, forecast, rounds)]
+  migration.left_after(steepest_left(migration, forecast, rounds - 1), rate)
+}
+
+spec fn steepest_total(migration: Migration, forecast: Forecast, rounds: Int) -> Int {
+  if rounds <= 0 { return migration.pages }
+  steepest_total(migration, forecast, rounds - 1) + steepest_left(migration, forecast, rounds)
+}
+
+spec fn is_steepest(migration: Migration, forecast: Forecast, rounds: [Round]) -> Bool {
+  every i, round in rounds {
+    round.sent == steepest_left(migration, forecast, i)
+      and round.left == steepest_left(migration, forecast, i + 1)
+  }
+}
+
+// The steepest plan gains nothing between `rounds` and `limit`, but did in the round before.
+spec fn is_soonest_closest(
+  migration: Migration,
+  forecast: Forecast,
+  rounds: Int,
+  limit: Int,
+) -> Bool {
+  left = steepest_left(migration, forecast, rounds)
+  left == steepest_left(migration, forecast, limit)
+    and (rounds == 1 or left < steepest_left(migration, forecast, rounds - 1))
+}
+
+proof fn less_leaves_less(
+  migration: Migration,
+  sent: Int,
+  rate: Int,
+  more_sent: Int,
+  more_rate: Int,
+) {
+  require 0 <= sent <= more_sent, 0 <= rate <= more_rate
+  claim migration.left_after(sent, rate) <= migration.left_after(more_sent, more_rate)
+
+  prove sent * rate <= more_sent * more_rate
+}
+
+proof fn steepest_never_grows(migration: Migration, forecast: Forecast, earlier: Int, later: Int) {
+  require 0 <= earlier <= later
+  claim steepest_left(migration, forecast, later) <= steepest_left(migration, forecast, earlier)
+  decreases later
+
+  if 0 < earlier < later {
+    steepest_never_grows(migration, forecast, earlier, later - 1)
+    steepest_never_grows(migration, forecast, later - 2, later - 1)
+    less_leaves_less(
+      migration,
+      steepest_left(migration, forecast, later - 1),
+      forecast.rates[steepest_throttle(migration, forecast, later)],
+      steepest_left(migration, forecast, later - 2),
+      forecast.rates[steepest_throttle(migration, forecast, later - 1)],
+    )
+  }
+}
+
+proof fn total_never_shrinks(migration: Migration, forecast: Forecast, earlier: Int, later: Int) {
+  require 0 <= earlier <= later
+  claim steepest_total(migration, forecast, earlier) <= steepest_total(migration, forecast, later)
+}
+
+// Once a round changes neither the throttle nor the pages left, no later one does.
+proof fn stall_lasts(migration: Migration, forecast: Forecast, stalled: Int, later: Int) {
+  require 1 <= stalled <= later
+  require steepest_throttle(migration, forecast, stalled)
+    == steepest_throttle(migration, forecast, stalled - 1)
+  require steepest_left(migration, forecast, stalled)
+    == steepest_left(migration, forecast, stalled - 1)
+  claim steepest_left(migration, forecast, later) == steepest_left(migration, forecast, stalled)
+  decreases later - stalled
+
+  if stalled < later { stall_lasts(migration, forecast, stalled + 1, later) }
+}
+
+proof fn total_is_steepest(migration: Migration, forecast: Forecast, rounds: [Round]) {
+  require is_steepest(migration, forecast, rounds)
+  claim rounds.sum(round => i128(round.sent)) + steepest_left(migration, forecast, rounds.size)
+    == steepest_total(migration, forecast, rounds.size)
+
+  if rounds.size > 0 {
+    total_is_steepest(migration, forecast, rounds[..rounds.size - 1])
+  }
+}
+
+proof fn steepest_beats(migration: Migration, forecast: Forecast, rival: [Throttle]) {
+  require keeps_step(migration, rival)
+  claim steepest_left(migration, forecast, rival.size) <= rival_left(migration, forecast, rival)
+  claim steepest_total(migration, forecast, rival.size) <= rival_total(migration, forecast, rival)
+  claim if rival.last() is some(last) {
+    min(last, forecast.best) <= steepest_throttle(migration, forecast, rival.size)
+  }
+
+  if rival.last() is some(last) {
+    before = rival[..rival.size - 1]
+    steepest_beats(migration, forecast, before)
+    less_leaves_less(
+      migration,
+      steepest_left(migration, forecast, before.size),
+      forecast.rates[steepest_throttle(migration, forecast, rival.size)],
+      rival_left(migration, forecast, before),
+      forecast.rates[last],
+    )
+  }
+}

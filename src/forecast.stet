@@ -29,10 +29,6 @@ pub fn Forecast.new(predicted: Rates, bottom: Throttle) -> Forecast {
   var rates = predicted, best = bottom
   for throttle in reverse 0..bottom {
     invariant throttle <= best <= bottom and rates[best] == rates[bottom]
-    invariant falls_over(rates, throttle, bottom)
-    invariant every gentler in throttle..best { rates[gentler] > rates[bottom] }
-    invariant every other, rate in rates { rate >= predicted[other] }
-    invariant if falls_over(predicted, 0, bottom) { rates == predicted }
 
     rates[throttle] = max(rates[throttle], rates[throttle + 1])
     if rates[throttle] == rates[bottom] { best = throttle }

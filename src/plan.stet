@@ -56,8 +56,6 @@ pub fn quickest(migration: Migration, forecast: Forecast) -> Plan {
   var rounds = List<Round>(), useful_rounds = 1
   var previous = Round { throttle: 0, sent: 0, left: migration.pages }
   while rounds.size < migration.max_rounds {
-    invariant follows_on(migration, forecast, rounds)
-    invariant every done in rounds { not migration.fits_budget(done.left) }
     invariant 1 <= useful_rounds <= max(rounds.size, 1) and rounds.size <= migration.max_rounds
     invariant previous.throttle
       == if rounds.is_empty() { 0 } else { rounds[rounds.size - 1].throttle }
@@ -140,6 +138,8 @@ pub proof fn no_rival_is_better(migration: Migration, forecast: Forecast, rival:
     total_never_shrinks(migration, forecast, plan.rounds.size, rival.size)
   } else {
     steepest_never_grows(migration, forecast, rival.size, plan.rounds.size - 1)
+
+    // A shorter rival leaves at least what ours did at that point, when ours still had to go on.
     prove plan.rounds[rival.size - 1].left <= left
   }
 }

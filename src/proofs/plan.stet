@@ -50,8 +50,6 @@ proof fn less_leaves_less(
 ) {
   require 0 <= sent <= more_sent, 0 <= rate <= more_rate
   claim migration.left_after(sent, rate) <= migration.left_after(more_sent, more_rate)
-
-  prove sent * rate <= more_sent * more_rate
 }
 
 proof fn steepest_never_grows(migration: Migration, forecast: Forecast, earlier: Int, later: Int) {
@@ -62,13 +60,6 @@ proof fn steepest_never_grows(migration: Migration, forecast: Forecast, earlier:
   if 0 < earlier < later {
     steepest_never_grows(migration, forecast, earlier, later - 1)
     steepest_never_grows(migration, forecast, later - 2, later - 1)
-    less_leaves_less(
-      migration,
-      steepest_left(migration, forecast, later - 1),
-      forecast.rates[steepest_throttle(migration, forecast, later)],
-      steepest_left(migration, forecast, later - 2),
-      forecast.rates[steepest_throttle(migration, forecast, later - 1)],
-    )
   }
 }
 

@@ -134,10 +134,15 @@ fn Candidate.score(self, sample_count: Int) -> F64 {
   count * (@misfit + negligible_error.powi(2)).ln() + 2.0 * F64(@terms.size) * count.ln()
 }
 
-// Returns a curve that falls from the highest sample to 0.
+// Returns a curve that starts at the highest sample, and falls to 0 if its terms let it.
 fn first_guess(terms: [Term]) -> Coefficients {
-  saturation = if terms.has(:saturation) { 0.9 } else { 0.0 }
   var guess = Coefficients {}
+  if not terms.has(:guest) {
+    guess.values[Int(Term.baseline)] = 1.0
+    return guess
+  }
+
+  saturation = if terms.has(:saturation) { 0.9 } else { 0.0 }
   guess.values[Int(Term.saturation)] = saturation
   guess.values[Int(Term.guest)] = 1.0 / (1.0 - saturation)
   guess
@@ -159,6 +164,13 @@ fn choose_terms(points: [Point]) -> Candidate {
 
     latest = trials.min_by(trial => trial.misfit) else break
     if latest.score(points.size) < best.score(points.size) { best = latest }
+  }
+
+  // Noise always tilts a line a little, and the planner would throttle hard for the slightest fall.
+  flat_shapes: List<List<Term>> = [[:baseline], [:baseline, :link]]
+  for terms in flat_shapes {
+    flat = refine(points, terms, first_guess(terms))
+    if flat.score(points.size) < best.score(points.size) { best = flat }
   }
 
   best

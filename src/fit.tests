@@ -84,6 +84,19 @@ test "a rate that ignores the throttle is flat, even at 0" {
   expect fitted.model.dirty_rate(each(0.0, 99.0), 5_000.0).is_near(rate, 1e-6)
 }
 
+// Now and then noise lines up into a slope that no fit could tell from a real one.
+test "noise seldom makes a useless throttle look useful" {
+  var rng = random.new(1), fooled = 0
+  link = each(0.0, 0.2)
+  for _ in 0..20 {
+    model =
+      fit(measure(grid, (_, megabits) => megabits.pow(link) * (0.95 + 0.1 * rng.float()))).model
+    if model.dirty_rate(99.0, 5_000.0) < model.dirty_rate(0.0, 5_000.0) { fooled += 1 }
+  }
+
+  expect fooled <= 1
+}
+
 test "samples of stopped vCPUs are used" {
   fitted = fit(measure([0.0, 50.0, 100.0], (percent, _) => (100.0 - percent).powi(2)))
   expect fitted.model.dirty_rate(80.0, 5_000.0).is_near(400.0, 1e-3)
@@ -91,11 +104,11 @@ test "samples of stopped vCPUs are used" {
 
 test "samples that disagree are reported as a large error" {
   fitted = fit([
-    Sample { throttle: 0.0, bandwidth: 1000.0, dirty_rate: 1000.0 },
-    Sample { throttle: 50.0, bandwidth: 1000.0, dirty_rate: 800.0 },
-    Sample { throttle: 50.0, bandwidth: 1000.0, dirty_rate: 400.0 },
+    Sample { throttle: 0.0, bandwidth: 1000.0, dirty_rate: 4000.0 },
+    Sample { throttle: 90.0, bandwidth: 1000.0, dirty_rate: 800.0 },
+    Sample { throttle: 90.0, bandwidth: 1000.0, dirty_rate: 400.0 },
   ])
-  gap = (810.0 / 410.0).ln() / 2.0
+  gap = (840.0 / 440.0).ln() / 2.0
   expect fitted.worst_error.is_near(gap, 1e-4)
   expect fitted.typical_error.is_near(gap * (2.0 / 3.0).sqrt(), 1e-4)
 }

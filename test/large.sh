@@ -1,0 +1,23 @@
+#!/bin/sh
+# Runs the built program, $PROGRAM, on many samples and on a plan of many rounds.
+set -eu
+header=throttle_percent,bandwidth_mbps,dirty_pages_per_sec
+
+# These lie within 5% of a line, whose plan takes 9 rounds.
+awk -v header=$header 'BEGIN {
+  print header
+  for (i = 0; i < 20000; i++) {
+    throttle = i % 100
+    noise = 0.95 + (i * 37 % 101) / 1000
+    print throttle "," 5000 + i "," int(4000 * (100 - throttle) * noise)
+  }
+}' > many.csv
+"$PROGRAM" many.csv --memory 16GiB --bandwidth 10000 --downtime 300ms > out
+grep -qx 'Reachable in 9 rounds.' out
+
+# The link is only a millionth faster than the dirtying, so each round gains a little.
+printf '%s\n0,32768,999999\n99,32768,999999\n' $header > slow.csv
+code=0
+"$PROGRAM" slow.csv --memory 1TiB --bandwidth 32768 --downtime 1ms --max-rounds 1000000 > out || code=$?
+test $code = 1
+test "$(grep -c ' 999,999 .* ms$' out)" = 1000000

@@ -3,6 +3,7 @@
 ## Open questions about the spec
 - **What does the first round's throttle rise from?** The spec limits a rise over "the previous one". We take the machine to start unthrottled, so the first round is at most one step. If it were free, the step would never limit anything.
 - **Is there a round if all of the memory already fits the budget?** A plan "ends with the first round" that fits, so it always has at least one, though pausing at once would be quicker.
+- **Should a hard throttle count against a plan?** The spec says that it hurts the workload, but asks only for the shortest time. So a plan goes as far as 99% for any predicted gain.
 - **Which plan is "closest"?** We take the one that leaves the fewest pages, and so has the shortest pause. Of those, it's the quickest.
 
 ## Rules that must always hold
@@ -12,3 +13,14 @@
 4. A plan ends with the first round whose remaining pages fit my downtime budget, and one that I'm told is reachable never pauses for longer than that.
 5. No plan within my limits is predicted to finish sooner.
 6. I'm told "unreachable" only if no plan within my limits gets there, and then none comes closer than the one that I'm shown.
+
+## Other rules
+- A round leaves its dirty rate times its length, rounded up to a whole page, and never more than the whole memory. So a budget that's too short for one page is unreachable unless nothing is dirtied.
+- The pause is just the time to send the pages that are left. Nothing is allowed for device state or protocol overhead.
+- Memory that isn't a whole number of pages is rounded up, and printed times are rounded up to a microsecond.
+- A sample's throttle may be any number from 0 to 100. Columns are found by name, and others are ignored.
+- The fit's errors are relative to each sample's rate, but a rate under about 1% of the highest counts for less. A typical error above 10% is a poor fit.
+- A slope or a curve that can't be told from the samples' noise is left out of the model. If throttling has no clear effect, the plan doesn't throttle.
+- With samples at only one bandwidth, the dirty rate is taken to be the same at any other.
+- Samples that rise with throttle and then fall get the nearest curve that has a single valley.
+- A predicted dirty rate of 2⁶³ bits per second or more is refused as bad input.

@@ -1,6 +1,4 @@
-import arrays
-
-fn rates_by(rate_at: fn(Int) -> DirtyRate) -> Rates { arrays.filled_by(rate_at) }
+import ./helpers { rates_by }
 
 test "a valley is kept as it is" {
   bottom = each(0, 1, 60, 99)

@@ -9,7 +9,6 @@
 //
 // Only the powers of b may be negative. So `writes` is convex in t, and the rate, which rises with
 // it, has a single valley. The planner relies on that, so a new term has to keep it.
-import arrays
 import extra/dual { Dual, Elementary }
 import ./forecast { Forecast, Rates }
 import ./migration { Migration, Throttle, bits_per_byte, max_throttle }
@@ -78,7 +77,9 @@ pub fn Model.dirty_rate(self, percent: F64, megabits: F64) -> F64 {
 
 // Returns whether a little more throttle would lower the dirty rate.
 fn Model.is_falling(self, throttle: Throttle, megabits: F64) -> Bool {
-  constants = arrays.map(@coefficients.values, value => Dual<F64, 1>(value))
+  var constants = [Dual<F64, 1>(0.0); term_count]
+  for i, value in @coefficients.values { constants[i].v = value }
+
   log_bandwidth = @units.log_bandwidth(megabits)
   dual.derivative(percent => relative_rate(constants, percent, log_bandwidth), F64(throttle)) < 0.0
 }

@@ -1,4 +1,5 @@
-import arrays
+import ./forecast { Rates }
+import ./helpers { rates_by }
 
 // This link carries 1,000 pages a second, so a page takes a millisecond.
 const page_bits = 4096 * 8
@@ -14,7 +15,7 @@ const small = Migration {
 
 // Builds a forecast from rates in pages per second.
 fn valley(bottom: Throttle, rate_at: fn(Int) -> Int) -> Forecast {
-  Forecast(arrays.filled_by(throttle => rate_at(throttle) * page_bits), bottom)
+  Forecast(rates_by(throttle => rate_at(throttle) * page_bits), bottom)
 }
 
 // The machine dirties `unthrottled` pages a second, less the share that its throttle withholds.
@@ -76,7 +77,7 @@ data Outcome { excess: Int, total: Int }
 Outcome is Ordered
 
 // A world that's small enough to try every plan in. Its rates are in pages per second.
-data World { pages: Int, budget: Int, step: Int, rates: [Int; 100] }
+data World { pages: Int, budget: Int, step: Int, rates: Rates }
 
 fn World.best_outcome(self, throttle_before: Int, sent: Int, rounds: Int) -> Outcome {
   var outcomes = List<Outcome>()
@@ -108,8 +109,7 @@ test "no plan is better, of all that the limits allow" (
   lowest: u8,
   slope: u8,
 ) {
-  rates: [Int; 100] =
-    arrays.filled_by(throttle => Int(lowest) * 5 + (throttle - bottom).abs() * slope / 4)
+  rates = rates_by(throttle => Int(lowest) * 5 + (throttle - bottom).abs() * slope / 4)
   world = World { pages: Int(pages) + 1, budget, step: limits.step, rates }
   migration = Migration {
     ..small,

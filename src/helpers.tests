@@ -1,0 +1,8 @@
+import ./forecast { Rates, throttle_count }
+import ./migration { DirtyRate }
+
+pub fn rates_by(rate_at: fn(Int) -> DirtyRate) -> Rates {
+  var rates: Rates = [0; throttle_count]
+  for throttle in 0..throttle_count { rates[throttle] = rate_at(throttle) }
+  rates
+}

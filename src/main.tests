@@ -84,6 +84,129 @@ test "memory is counted in pages of the given size, rounded up" with scenarios {
   })
 }
 
+test "a few steadily falling samples aren't called hopeless" with scenarios {
+  rows = "0,10000,863000\n20,10000,728000\n40,10000,564000\n"
+  options = "--memory 16GiB --bandwidth 10000 --downtime 300ms"
+  with_tool(() => {
+    result = run_command("- {options}", input: header + rows)
+    expect result.exit_code == 0 and result.stdout.starts_with("Reachable in 13 rounds.")
+  })
+}
+
+test "three samples near a line get that line's plan" with scenarios {
+  rows = "0,32.768,2830\n20,32.768,2385\n40,32.768,1850\n"
+  expected = """
+    Reachable in 12 rounds.
+
+    round  throttle  dirty pages/s  pages sent  pages left          time  pause if last
+        1       10%          2,603       8,192       8,192  8,192.000 ms   8,192.000 ms
+        2       20%          2,355       8,192       8,192  8,192.000 ms   8,192.000 ms
+        3       30%          2,107       8,192       8,192  8,192.000 ms   8,192.000 ms
+        4       40%          1,859       8,192       8,192  8,192.000 ms   8,192.000 ms
+        5       50%          1,611       8,192       8,192  8,192.000 ms   8,192.000 ms
+        6       60%          1,363       8,192       8,192  8,192.000 ms   8,192.000 ms
+        7       70%          1,115       8,192       8,192  8,192.000 ms   8,192.000 ms
+        8       80%            867       8,192       7,103  8,192.000 ms   7,103.000 ms
+        9       90%            619       7,103       4,397  7,103.000 ms   4,397.000 ms
+       10       99%            396       4,397       1,740  4,397.000 ms   1,740.000 ms
+       11       99%            396       1,740         689  1,740.000 ms     689.000 ms
+       12       99%            396         689         273    689.000 ms     273.000 ms
+
+    Final pause: 273.000 ms, for a budget of 300.000 ms
+    Total time:  79,738.000 ms, with the pause
+    Link speed:  1,000 pages/s
+    Fit error:   0.9% typical, 1.2% at worst
+    Warning: this extrapolates from samples at 0 to 40% throttle.
+
+    """
+  with_tool(() => {
+    expect run_command("- {job} --downtime 300ms", input: header + rows)
+      == CommandResult { stdout: expected }
+  })
+}
+
+test "a line that would go below zero ends at zero instead" with scenarios {
+  rows = "0,32.768,3040\n20,32.768,2350\n40,32.768,1635\n60,32.768,1205\n"
+  expected = """
+    Reachable in 5 rounds.
+
+    round  throttle  dirty pages/s  pages sent  pages left          time  pause if last
+        1       20%          2,341       8,192       8,192  8,192.000 ms   8,192.000 ms
+        2       40%          1,756       8,192       8,192  8,192.000 ms   8,192.000 ms
+        3       60%          1,170       8,192       8,192  8,192.000 ms   8,192.000 ms
+        4       80%            585       8,192       4,795  8,192.000 ms   4,795.000 ms
+        5       99%             29       4,795         141  4,795.000 ms     141.000 ms
+
+    Final pause: 141.000 ms, for a budget of 300.000 ms
+    Total time:  37,704.000 ms, with the pause
+    Link speed:  1,000 pages/s
+    Fit error:   4.2% typical, 7.0% at worst
+    Warning: this extrapolates from samples at 0 to 60% throttle.
+
+    """
+  with_tool(() => {
+    expect run_command("- {job} --downtime 300ms --max-step 20", input: header + rows)
+      == CommandResult { stdout: expected }
+  })
+}
+
+test "a few samples that dip at the end don't promise a steep fall" with scenarios {
+  rows = "0,32.768,1970\n20,32.768,1930\n40,32.768,1567\n"
+  expected = """
+    Unreachable: no plan fits the budget within 6 rounds, with a step of 20.
+    The closest plan has 6 rounds.
+
+    round  throttle  dirty pages/s  pages sent  pages left          time  pause if last
+        1       20%          1,821       8,192       8,192  8,192.000 ms   8,192.000 ms
+        2       40%          1,608       8,192       8,192  8,192.000 ms   8,192.000 ms
+        3       60%          1,394       8,192       8,192  8,192.000 ms   8,192.000 ms
+        4       80%          1,181       8,192       8,192  8,192.000 ms   8,192.000 ms
+        5       99%            978       8,192       8,012  8,192.000 ms   8,012.000 ms
+        6       99%            978       8,012       7,836  8,012.000 ms   7,836.000 ms
+
+    Final pause: 7,836.000 ms, for a budget of 300.000 ms
+    Total time:  56,808.000 ms, with the pause
+    Link speed:  1,000 pages/s
+    Fit error:   4.1% typical, 5.7% at worst
+    Warning: this extrapolates from samples at 0 to 40% throttle.
+
+    """
+  with_tool(() => {
+    expect run_command(
+      "- {job} --downtime 300ms --max-step 20 --max-rounds 6",
+      input: header + rows,
+    ) == CommandResult { exit_code: 1, stdout: expected }
+  })
+}
+
+test "a few samples at two bandwidths get a line times a power of the bandwidth" with scenarios {
+  rows =
+    "0,32.768,2900\n25,32.768,2150\n50,32.768,1560\n0,65.536,3560\n25,65.536,2610\n50,65.536,1900\n"
+  expected = """
+    Reachable in 7 rounds.
+
+    round  throttle  dirty pages/s  pages sent  pages left          time  pause if last
+        1       20%          2,334       8,192       8,192  8,192.000 ms   8,192.000 ms
+        2       40%          1,807       8,192       8,192  8,192.000 ms   8,192.000 ms
+        3       60%          1,281       8,192       8,192  8,192.000 ms   8,192.000 ms
+        4       80%            755       8,192       6,183  8,192.000 ms   6,183.000 ms
+        5       99%            255       6,183       1,575  6,183.000 ms   1,575.000 ms
+        6       99%            255       1,575         402  1,575.000 ms     402.000 ms
+        7       99%            255         402         103    402.000 ms     103.000 ms
+
+    Final pause: 103.000 ms, for a budget of 300.000 ms
+    Total time:  41,031.000 ms, with the pause
+    Link speed:  1,000 pages/s
+    Fit error:   1.9% typical, 2.8% at worst
+    Warning: this extrapolates from samples at 0 to 50% throttle.
+
+    """
+  with_tool(() => {
+    expect run_command("- {job} --downtime 300ms --max-step 20", input: header + rows)
+      == CommandResult { stdout: expected }
+  })
+}
+
 fn warnings_for(options: Str, rows: Str) -> List<Text> {
   printed = run_command("- {job} {options}", input: "{header}{rows}").stdout
   printed.lines().filter_map(text => text.strip_prefix("Warning: ").map(rest => "{rest}"))

@@ -70,6 +70,99 @@ test "noise on a straight line doesn't bend it" {
   expect fitted.model.coefficients.values[2..].all(value => value == 0.0)
 }
 
+// Returns the lowest value of a function that has one valley, by golden-section search.
+fn least(from: F64, to: F64, value_at: fn(F64) -> F64) -> F64 {
+  ratio = (5.0.sqrt() - 1.0) / 2.0
+  var near = from, far = to, best = from + (to - from) * ratio
+  var lowest = value_at(best)
+  for _ in 0..30 {
+    trial = near + (best - near) * ratio
+    value = value_at(trial)
+    if value < lowest {
+      far = best
+      best = trial
+      lowest = value
+    } else {
+      near = far
+      far = trial
+    }
+  }
+
+  lowest
+}
+
+// A slow model of the rule for a few samples. Returns the typical error of the best line that never
+// rises and isn't below zero at 100%, when it's multiplied by this power of the bandwidth.
+fn best_line_error(measured: Samples, link: F64) -> F64 {
+  highest = measured.map(sample => sample.dirty_rate).max() else panic("there are samples")
+  quiet = highest / 100.0
+  least(0.0, 4.0 * highest, at_100 => least(0.0, 8.0 * highest, fall => {
+    squares = measured.sum(sample => {
+      line = at_100 + fall * (1.0 - sample.throttle / 100.0)
+      rate = line * (sample.bandwidth / 10_000.0).pow(link)
+      ((rate + quiet) / (sample.dirty_rate + quiet)).ln().powi(2)
+    })
+
+    (squares / F64(measured.size)).sqrt()
+  }))
+}
+
+// Returns 2 to 11 samples in no order, from a machine that may be flat, straight or curved, with up
+// to 8% noise.
+fn draw_few_samples(seed: u64, bandwidths: [F64]) -> Samples {
+  var rng = random.new(seed)
+  hardest = [20.0, 40.0, 60.0, 100.0][rng.below(4)]
+  idle = [0.0, 0.2, 1.0, 100.0][rng.below(4)]
+  bend = [1.0, 1.0, 0.7, 1.5][rng.below(4)]
+  link = rng.float() - 0.5
+  noise = 0.08 * rng.float()
+  List.filled_by(2 + rng.below(10), i => {
+    throttle = hardest * if i < 2 { F64(1 - i) } else { rng.float() }
+    bandwidth = bandwidths[rng.below(bandwidths.size)]
+    rate = (idle + (1.0 - throttle / 100.0).pow(bend)) * (bandwidth / 10_000.0).pow(link)
+    Sample {
+      throttle,
+      bandwidth,
+      dirty_rate: 9e5 * rate * (1.0 + noise * (2.0 * rng.float() - 1.0)),
+    }
+  })
+}
+
+// Expects a model that's straight at every throttle, and fits as well as the best line. It may be
+// flat instead, but not if the slope removes most of the error.
+fn expect_line(fitted: Fit, line_error: F64) {
+  at_0 = fitted.model.dirty_rate(0.0, 10_000.0)
+  at_100 = fitted.model.dirty_rate(100.0, 10_000.0)
+  expect at_0 >= at_100 >= 0.0
+  for percent in 1..100 {
+    on_line = at_0 + (at_100 - at_0) * F64(percent) / 100.0
+    expect fitted.model.dirty_rate(F64(percent), 10_000.0).is_near(on_line, at_0 * 1e-9)
+  }
+
+  expect fitted.typical_error
+    <= if at_0 > at_100 { line_error + 1e-6 } else { 2.1 * (line_error + 0.001) }
+}
+
+test "under twelve samples, the best line is the model whenever it's within 5%" (seed: u64) {
+  bandwidths =
+    each<List<F64>>([10_000.0], [9_900.0, 10_000.0, 10_100.0], [2_500.0, 10_000.0, 25_000.0])
+  measured = draw_few_samples(seed, bandwidths)
+  line_error = best_line_error(measured, 0.0)
+  if line_error <= 0.05 {
+    fitted = fit(measured)
+    expect_line(fitted, line_error)
+    expect fitted.model.dirty_rate(50.0, 1_000.0) == fitted.model.dirty_rate(50.0, 100_000.0)
+  }
+}
+
+test "failing that, so is the best line times a power of the bandwidth" (seed: u64) {
+  measured = draw_few_samples(seed, [2_500.0, 10_000.0, 25_000.0])
+  if best_line_error(measured, 0.0) > 0.05 {
+    scaled_error = least(-1.0, 1.0, link => best_line_error(measured, link))
+    if scaled_error <= 0.05 { expect_line(fit(measured), scaled_error) }
+  }
+}
+
 test "two samples give the line through them, at any bandwidth" {
   fitted = fit([
     Sample { throttle: 0.0, bandwidth: 1000.0, dirty_rate: 900.0 },

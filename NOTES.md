@@ -5,6 +5,7 @@
 - **Is there a round if all of the memory already fits the budget?** A plan "ends with the first round" that fits, so it always has at least one, though pausing at once would be quicker.
 - **Should a hard throttle count against a plan?** The spec says that it hurts the workload, but asks only for the shortest time. So a plan goes as far as 99% for any predicted gain.
 - **Which plan is "closest"?** We take the one that leaves the fewest pages, and so has the shortest pause. Of those, it's the quickest.
+- **May a power of the bandwidth replace the slope of a few samples' line that's already within 5%?** We take it that it may not: that line is only compared with a constant rate. Otherwise a 1% wobble in the bandwidth could explain away a steady fall, and give a false "Unreachable". The price is that a small real effect of the bandwidth is missed, or taken for a slope if the harder throttles were sampled at other bandwidths.
 
 ## Rules that must always hold
 1. Every throttle is a whole percent from 0 to 99.
@@ -13,6 +14,7 @@
 4. A plan ends with the first round whose remaining pages fit my downtime budget, and one that I'm told is reachable never pauses for longer than that.
 5. No plan within my limits is predicted to finish sooner.
 6. I'm told "unreachable" only if no plan within my limits gets there, and then none comes closer than the one that I'm shown.
+7. When I have fewer than twelve samples and a straight line fits them within 5%, I'm never given a plan that rests on a curve.
 
 ## Other rules
 - A round leaves its dirty rate times its length, rounded up to a whole page, and never more than the whole memory. So a budget that's too short for one page is unreachable unless nothing is dirtied.
@@ -21,6 +23,7 @@
 - A sample's throttle may be any number from 0 to 100. Columns are found by name, and others are ignored.
 - The fit's errors are relative to each sample's rate, but a rate under about 1% of the highest counts for less. A typical error above 10% is a poor fit.
 - A slope or a curve that can't be told from the samples' noise is left out of the model. If throttling has no clear effect, the plan doesn't throttle.
+- The 5% for a few samples' line applies before rounding, so a line that's 5.04% off misses it. If its slope is then left out, the error that's printed is the flat model's, which may be above 5%.
 - With samples at only one bandwidth, the dirty rate is taken to be the same at any other.
 - Samples that rise with throttle and then fall get the nearest curve that has a single valley.
 - A predicted dirty rate of 2⁶³ bits per second or more is refused as bad input.

@@ -36,6 +36,14 @@ It exits with 0 if the budget is reachable, 1 if it's unreachable (and shows the
 ## How it works
 The model (src/model.stet) is a smooth curve with a single valley: the dirty rate may fall with throttle, rise, or fall and then rise. The fit (src/fit.stet) gives it only the terms that the samples call for. The planner (src/plan.stet) climbs to the bottom of the valley as fast as the step allows, and stays there.
 
+A few samples can't settle what's noise and what's a curve, so with **fewer than twelve** the fit goes by this rule:
+1. It takes the straight line in throttle that has the lowest typical error, of those that never rise and aren't below zero at 100%. If that error is 5% or less, the line is the model, between the samples and beyond them.
+2. If not, and the samples have several bandwidths, it takes the best such line multiplied by a power of the bandwidth. If that's within 5%, it's the model.
+3. In either case, a slope that can't be told from noise is left out, and the plan then doesn't throttle.
+4. If neither is within 5%, the samples are fitted as twelve or more would be, so a clear curve or valley is still followed.
+
+So a gentle real curve is missed with so few samples. And beyond the samples, any model is a guess.
+
 ## What's proved, and what's only tested
 Given the predicted dirty rate of each throttle, these are **proved** of every plan:
 - Every throttle is a whole percent from 0 to 99, and rises by no more than the step.
@@ -46,4 +54,4 @@ Given the predicted dirty rate of each throttle, these are **proved** of every p
 - If none does, no plan leaves fewer pages than this one, or as few in less time.
 - It never throttles harder than the gentlest throttle that has the lowest dirty rate.
 
-The predicted rates themselves are **only tested**: the fit against made-up machines with and without noise, and the model's single valley on generated coefficients. So are reading the samples and options, the printed report and its warnings. Nothing here has been compared with a real migration.
+The predicted rates themselves are **only tested**: the fit against made-up machines with and without noise, the rule for a few samples against a slow search for their best line, and the model's single valley on generated coefficients. So are reading the samples and options, the printed report and its warnings. Nothing here has been compared with a real migration.

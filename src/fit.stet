@@ -1,7 +1,8 @@
 // Fits the model to the samples, by Levenberg-Marquardt least squares.
 //
 // The fit starts as a straight line in the throttle, and only gains a term that the samples clearly
-// call for. A term that just followed their noise would mislead beyond the sampled throttles.
+// call for. A term that just followed their noise would mislead beyond the sampled throttles. A few
+// samples can't tell a curve from noise at all, so they keep any line that's close to them.
 import extra/dual { Dual, Elementary }
 import ./model { Coefficients, Model, Term, Units, relative_rate, term_count }
 import ./samples { Samples }
@@ -12,6 +13,10 @@ const quiet_rate = 0.01
 
 // No term is added to explain a relative error that's smaller than this.
 const negligible_error = 0.001
+
+// With fewer samples than this, a line whose typical error is within the tolerance is the model.
+const enough_samples = 12
+const line_tolerance = 0.05
 
 const max_steps = 200
 const least_gain = 1e-9  // A step that removes less than this share of the misfit is the last.
@@ -31,6 +36,8 @@ fn Point.error<T: Elementary>(self, coefficients: [T; term_count]) -> T {
 
 // Only the coefficients of `terms` may be other than 0. The misfit is the mean squared error.
 data Candidate { terms: List<Term>, coefficients: Coefficients, misfit: F64 }
+
+fn Candidate.typical_error(self) -> F64 { @misfit.sqrt() }
 
 fn misfit(points: [Point], coefficients: Coefficients) -> F64 {
   points.sum(point => point.error(coefficients.values).powi(2)) / F64(points.size)
@@ -148,32 +155,55 @@ fn first_guess(terms: [Term]) -> Coefficients {
   guess
 }
 
+fn fit_terms(points: [Point], take terms: List<Term>) -> Candidate {
+  refine(points, terms, first_guess(terms))
+}
+
+const line_terms: List<Term> = [:baseline, :guest]
+const flat_shapes: List<List<Term>> = [[:baseline], [:baseline, :link]]
+
+// Noise always tilts a line a little, and the planner would throttle hard for the slightest fall.
+// So this returns one of the flat `shapes` instead, if it scores better.
+fn Candidate.or_flat(self, points: [Point], shapes: [List<Term>]) -> Candidate {
+  var best = self
+  for terms in shapes {
+    flat = fit_terms(points, terms)
+    if flat.score(points.size) < best.score(points.size) { best = flat }
+  }
+
+  best
+}
+
+// Returns the best line in the throttle, or else the best one times a power of the bandwidth, or
+// none if neither is within the tolerance.
+fn close_line(points: [Point]) -> Candidate? {
+  // This line's flat rival has no power of the bandwidth, which could follow noise as a curve does.
+  line = fit_terms(points, line_terms)
+  if line.typical_error() <= line_tolerance { return line.or_flat(points, [[:baseline]]) }
+  if points.all(point => point.log_bandwidth == points[0].log_bandwidth) { return none }
+
+  scaled = fit_terms(points, line_terms + [:link])
+  if scaled.typical_error() <= line_tolerance { scaled.or_flat(points, flat_shapes) } else { none }
+}
+
 // Adds the most helpful term until all are in, since one may only pay off along with a later one,
 // and returns the candidate that scored best on the way.
 fn choose_terms(points: [Point]) -> Candidate {
-  line: List<Term> = [:baseline, :guest]
-  var latest = refine(points, line, first_guess(line)), best = latest
+  var latest = fit_terms(points, line_terms), best = latest
   while latest.misfit > negligible_error.powi(2) {
     unused = Term.all.filter(term => not latest.terms.has(term))
     var trials = List<Candidate>()
     for term in unused {
       terms = latest.terms + [term]
       trials.push(refine(points, terms, latest.coefficients))
-      trials.push(refine(points, terms, first_guess(terms)))  // In case that's a local minimum.
+      trials.push(fit_terms(points, terms))  // In case that's a local minimum.
     }
 
     latest = trials.min_by(trial => trial.misfit) else break
     if latest.score(points.size) < best.score(points.size) { best = latest }
   }
 
-  // Noise always tilts a line a little, and the planner would throttle hard for the slightest fall.
-  flat_shapes: List<List<Term>> = [[:baseline], [:baseline, :link]]
-  for terms in flat_shapes {
-    flat = refine(points, terms, first_guess(terms))
-    if flat.score(points.size) < best.score(points.size) { best = flat }
-  }
-
-  best
+  best.or_flat(points, flat_shapes)
 }
 
 fn units_for(measured: Samples) -> Units {
@@ -192,11 +222,12 @@ pub fn fit(measured: Samples) -> Fit {
     log_rate: (sample.dirty_rate / units.dirty_rate + quiet_rate).ln(),
   })
 
-  best = choose_terms(points)
+  line = if points.size < enough_samples { close_line(points) } else { none }
+  best = line else choose_terms(points)
   errors = points.map(point => point.error(best.coefficients.values).abs())
   Fit {
     model: Model { coefficients: best.coefficients, units },
-    typical_error: best.misfit.sqrt(),
+    typical_error: best.typical_error(),
     worst_error: errors.max() else panic("there are samples"),
   }
 }

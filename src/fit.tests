@@ -163,6 +163,56 @@ test "failing that, so is the best line times a power of the bandwidth" (seed: u
   }
 }
 
+fn at_one_bandwidth(throttles: [F64], rate_at: fn(F64) -> F64) -> Samples {
+  throttles.map(throttle => Sample { throttle, bandwidth: 10_000.0, dirty_rate: rate_at(throttle) })
+}
+
+test "a gentle curve is followed from twelve samples, and not from eleven" {
+  count = each(11, 12)
+  throttles = List.filled_by(count, i => 4.0 * F64(i))
+  fitted = fit(at_one_bandwidth(throttles, percent => 10_000.0 + (100.0 - percent).powi(2)))
+  expect (fitted.worst_error < 0.001) == (count == 12)
+}
+
+// The first dip leaves the best line 4.9% off, and the second 5.1%.
+test "a few samples get a curve only once their line misses 5%" {
+  (dip, is_line) = each((70.5, true), (73.0, false))
+  measured = at_one_bandwidth([0.0, 40.0, 80.0], percent => {
+    1000.0 - 8.0 * percent - if percent == 40.0 { dip } else { 0.0 }
+  })
+
+  line_error = best_line_error(measured, 0.0)
+  expect line_error.is_near(if is_line { 0.049 } else { 0.051 }, 0.0005)
+  expect fit(measured).typical_error.is_near(if is_line { line_error } else { 0.0 }, 0.001)
+}
+
+test "a slope that's only noise is left out of a few samples' line" {
+  link = each(0.0, 0.5)
+  readings = [(0.0, 1.01), (20.0, 0.98), (40.0, 1.02), (60.0, 0.98)]
+  model = fit([5_000.0, 20_000.0].flat_map(bandwidth => readings.map(((throttle, noise)) => Sample {
+    throttle,
+    bandwidth,
+    dirty_rate: noise * bandwidth.pow(link),
+  }))).model
+
+  expect model.dirty_rate(99.0, 5_000.0) == model.dirty_rate(0.0, 5_000.0)
+  expect (model.dirty_rate(0.0, 20_000.0) / model.dirty_rate(0.0, 5_000.0)).is_near(
+    4.0.pow(link),
+    0.01,
+  )
+}
+
+// A flat rate times the 40th power of the bandwidth would fit these better than their line does.
+test "a wobble in the bandwidth doesn't explain away a close line's slope" {
+  model = fit([
+    Sample { throttle: 0.0, bandwidth: 10_000.0, dirty_rate: 863_000.0 },
+    Sample { throttle: 20.0, bandwidth: 9_958.0, dirty_rate: 728_000.0 },
+    Sample { throttle: 40.0, bandwidth: 9_894.0, dirty_rate: 564_000.0 },
+  ]).model
+
+  expect model.dirty_rate(99.0, 10_000.0).is_near(120_000.0, 5_000.0)
+}
+
 test "two samples give the line through them, at any bandwidth" {
   fitted = fit([
     Sample { throttle: 0.0, bandwidth: 1000.0, dirty_rate: 900.0 },

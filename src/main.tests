@@ -222,6 +222,80 @@ test "a throttle beyond the samples earns a warning if the verdict relies on it"
   })
 }
 
+test "samples that look flat as far as 40% are unreachable with a warning" with scenarios {
+  rows = "0,32.768,1970\n20,32.768,1985\n40,32.768,1960\n"
+  expected = """
+    Unreachable: at every throttle, memory is dirtied at least as fast as the link copies it.
+    The closest plan has 1 round.
+
+    round  throttle  dirty pages/s  pages sent  pages left          time  pause if last
+        1        0%          1,972       8,192       8,192  8,192.000 ms   8,192.000 ms
+
+    Final pause: 8,192.000 ms, for a budget of 300.000 ms
+    Total time:  16,384.000 ms, with the pause
+    Link speed:  1,000 pages/s
+    Fit error:   0.5% typical, 0.7% at worst
+    Warning: this extrapolates from samples at 0 to 40% throttle.
+
+    """
+  with_tool(() => {
+    expect run_command("- {job} --downtime 300ms", input: header + rows)
+      == CommandResult { exit_code: 1, stdout: expected }
+  })
+}
+
+test "a valley in a few samples is followed, with a warning of the throttles beyond them"
+    with scenarios {
+  rows = "0,32.768,2200\n20,32.768,1560\n40,32.768,1240\n50,32.768,1200\n80,32.768,1560\n"
+  expected = """
+    Unreachable: at every throttle, memory is dirtied at least as fast as the link copies it.
+    The closest plan has 1 round.
+
+    round  throttle  dirty pages/s  pages sent  pages left          time  pause if last
+        1       50%          1,200       8,192       8,192  8,192.000 ms   8,192.000 ms
+
+    Final pause: 8,192.000 ms, for a budget of 300.000 ms
+    Total time:  16,384.000 ms, with the pause
+    Link speed:  1,000 pages/s
+    Fit error:   0.0% typical, 0.0% at worst
+    Warning: this extrapolates from samples at 0 to 80% throttle.
+
+    """
+  with_tool(() => {
+    expect run_command("- {job} --downtime 300ms --max-step 50", input: header + rows)
+      == CommandResult { exit_code: 1, stdout: expected }
+  })
+}
+
+test "samples that are flat as far as 99% are unreachable with no warning" with scenarios {
+  rows = "0,32.768,1970\n50,32.768,1985\n99,32.768,1960\n"
+  expected = """
+    Unreachable: at every throttle, memory is dirtied at least as fast as the link copies it.
+    The closest plan has 1 round.
+
+    round  throttle  dirty pages/s  pages sent  pages left          time  pause if last
+        1        0%          1,972       8,192       8,192  8,192.000 ms   8,192.000 ms
+
+    Final pause: 8,192.000 ms, for a budget of 300.000 ms
+    Total time:  16,384.000 ms, with the pause
+    Link speed:  1,000 pages/s
+    Fit error:   0.5% typical, 0.7% at worst
+
+    """
+  with_tool(() => {
+    expect run_command("- {job} --downtime 300ms", input: header + rows)
+      == CommandResult { exit_code: 1, stdout: expected }
+  })
+}
+
+test "a guest with idle time isn't called hopeless without a warning" with scenarios {
+  rows = "0,10000,600000\n20,10000,605000\n40,10000,598000\n"
+  with_tool(() => {
+    expect warnings_for("--memory 16GiB --bandwidth 10000 --downtime 300ms", rows)
+      == ["this extrapolates from samples at 0 to 40% throttle."]
+  })
+}
+
 test "a bandwidth beyond the samples earns a warning" with scenarios {
   with_tool(() => {
     expect warnings_for("", "0,20,900\n99,20,9\n0,40,900\n") == []

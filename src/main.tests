@@ -296,6 +296,33 @@ test "a guest with idle time isn't called hopeless without a warning" with scena
   })
 }
 
+type Trend = flat | falling | rising | valley
+
+fn Trend.dirty_rate(self, percent: F64) -> F64 {
+  match self {
+    :flat => 2000.0
+    :falling => 2000.0 - 19.0 * percent
+    :rising => 2000.0 + 20.0 * percent
+    :valley => 1200.0 + (percent - 30.0).powi(2)
+  }
+}
+
+// One round is too few for any of these machines. Its throttle is sampled if the samples start
+// at 0.
+test "whatever the model, \"unreachable\" warns once of throttles left unsampled" with scenarios {
+  trend = each(Trend.all)
+  lowest = each(0.0, 15.0)
+  highest = each(40.0, 98.0, 98.5, 99.0, 100.0)
+  rows =
+    [highest, lowest, 20.0, 30.0].map(percent => "{percent},32.768,{trend.dirty_rate(percent)}\n")
+  warning = "Warning: this extrapolates from samples at {lowest} to {highest}% throttle.\n"
+  with_tool(() => {
+    result = run_command("- {job} --max-rounds 1", input: header + rows.join(""))
+    expect result.exit_code == 1
+    expect result.stdout.count(warning) == if lowest > 0.0 or highest < 99.0 { 1 } else { 0 }
+  })
+}
+
 test "a bandwidth beyond the samples earns a warning" with scenarios {
   with_tool(() => {
     expect warnings_for("", "0,20,900\n99,20,9\n0,40,900\n") == []

@@ -75,6 +75,11 @@ pub fn warnings(
   predicted: Forecast,
   chosen: Plan,
 ) -> Text {
+  // "Unreachable" always comes with the warning about throttles, unless the samples reach 99%.
+  claim if not chosen.is_reachable and measured.all(sample => sample.throttle < 99.0) {
+    result.contains("% throttle.\n")
+  }
+
   var text = ""
   if fitted.typical_error > poor_fit { text.add("Warning: the model fits the samples poorly.\n") }
 

@@ -15,6 +15,7 @@
 5. No plan within my limits is predicted to finish sooner.
 6. I'm told "unreachable" only if no plan within my limits gets there, and then none comes closer than the one that I'm shown.
 7. When I have fewer than twelve samples and a straight line fits them within 5%, I'm never given a plan that rests on a curve.
+8. I'm never told "unreachable" without a warning, unless I sampled up to 99% throttle.
 
 ## Other rules
 - A round leaves its dirty rate times its length, rounded up to a whole page, and never more than the whole memory. So a budget that's too short for one page is unreachable unless nothing is dirtied.

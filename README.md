@@ -20,7 +20,7 @@ Build it with `stet build`, which writes tmp/main. Then, with the made-up sample
     Link speed:  305,176 pages/s
     Fit error:   1.5% typical, 2.8% at worst
 
-The samples are a CSV file, or `-` for standard input, with the columns `throttle_percent`, `bandwidth_mbps` and `dirty_pages_per_sec`. They need at least two different throttles. Sample up to the highest throttle that you can, since the plan will use it if it helps. A warning follows a plan that goes beyond the sampled throttles or bandwidths, or whose model fits poorly.
+The samples are a CSV file, or `-` for standard input, with the columns `throttle_percent`, `bandwidth_mbps` and `dirty_pages_per_sec`. They need at least two different throttles. Sample up to the highest throttle that you can, since the plan will use it if it helps. A warning follows a plan that goes beyond the sampled throttles or bandwidths, or whose model fits poorly. "Unreachable" is a verdict on every throttle, so it's also followed by a warning whenever the samples stop short of 99%.
 
 | Option | Meaning | Default |
 |-|-|-|
@@ -54,4 +54,6 @@ Given the predicted dirty rate of each throttle, these are **proved** of every p
 - If none does, no plan leaves fewer pages than this one, or as few in less time.
 - It never throttles harder than the gentlest throttle that has the lowest dirty rate.
 
-The predicted rates themselves are **only tested**: the fit against made-up machines with and without noise, the rule for a few samples against a slow search for their best line, and the model's single valley on generated coefficients. So are reading the samples and options, the printed report and its warnings. Nothing here has been compared with a real migration.
+It's also **proved** that an unreachable plan's warnings include the one about throttles, if no sample reaches 99%.
+
+The predicted rates themselves are **only tested**: the fit against made-up machines with and without noise, the rule for a few samples against a slow search for their best line, and the model's single valley on generated coefficients. So are reading the samples and options, the printed report, and all else about its warnings, such as their ranges and that they're printed. Nothing here has been compared with a real migration.

@@ -2,7 +2,7 @@
 import unicode
 import ./fit { Fit }
 import ./forecast { Forecast }
-import ./migration { DirtyRate, Migration, bits_per_byte }
+import ./migration { DirtyRate, Migration, bits_per_byte, max_throttle }
 import ./plan { Plan }
 import ./samples { Samples }
 
@@ -68,13 +68,7 @@ pub fn describe(migration: Migration, fitted: Fit, predicted: Forecast, chosen: 
 }
 
 // Returns a line for each reason to doubt the plan's predictions.
-pub fn warnings(
-  migration: Migration,
-  measured: Samples,
-  fitted: Fit,
-  predicted: Forecast,
-  chosen: Plan,
-) -> Text {
+pub fn warnings(migration: Migration, measured: Samples, fitted: Fit, chosen: Plan) -> Text {
   // "Unreachable" always comes with the warning about throttles, unless the samples reach 99%.
   claim if not chosen.is_reachable and measured.all(sample => sample.throttle < 99.0) {
     result.contains("% throttle.\n")
@@ -83,10 +77,10 @@ pub fn warnings(
   var text = ""
   if fitted.typical_error > poor_fit { text.add("Warning: the model fits the samples poorly.\n") }
 
-  // Calling the budget unreachable relies on the best throttle, even if the plan stops short of it.
+  // Calling the budget unreachable rules out every throttle, even if the plan stops short of them.
   throttles = samples.span(measured, sample => sample.throttle)
   is_sampled = chosen.rounds.all(round => throttles.covers(F64(round.throttle)))
-    and (chosen.is_reachable or throttles.covers(F64(predicted.best)))
+    and (chosen.is_reachable or throttles.high >= F64(max_throttle))
   if not is_sampled {
     text.add("Warning: this extrapolates from samples at {throttles}% throttle.\n")
   }

@@ -1,19 +1,15 @@
 # Notes
 
 ## Open questions about the spec
-- **What does the first round's throttle rise from?** The spec limits a rise over "the previous one". We take the machine to start unthrottled, so the first round is at most one step. If it were free, the step would never limit anything.
-- **Is there a round if all of the memory already fits the budget?** A plan "ends with the first round" that fits, so it always has at least one, though pausing at once would be quicker.
-- **Should a hard throttle count against a plan?** The spec says that it hurts the workload, but asks only for the shortest time. So a plan goes as far as 99% for any predicted gain.
-- **Which plan is "closest"?** We take the one that leaves the fewest pages, and so has the shortest pause. Of those, it's the quickest.
 - **May a power of the bandwidth replace the slope of a few samples' line that's already within 5%?** We take it that it may not: that line is only compared with a constant rate. Otherwise a 1% wobble in the bandwidth could explain away a steady fall, and give a false "Unreachable". The price is that a small real effect of the bandwidth is missed, or taken for a slope if the harder throttles were sampled at other bandwidths.
 
 ## Rules that must always hold
 1. Every throttle is a whole percent from 0 to 99.
-2. No round's throttle rises above the one before by more than the allowed step.
-3. A plan never has more rounds than my limit.
+2. No round's throttle rises above the one before by more than the allowed step. The first round rises from 0%.
+3. A plan has at least one round, even if all of the memory already fits the budget, and never has more than my limit.
 4. A plan ends with the first round whose remaining pages fit my downtime budget, and one that I'm told is reachable never pauses for longer than that.
-5. No plan within my limits is predicted to finish sooner.
-6. I'm told "unreachable" only if no plan within my limits gets there, and then none comes closer than the one that I'm shown.
+5. No plan within my limits is predicted to finish sooner. A hard throttle doesn't count against a plan, so it goes as far as 99% for any predicted gain.
+6. I'm told "unreachable" only if no plan within my limits gets there, and then none comes closer than the one that I'm shown. The closest plan leaves the fewest pages, and of those it's the quickest.
 7. When I have fewer than twelve samples and a straight line fits them within 5%, I'm never given a plan that rests on a curve.
 8. I'm never told "unreachable" without a warning, unless I sampled up to 99% throttle.
 

@@ -207,6 +207,180 @@ test "a few samples at two bandwidths get a line times a power of the bandwidth"
   })
 }
 
+test "measured bandwidths that differ by 1% don't wreck the plan" with scenarios {
+  measured = "0,9470,876000\n30,9430,477000\n60,9410,246000\n90,9410,164000\n"
+  typed = "0,9410,876000\n30,9410,477000\n60,9410,246000\n90,9410,164000\n"
+  command = "- --memory 16GiB --bandwidth 10000 --downtime 300ms"
+  with_tool(() => {
+    expected = run_command(command, input: header + typed).stdout
+    expect expected.starts_with("Reachable in 13 rounds.")
+    expect run_command(command, input: header + measured)
+      == CommandResult { stdout: expected.replace("at 9410 Mbit/s", "at 9410 to 9470 Mbit/s") }
+  })
+}
+
+test "four samples whose bandwidths wobble get the plan of one bandwidth" with scenarios {
+  rows = "0,30.8,2657\n30,30.8,1765\n60,30.7,1344\n90,30.9,422\n"
+  expected = """
+    Reachable in 6 rounds.
+
+    round  throttle  dirty pages/s  pages sent  pages left          time  pause if last
+        1       20%          2,184       8,192       8,192  8,192.000 ms   8,192.000 ms
+        2       40%          1,684       8,192       8,192  8,192.000 ms   8,192.000 ms
+        3       60%          1,183       8,192       8,192  8,192.000 ms   8,192.000 ms
+        4       80%            683       8,192       5,598  8,192.000 ms   5,598.000 ms
+        5       99%            208       5,598       1,165  5,598.000 ms   1,165.000 ms
+        6       99%            208       1,165         243  1,165.000 ms     243.000 ms
+
+    Final pause: 243.000 ms, for a budget of 300.000 ms
+    Total time:  39,774.000 ms, with the pause
+    Link speed:  1,000 pages/s
+    Fit error:   7.8% typical, 12.5% at worst
+    Warning: this extrapolates from samples at 0 to 90% throttle.
+    Warning: this extrapolates from samples at 30.7 to 30.9 Mbit/s.
+
+    """
+  with_tool(() => {
+    expect run_command("- {job} --downtime 300ms --max-step 20", input: header + rows)
+      == CommandResult { stdout: expected }
+  })
+}
+
+test "close bandwidths say nothing about a link that's much faster" with scenarios {
+  rows = "0,13.2,2244\n30,13.2,1458\n60,13.2,1163\n90,13,550\n"
+  expected = """
+    Reachable in 7 rounds.
+
+    round  throttle  dirty pages/s  pages sent  pages left          time  pause if last
+        1       25%          1,703       8,192       8,192  8,192.000 ms   8,192.000 ms
+        2       50%          1,262       8,192       8,192  8,192.000 ms   8,192.000 ms
+        3       75%            821       8,192       6,728  8,192.000 ms   6,728.000 ms
+        4       99%            398       6,728       2,678  6,728.000 ms   2,678.000 ms
+        5       99%            398       2,678       1,066  2,678.000 ms   1,066.000 ms
+        6       99%            398       1,066         425  1,066.000 ms     425.000 ms
+        7       99%            398         425         170    425.000 ms     170.000 ms
+
+    Final pause: 170.000 ms, for a budget of 300.000 ms
+    Total time:  35,643.000 ms, with the pause
+    Link speed:  1,000 pages/s
+    Fit error:   6.5% typical, 10.1% at worst
+    Warning: this extrapolates from samples at 0 to 90% throttle.
+    Warning: this extrapolates from samples at 13 to 13.2 Mbit/s.
+
+    """
+  with_tool(() => {
+    expect run_command("- {job} --downtime 300ms --max-step 25", input: header + rows)
+      == CommandResult { stdout: expected }
+  })
+}
+
+test "close bandwidths on both sides of the planned one change nothing, and earn no warning"
+    with scenarios {
+  rows = "0,32.7,3383\n20,32.9,3021\n40,32.6,1881\n60,32.6,1459\n80,32.9,840\n99,32.6,339\n"
+  expected = """
+    Reachable in 5 rounds.
+
+    round  throttle  dirty pages/s  pages sent  pages left          time  pause if last
+        1       33%          2,290       8,192       8,192  8,192.000 ms   8,192.000 ms
+        2       66%          1,310       8,192       8,192  8,192.000 ms   8,192.000 ms
+        3       99%            330       8,192       2,701  8,192.000 ms   2,701.000 ms
+        4       99%            330       2,701         891  2,701.000 ms     891.000 ms
+        5       99%            330         891         294    891.000 ms     294.000 ms
+
+    Final pause: 294.000 ms, for a budget of 300.000 ms
+    Total time:  28,462.000 ms, with the pause
+    Link speed:  1,000 pages/s
+    Fit error:   7.1% typical, 12.0% at worst
+
+    """
+  with_tool(() => {
+    expect run_command("- {job} --downtime 300ms --max-step 33", input: header + rows)
+      == CommandResult { stdout: expected }
+  })
+}
+
+test "twelve samples whose bandwidths wobble get the plan of one bandwidth" with scenarios {
+  rows = "0,30.9,2069\n8,30.9,1929\n16,30.6,1753\n24,30.6,1705\n32,30.8,1643\n40,30.9,1466\n"
+    + "48,31.1,1214\n56,30.8,1174\n64,30.9,987\n72,30.7,905\n80,31,752\n88,30.9,618\n"
+  expected = """
+    Reachable in 8 rounds.
+
+    round  throttle  dirty pages/s  pages sent  pages left          time  pause if last
+        1       20%          1,750       8,192       8,192  8,192.000 ms   8,192.000 ms
+        2       40%          1,418       8,192       8,192  8,192.000 ms   8,192.000 ms
+        3       60%          1,085       8,192       8,192  8,192.000 ms   8,192.000 ms
+        4       80%            753       8,192       6,168  8,192.000 ms   6,168.000 ms
+        5       99%            437       6,168       2,697  6,168.000 ms   2,697.000 ms
+        6       99%            437       2,697       1,179  2,697.000 ms   1,179.000 ms
+        7       99%            437       1,179         516  1,179.000 ms     516.000 ms
+        8       99%            437         516         226    516.000 ms     226.000 ms
+
+    Final pause: 226.000 ms, for a budget of 300.000 ms
+    Total time:  43,554.000 ms, with the pause
+    Link speed:  1,000 pages/s
+    Fit error:   3.0% typical, 5.7% at worst
+    Warning: this extrapolates from samples at 0 to 88% throttle.
+    Warning: this extrapolates from samples at 30.6 to 31.1 Mbit/s.
+
+    """
+  with_tool(() => {
+    expect run_command("- {job} --downtime 300ms --max-step 20", input: header + rows)
+      == CommandResult { stdout: expected }
+  })
+}
+
+test "a real effect of the bandwidth is missed just short of 1.25 times" with scenarios {
+  rows = "0,32,1774\n40,32,1144\n80,32,515\n0,39.9,2129\n40,39.9,1373\n80,39.9,618\n"
+  expected = """
+    Reachable in 6 rounds.
+
+    round  throttle  dirty pages/s  pages sent  pages left          time  pause if last
+        1       20%          1,598       8,192       8,192  8,192.000 ms   8,192.000 ms
+        2       40%          1,254       8,192       8,192  8,192.000 ms   8,192.000 ms
+        3       60%            909       8,192       7,447  8,192.000 ms   7,447.000 ms
+        4       80%            564       7,447       4,202  7,447.000 ms   4,202.000 ms
+        5       99%            237       4,202         995  4,202.000 ms     995.000 ms
+        6       99%            237         995         236    995.000 ms     236.000 ms
+
+    Final pause: 236.000 ms, for a budget of 300.000 ms
+    Total time:  37,456.000 ms, with the pause
+    Link speed:  1,000 pages/s
+    Fit error:   8.9% typical, 9.0% at worst
+    Warning: this extrapolates from samples at 0 to 80% throttle.
+
+    """
+  with_tool(() => {
+    expect run_command("- {job} --downtime 300ms --max-step 20", input: header + rows)
+      == CommandResult { stdout: expected }
+  })
+}
+
+test "a real effect of the bandwidth is followed at 1.25 times" with scenarios {
+  rows = "0,32,1774\n40,32,1144\n80,32,515\n0,40,2129\n40,40,1373\n80,40,618\n"
+  expected = """
+    Reachable in 6 rounds.
+
+    round  throttle  dirty pages/s  pages sent  pages left          time  pause if last
+        1       20%          1,488       8,192       8,192  8,192.000 ms   8,192.000 ms
+        2       40%          1,167       8,192       8,192  8,192.000 ms   8,192.000 ms
+        3       60%            846       8,192       6,930  8,192.000 ms   6,930.000 ms
+        4       80%            525       6,930       3,639  6,930.000 ms   3,639.000 ms
+        5       99%            220       3,639         802  3,639.000 ms     802.000 ms
+        6       99%            220         802         177    802.000 ms     177.000 ms
+
+    Final pause: 177.000 ms, for a budget of 300.000 ms
+    Total time:  36,124.000 ms, with the pause
+    Link speed:  1,000 pages/s
+    Fit error:   0.0% typical, 0.0% at worst
+    Warning: this extrapolates from samples at 0 to 80% throttle.
+
+    """
+  with_tool(() => {
+    expect run_command("- {job} --downtime 300ms --max-step 20", input: header + rows)
+      == CommandResult { stdout: expected }
+  })
+}
+
 fn warnings_for(options: Str, rows: Str) -> List<Text> {
   printed = run_command("- {job} {options}", input: "{header}{rows}").stdout
   printed.lines().filter_map(text => text.strip_prefix("Warning: ").map(rest => "{rest}"))

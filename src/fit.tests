@@ -213,6 +213,66 @@ test "a wobble in the bandwidth doesn't explain away a close line's slope" {
   expect model.dirty_rate(99.0, 10_000.0).is_near(120_000.0, 5_000.0)
 }
 
+// Returns 2 to 24 samples with up to 15% noise, at bandwidths from `lowest` to `ratio` times that.
+fn draw_samples(seed: u64, lowest: F64, ratio: F64) -> Samples {
+  var rng = random.new(seed)
+  machine = Machine.all[rng.below(Machine.all.size)]
+  noise = 0.15 * rng.float()
+  List.filled_by(2 + rng.below(23), _ => {
+    throttle = 99.0 * rng.float()
+    share = 1.0 + (ratio - 1.0) * rng.float()
+    rate = machine.dirty_rate(throttle, 10_000.0 * share)
+    Sample {
+      throttle,
+      bandwidth: lowest * share,
+      dirty_rate: rate * (1.0 + noise * (2.0 * rng.float() - 1.0)),
+    }
+  })
+}
+
+test "close bandwidths predict just what identical ones do, at every bandwidth" (seed: u64) {
+  (lowest, ratio) = each((9_400.0, 1.01), (13.0, 1.249), (1e12, 1.000_001))
+  measured = draw_samples(seed, lowest, ratio)
+  fitted = fit(measured)
+  expected = fit(measured.map(sample => Sample { ..sample, bandwidth: 9_410.0 }))
+  expect fitted.typical_error == expected.typical_error
+  expect fitted.worst_error == expected.worst_error
+  for percent in 0..100 {
+    rate = expected.model.dirty_rate(F64(percent), 9_410.0)
+    for megabits in [1e-6, lowest, lowest * ratio, 9e12] {
+      expect fitted.model.dirty_rate(F64(percent), megabits) == rate
+    }
+  }
+}
+
+// Returns whether the fit notices that a machine's rate is in proportion to these bandwidths.
+fn follows_bandwidth(bandwidths: [F64]) -> Bool {
+  model = fit(bandwidths.flat_map(bandwidth => [0.0, 40.0, 80.0].map(throttle => Sample {
+    throttle,
+    bandwidth,
+    dirty_rate: (100.0 - throttle) * (bandwidth / bandwidths[0]),
+  }))).model
+
+  model.dirty_rate(50.0, bandwidths[0]) != model.dirty_rate(50.0, bandwidths[0] / 2.0)
+}
+
+// Many such pairs, as 0.28 and 0.35 are, come out a little under 1.25 times apart as floats.
+test "the bandwidth counts from exactly 1.25 times the lowest, as they're written" (digits: u32) {
+  exponent = each(-300, -3, -2, 0, 290)
+  lowest = F64.from_decimal(Int(digits) + 1, exponent)
+  highest = F64.from_decimal((Int(digits) + 1) * 125, exponent - 2)
+  expect follows_bandwidth([lowest, highest])
+  expect not follows_bandwidth([lowest, highest.nextafter(0.0)])
+}
+
+test "it's the lowest and the highest bandwidth that are compared, in any order" {
+  expect follows_bandwidth([9_000.0, 10_000.0, 8_000.0])
+  expect follows_bandwidth([9_000.0, 8_000.0, 8_500.0, 10_000.0, 9_500.0])
+  expect follows_bandwidth([1e300, 1e290])
+  expect not follows_bandwidth([9_000.0, 9_999.0, 8_000.0])
+  expect not follows_bandwidth([F64.max_value(), 1.5e308])
+}
+
 test "two samples give the line through them, at any bandwidth" {
   fitted = fit([
     Sample { throttle: 0.0, bandwidth: 1000.0, dirty_rate: 900.0 },

@@ -12,6 +12,7 @@
 6. I'm told "unreachable" only if no plan within my limits gets there, and then none comes closer than the one that I'm shown. The closest plan leaves the fewest pages, and of those it's the quickest.
 7. When I have fewer than twelve samples and a straight line fits them within 5%, I'm never given a plan that rests on a curve.
 8. I'm never told "unreachable" without a warning, unless I sampled up to 99% throttle.
+9. When my highest sampled bandwidth is less than 1.25 times my lowest, their differences never change my plan.
 
 ## Other rules
 - A round leaves its dirty rate times its length, rounded up to a whole page, and never more than the whole memory. So a budget that's too short for one page is unreachable unless nothing is dirtied.
@@ -21,6 +22,6 @@
 - The fit's errors are relative to each sample's rate, but a rate under about 1% of the highest counts for less. A typical error above 10% is a poor fit.
 - A slope or a curve that can't be told from the samples' noise is left out of the model. If throttling has no clear effect, the plan doesn't throttle.
 - The 5% for a few samples' line applies before rounding, so a line that's 5.04% off misses it. If its slope is then left out, the error that's printed is the flat model's, which may be above 5%.
-- With samples at only one bandwidth, the dirty rate is taken to be the same at any other.
+- The 1.25 times between bandwidths goes by the decimal numbers as they're written, to 15 significant digits, so 0.28 and 0.35 count as different bandwidths.
 - Samples that rise with throttle and then fall get the nearest curve that has a single valley.
 - A predicted dirty rate of 2⁶³ bits per second or more is refused as bad input.

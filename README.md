@@ -36,9 +36,11 @@ It exits with 0 if the budget is reachable, 1 if it's unreachable (and shows the
 ## How it works
 The model (src/model.stet) is a smooth curve with a single valley: the dirty rate may fall with throttle, rise, or fall and then rise. The fit (src/fit.stet) gives it only the terms that the samples call for. The planner (src/plan.stet) climbs to the bottom of the valley as fast as the step allows, and stays there.
 
+Speeds that are measured on one link never quite agree. So with any number of samples, if the highest sampled bandwidth is **less than 1.25 times** the lowest, the samples count as taken at one bandwidth. The dirty rate is then taken to be the same at any other, and the plan and fit error are those that identical bandwidths would get. The warning about bandwidth still goes by the true sampled range. A real effect within so narrow a range is missed, so to learn what bandwidth does, sample at clearly different speeds, such as 8000 and 10000.
+
 A few samples can't settle what's noise and what's a curve, so with **fewer than twelve** the fit goes by this rule:
 1. It takes the straight line in throttle that has the lowest typical error, of those that never rise and aren't below zero at 100%. If that error is 5% or less, the line is the model, between the samples and beyond them.
-2. If not, and the samples have several bandwidths, it takes the best such line multiplied by a power of the bandwidth. If that's within 5%, it's the model.
+2. If not, and the samples don't count as one bandwidth, it takes the best such line multiplied by a power of the bandwidth. If that's within 5%, it's the model.
 3. In either case, a slope that can't be told from noise is left out, and the plan then doesn't throttle.
 4. If neither is within 5%, the samples are fitted as twelve or more would be, so a clear curve or valley is still followed.
 
@@ -56,4 +58,4 @@ Given the predicted dirty rate of each throttle, these are **proved** of every p
 
 It's also **proved** that an unreachable plan's warnings include the one about throttles, if no sample reaches 99%.
 
-The predicted rates themselves are **only tested**: the fit against made-up machines with and without noise, the rule for a few samples against a slow search for their best line, and the model's single valley on generated coefficients. So are reading the samples and options, the printed report, and all else about its warnings, such as their ranges and that they're printed. Nothing here has been compared with a real migration.
+The predicted rates themselves are **only tested**: the fit against made-up machines with and without noise, the rule for a few samples against a slow search for their best line, the rule for close bandwidths against identical ones and on both sides of 1.25 times, and the model's single valley on generated coefficients. So are reading the samples and options, the printed report, and all else about its warnings, such as their ranges and that they're printed. Nothing here has been compared with a real migration.

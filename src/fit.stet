@@ -3,9 +3,11 @@
 // The fit starts as a straight line in the throttle, and only gains a term that the samples clearly
 // call for. A term that just followed their noise would mislead beyond the sampled throttles. A few
 // samples can't tell a curve from noise at all, so they keep any line that's close to them.
+// Bandwidths that barely differ can't show what bandwidth does, so they count as one.
+import decimal { Unbounded }
 import extra/dual { Dual, Elementary }
 import ./model { Coefficients, Model, Term, Units, relative_rate, term_count }
-import ./samples { Samples }
+import ./samples { Sample, Samples }
 
 // Errors count in proportion to the rate, down to about this share of the highest rate. Without it,
 // one sample of 0 would outweigh all the rest.
@@ -214,7 +216,7 @@ fn units_for(measured: Samples) -> Units {
   }
 }
 
-pub fn fit(measured: Samples) -> Fit {
+fn fit_as_given(measured: Samples) -> Fit {
   units = units_for(measured)
   points = measured.map(sample => Point {
     percent: sample.throttle,
@@ -230,4 +232,24 @@ pub fn fit(measured: Samples) -> Fit {
     typical_error: best.typical_error(),
     worst_error: errors.max() else panic("there are samples"),
   }
+}
+
+// Multiplies the number as it's written, with no rounding.
+fn exact_product(megabits: F64, factor: Int) -> Unbounded {
+  (digits, exponent) = megabits.decimal_digits() else panic("bandwidths are finite")
+  Unbounded.read("{digits * factor}e{exponent}") else panic("that's a number")
+}
+
+// Returns whether the highest bandwidth is less than 1.25 times the lowest. Floats would get this
+// wrong of pairs such as 0.28 and 0.35.
+fn has_one_bandwidth(measured: Samples) -> Bool {
+  bandwidths = samples.span(measured, sample => sample.bandwidth)
+  exact_product(bandwidths.high, 4).compare(exact_product(bandwidths.low, 5)) < 0
+}
+
+pub fn fit(measured: Samples) -> Fit {
+  if not has_one_bandwidth(measured) { return fit_as_given(measured) }
+
+  // The logarithm of 1 is exactly 0, so not even rounding gives a power of the bandwidth any pull.
+  fit_as_given(measured.map(sample => Sample { ..sample, bandwidth: 1.0 }))
 }

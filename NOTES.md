@@ -13,6 +13,7 @@
 7. When I have fewer than twelve samples and a straight line fits them within 5%, I'm never given a plan that rests on a curve.
 8. I'm never told "unreachable" without a warning, unless I sampled up to 99% throttle.
 9. When my highest sampled bandwidth is less than 1.25 times my lowest, their differences never change my plan.
+10. I'm warned whenever I plan for a bandwidth outside the range that I sampled, however narrow it is.
 
 ## Other rules
 - A round leaves its dirty rate times its length, rounded up to a whole page, and never more than the whole memory. So a budget that's too short for one page is unreachable unless nothing is dirtied.

@@ -56,6 +56,6 @@ Given the predicted dirty rate of each throttle, these are **proved** of every p
 - If none does, no plan leaves fewer pages than this one, or as few in less time.
 - It never throttles harder than the gentlest throttle that has the lowest dirty rate.
 
-It's also **proved** that an unreachable plan's warnings include the one about throttles, if no sample reaches 99%.
+It's also **proved** that an unreachable plan's warnings include the one about throttles, if no sample reaches 99%. And that any plan's warnings include the one about bandwidth, if the link is faster than every sample or slower than every sample.
 
 The predicted rates themselves are **only tested**: the fit against made-up machines with and without noise, the rule for a few samples against a slow search for their best line, the rule for close bandwidths against identical ones and on both sides of 1.25 times, and the model's single valley on generated coefficients. So are reading the samples and options, the printed report, and all else about its warnings, such as their ranges and that they're printed. Nothing here has been compared with a real migration.

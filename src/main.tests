@@ -505,6 +505,19 @@ test "a bandwidth beyond the samples earns a warning" with scenarios {
   })
 }
 
+test "close bandwidths earn that warning just outside their true range" with scenarios {
+  rows = "0,9430,900\n50,9470,450\n99,9410,9\n"
+  warning = "this extrapolates from samples at 9410 to 9470 Mbit/s."
+  with_tool(() => {
+    options = "--max-step 99 --bandwidth"
+    for inside in ["9410", "9450", "9470"] { expect warnings_for("{options} {inside}", rows) == [] }
+
+    for outside in ["1", "9409.999999", "9470.000001", "9e12"] {
+      expect warnings_for("{options} {outside}", rows) == [warning]
+    }
+  })
+}
+
 test "samples with a hump, which the model can't follow, earn a warning" with scenarios {
   with_tool(() => {
     expect warnings_for("", "0,32.768,300\n50,32.768,900\n99,32.768,100\n")

@@ -74,6 +74,12 @@ pub fn warnings(migration: Migration, measured: Samples, fitted: Fit, chosen: Pl
     result.contains("% throttle.\n")
   }
 
+  // A link that's faster or slower than every sample always gets the one about bandwidths.
+  claim if measured.all(sample => sample.bandwidth < migration.megabits())
+      or measured.all(sample => sample.bandwidth > migration.megabits()) {
+    result.contains(" Mbit/s.\n")
+  }
+
   var text = ""
   if fitted.typical_error > poor_fit { text.add("Warning: the model fits the samples poorly.\n") }
 

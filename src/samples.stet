@@ -31,8 +31,19 @@ pub Span is Shown {
 pub fn Span.covers(self, value: F64) -> Bool { @low <= value <= @high }
 
 pub fn span(samples: Samples, measure: fn(Sample) -> F64) -> Span {
+  // It reaches no further than the measurements do.
+  claim if samples.all(sample => measure(sample).is_finite()) {
+    samples.any(sample => measure(sample) == result.low)
+      and samples.any(sample => measure(sample) == result.high)
+  }
+
   var low = F64.infinity(), high = -F64.infinity()
-  for sample in samples {
+  for at, sample in samples {
+    invariant if at == 0 { low == F64.infinity() and high == -F64.infinity() }
+    invariant if at > 0 and samples.all(each => measure(each).is_finite()) {
+      samples.any(each => measure(each) == low) and samples.any(each => measure(each) == high)
+    }
+
     low = min(low, measure(sample))
     high = max(high, measure(sample))
   }

@@ -1,7 +1,7 @@
 # Notes
 
 ## Open questions about the spec
-- **May a power of the bandwidth replace the slope of a few samples' line that's already within 5%?** We take it that it may not: that line is only compared with a constant rate. Otherwise a 1% wobble in the bandwidth could explain away a steady fall, and give a false "Unreachable". The price is that a small real effect of the bandwidth is missed, or taken for a slope if the harder throttles were sampled at other bandwidths.
+None.
 
 ## Rules that must always hold
 1. Every throttle is a whole percent from 0 to 99.
@@ -22,6 +22,7 @@
 - A sample's throttle may be any number from 0 to 100. Columns are found by name, and others are ignored.
 - The fit's errors are relative to each sample's rate, but a rate under about 1% of the highest counts for less. A typical error above 10% is a poor fit.
 - A slope or a curve that can't be told from the samples' noise is left out of the model. If throttling has no clear effect, the plan doesn't throttle.
+- A few samples' line that's within 5% is only compared with a constant rate, and never with a power of the bandwidth. So a small real effect of the bandwidth is missed, or taken for a slope if the harder throttles were sampled at other bandwidths.
 - The 5% for a few samples' line applies before rounding, so a line that's 5.04% off misses it. If its slope is then left out, the error that's printed is the flat model's, which may be above 5%.
 - The 1.25 times between bandwidths goes by the decimal numbers as they're written, to 15 significant digits, so 0.28 and 0.35 count as different bandwidths.
 - Samples that rise with throttle and then fall get the nearest curve that has a single valley.

@@ -213,6 +213,17 @@ test "a wobble in the bandwidth doesn't explain away a close line's slope" {
   expect model.dirty_rate(99.0, 10_000.0).is_near(120_000.0, 5_000.0)
 }
 
+// These rates are in proportion to the bandwidth, so a flat rate times that would fit them exactly.
+test "nor do clearly different bandwidths, since a close line's only rival is a constant rate" {
+  model = fit([
+    Sample { throttle: 0.0, bandwidth: 8_630.0, dirty_rate: 863_000.0 },
+    Sample { throttle: 20.0, bandwidth: 7_280.0, dirty_rate: 728_000.0 },
+    Sample { throttle: 40.0, bandwidth: 5_640.0, dirty_rate: 564_000.0 },
+  ]).model
+
+  expect model.dirty_rate(99.0, 10_000.0).is_near(120_000.0, 5_000.0)
+}
+
 // Returns 2 to 24 samples with up to 15% noise, at bandwidths from `lowest` to `ratio` times that.
 fn draw_samples(seed: u64, lowest: F64, ratio: F64) -> Samples {
   var rng = random.new(seed)

@@ -57,6 +57,8 @@ pub fn quickest(migration: Migration, forecast: Forecast) -> Plan {
   var previous = Round { throttle: 0, sent: 0, left: migration.pages }
   while rounds.size < migration.max_rounds {
     invariant 1 <= useful_rounds <= max(rounds.size, 1) and rounds.size <= migration.max_rounds
+
+    // `previous` is the latest round, or the state before the first.
     invariant previous.throttle
       == if rounds.is_empty() { 0 } else { rounds[rounds.size - 1].throttle }
     invariant previous.left

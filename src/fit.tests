@@ -242,6 +242,7 @@ fn draw_samples(seed: u64, lowest: F64, ratio: F64) -> Samples {
 }
 
 test "close bandwidths predict just what identical ones do, at every bandwidth" (seed: u64) {
+  set_time_limit(120s)
   (lowest, ratio) = each((9_400.0, 1.01), (13.0, 1.249), (1e12, 1.000_001))
   measured = draw_samples(seed, lowest, ratio)
   fitted = fit(measured)

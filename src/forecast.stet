@@ -18,25 +18,18 @@ pub spec fn falls_over(rates: Rates, first: Throttle, last: Throttle) -> Bool {
   }
 }
 
-// Takes rates that fall as far as `bottom` and rise after it. Rounding can leave a dent in such a
-// curve where it's nearly flat, so a dent is filled in, which only makes the forecast more careful.
-pub fn Forecast.new(predicted: Rates, bottom: Throttle) -> Forecast {
+// Takes rates that form a single valley. Rounding can leave a dent in such a curve where it's
+// nearly flat, so a dent on the way down is filled in, which only makes the forecast more careful.
+pub fn Forecast.new(predicted: Rates) -> Forecast {
   claim every throttle, rate in result.rates { rate >= predicted[throttle] }
-  claim if falls_over(predicted, 0, bottom) and predicted.all(rate => rate >= predicted[bottom]) {
-    result.rates == predicted
-  }
+  claim if falls_over(predicted, 0, result.best) { result.rates == predicted }
 
-  var rates = predicted, best = bottom
-  for throttle in reverse 0..bottom {
-    invariant throttle <= best <= bottom and rates[best] == rates[bottom]
+  // The bottom is the lowest of the rates that were given, and isn't filled in.
+  claim every rate in predicted { result.rates[result.best] <= rate }
+  claim every gentler in 0..result.best { predicted[gentler] > predicted[result.best] }
 
-    rates[throttle] = max(rates[throttle], rates[throttle + 1])
-    if rates[throttle] == rates[bottom] { best = throttle }
-  }
-
-  for throttle in bottom + 1..throttle_count {
-    rates[throttle] = max(rates[throttle], rates[bottom])
-  }
-
+  best = predicted.find_min_by(rate => rate) else panic("there are throttles")
+  var rates = predicted
+  for throttle in reverse 0..best { rates[throttle] = max(rates[throttle], rates[throttle + 1]) }
   Forecast { rates, best }
 }

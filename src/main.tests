@@ -77,6 +77,17 @@ test "the throttle stops at 99, or where more would dirty more" with scenarios {
   })
 }
 
+// These fit a model that's saturated, and so flat to the last digit, until about 60% on this link.
+test "a rate that only falls after a long plateau isn't called hopeless" with scenarios {
+  rows = "0,8000,651001\n25,8000,645682\n50,8000,127000\n74,8000,128189\n99,8000,123488\n"
+    + "0,10000,648061\n25,10000,619285\n50,10000,642669\n74,10000,130533\n99,10000,127401\n"
+  options = "--memory 16GiB --bandwidth 16000 --downtime 300ms"
+  with_tool(() => {
+    result = run_command("- {options}", input: header + rows)
+    expect result.stdout.starts_with("Reachable in 11 rounds.") and result.exit_code == 0
+  })
+}
+
 test "memory is counted in pages of the given size, rounded up" with scenarios {
   with_tool(() => {
     printed = run_command("line {job} --page-size 64KiB --memory 6401KiB --max-step 99").stdout

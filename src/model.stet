@@ -9,9 +9,9 @@
 //
 // Only the powers of b may be negative. So `writes` is convex in t, and the rate, which rises with
 // it, has a single valley. The planner relies on that, so a new term has to keep it.
-import extra/dual { Dual, Elementary }
+import extra/dual { Elementary }
 import ./forecast { Forecast, Rates }
-import ./migration { Migration, Throttle, bits_per_byte, max_throttle }
+import ./migration { Migration, bits_per_byte, max_throttle }
 
 pub table Term | may_be_negative: Bool {
   baseline     | false  // writes that go on with the vCPUs stopped, such as those of devices
@@ -75,26 +75,8 @@ pub fn Model.dirty_rate(self, percent: F64, megabits: F64) -> F64 {
   @units.dirty_rate * relative_rate(@coefficients.values, percent, @units.log_bandwidth(megabits))
 }
 
-// Returns whether a little more throttle would lower the dirty rate.
-fn Model.is_falling(self, throttle: Throttle, megabits: F64) -> Bool {
-  var constants = [Dual<F64, 1>(0.0); term_count]
-  for i, value in @coefficients.values { constants[i].v = value }
-
-  log_bandwidth = @units.log_bandwidth(megabits)
-  dual.derivative(percent => relative_rate(constants, percent, log_bandwidth), F64(throttle)) < 0.0
-}
-
-// Returns the whole throttle with the lowest dirty rate, which is beside where the slope turns.
-fn Model.valley_bottom(self, megabits: F64) -> Throttle {
-  for throttle in 0..max_throttle {
-    if @is_falling(throttle + 1, megabits) { continue }
-    is_next_lower = @dirty_rate(F64(throttle + 1), megabits) < @dirty_rate(F64(throttle), megabits)
-    return if is_next_lower { throttle + 1 } else { throttle }
-  }
-
-  max_throttle
-}
-
+// Tries every throttle, since the derivative can't find the valley's bottom: where the model is
+// saturated, it cancels to 0 long before the rate falls.
 pub fn Model.forecast(self, migration: Migration) -> Forecast {
   megabits = migration.megabits()
   page_bits = F64(migration.page_bytes) * F64(bits_per_byte)
@@ -104,5 +86,5 @@ pub fn Model.forecast(self, migration: Migration) -> Forecast {
     rates[throttle] = bits.round().to_int(low: 0) else fail RateTooLarge {}
   }
 
-  Forecast(rates, @valley_bottom(megabits))
+  Forecast(rates)
 }

@@ -53,6 +53,14 @@ test "a rate that can't be counted is refused" {
   expect model_of([(:guest, 1e300)]).forecast(gigabit) fails RateTooLarge {}
 }
 
+fn expect_own_rates(model: Model, megabits: Int) {
+  predicted = model.forecast(Migration { ..gigabit, bandwidth: megabits * 1_000_000 })
+  for throttle, rate in predicted.rates {
+    exact = model.dirty_rate(F64(throttle), F64(megabits)) * F64(page_bits)
+    expect (F64(rate) - exact).abs() <= 1.0
+  }
+}
+
 // If the model had a second valley, or its bottom were missed, the forecast would be filled in.
 test "the forecast is the model's own rate at every throttle" (
   sizes: [u8; term_count],
@@ -63,11 +71,27 @@ test "the forecast is the model's own rate at every throttle" (
     (term, if term.may_be_negative { size / 2.0 - 1.0 } else { size })
   })
 
-  model = model_of(terms)
-  link = (Int(megabits) + 1) * 20
-  predicted = model.forecast(Migration { ..gigabit, bandwidth: link * 1_000_000 })
-  for throttle, rate in predicted.rates {
-    exact = model.dirty_rate(F64(throttle), F64(link)) * F64(page_bits)
-    expect (F64(rate) - exact).abs() <= 1.0
-  }
+  expect_own_rates(model_of(terms), (Int(megabits) + 1) * 20)
+}
+
+// Samples that drop like a step are fitted with coefficients as large as these.
+test "so it is for a model that's saturated at most throttles" (
+  sizes: [u8; term_count],
+  megabits: u8,
+) {
+  terms = Term.all.map(term => {
+    share = F64(sizes[Int(term)]) / 255.0
+    (
+      term,
+      match term {
+        :guest | :rebound => 1e8.pow(share) - 1.0
+        :bend | :decay | :onset => 80.0 * share
+        :coupling => 130.0 * share - 65.0
+        :link => share - 0.5
+        :baseline | :saturation => 0.1 + share
+      },
+    )
+  })
+
+  expect_own_rates(model_of(terms), (Int(megabits) + 1) * 20)
 }

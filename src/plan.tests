@@ -14,13 +14,13 @@ const small = Migration {
 }
 
 // Builds a forecast from rates in pages per second.
-fn valley(bottom: Throttle, rate_at: fn(Int) -> Int) -> Forecast {
-  Forecast(rates_by(throttle => rate_at(throttle) * page_bits), bottom)
+fn valley(rate_at: fn(Int) -> Int) -> Forecast {
+  Forecast(rates_by(throttle => rate_at(throttle) * page_bits))
 }
 
 // The machine dirties `unthrottled` pages a second, less the share that its throttle withholds.
 fn proportional(unthrottled: Int) -> Forecast {
-  valley(99, throttle => unthrottled * (100 - throttle) / 100)
+  valley(throttle => unthrottled * (100 - throttle) / 100)
 }
 
 fn Plan.steps(self) -> List<(Int, Int)> { @rounds.map(round => (round.throttle, round.left)) }
@@ -43,7 +43,7 @@ test "a plan goes on through rounds that gain nothing, to a throttle that does" 
 }
 
 test "a plan stops climbing where more throttle would dirty more" {
-  plan = quickest(small, valley(40, throttle => 200 + (throttle - 40).abs() * 20))
+  plan = quickest(small, valley(throttle => 200 + (throttle - 40).abs() * 20))
   expect plan.steps() == [(25, 4_000), (40, 800), (40, 160)]
 }
 
@@ -119,7 +119,7 @@ test "no plan is better, of all that the limits allow" (
     max_rounds: limits.rounds,
   }
 
-  plan = quickest(migration, valley(bottom, throttle => world.rates[throttle]))
+  plan = quickest(migration, valley(throttle => world.rates[throttle]))
   best = world.best_outcome(0, world.pages, limits.rounds)
   expect plan.is_reachable == (best.excess == 0)
   expect max(plan.pages_left() - budget, 0) == best.excess and plan.total_pages() == best.total

@@ -3,6 +3,9 @@ import ./migration { DirtyRate, Throttle, max_throttle }
 
 pub const throttle_count = max_throttle + 1
 
+// Rounding can put a rate out by a bit per second, and floats by far less than this part of it.
+const rounding_parts = 1_000_000_000
+
 pub type Rates = [DirtyRate; throttle_count]
 
 // The rates form a single valley, which is what lets the planner do without a search. `best` is the
@@ -20,8 +23,12 @@ pub spec fn falls_over(rates: Rates, first: Throttle, last: Throttle) -> Bool {
 
 // Takes rates that form a single valley. Rounding can leave a dent in such a curve where it's
 // nearly flat, so a dent on the way down is filled in, which only makes the forecast more careful.
+// A deeper one is a bug in the model, and the quickest plan might be to stay in it.
 pub fn Forecast.new(predicted: Rates) -> Forecast {
-  claim every throttle, rate in result.rates { rate >= predicted[throttle] }
+  claim every throttle, rate in result.rates {
+    0 <= rate - predicted[throttle] <= 1 + predicted[throttle] / rounding_parts
+  }
+
   claim if falls_over(predicted, 0, result.best) { result.rates == predicted }
 
   // The bottom is the lowest of the rates that were given, and isn't filled in.
@@ -30,6 +37,15 @@ pub fn Forecast.new(predicted: Rates) -> Forecast {
 
   best = predicted.find_min_by(rate => rate) else panic("there are throttles")
   var rates = predicted
-  for throttle in reverse 0..best { rates[throttle] = max(rates[throttle], rates[throttle + 1]) }
+  for throttle in reverse 0..best {
+    invariant every i, rate in rates {
+      0 <= rate - predicted[i] <= if i < throttle { 0 } else { 1 + predicted[i] / rounding_parts }
+    }
+
+    dent = rates[throttle + 1] - rates[throttle]
+    if dent > 1 + rates[throttle] / rounding_parts { panic("the model has a single valley") }
+    if dent > 0 { rates[throttle] += dent }
+  }
+
   Forecast { rates, best }
 }

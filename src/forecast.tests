@@ -1,3 +1,5 @@
+import sim
+import tasks
 import ./helpers { rates_by }
 
 test "a valley is kept as it is" {
@@ -18,4 +20,14 @@ test "a dent on the way down is filled in, and one that's the lowest rate is the
   dented[51] = 99
   forecast = Forecast(dented)
   expect forecast.rates[10] == 139 and forecast.rates[51] == 99 and forecast.best == 51
+}
+
+test "a dent that's deeper than rounding is never planned over" {
+  (level, depth, is_rounding) =
+    each((100, 1, true), (100, 2, false), (5_000_000_010, 6, true), (5_000_000_010, 7, false))
+  var rates = rates_by(throttle => if throttle < 50 { level } else { 0 })
+  rates[10] -= depth
+  if not is_rounding { sim.allow_panics(1) }
+  filled: Int? = tasks.isolated(() => Forecast(rates).rates[10]) catch _ { none }
+  expect filled == if is_rounding { level } else { none }
 }

@@ -10,8 +10,8 @@
 // Only the powers of b may be negative. So `writes` is convex in t, and the rate, which rises with
 // it, has a single valley. The planner relies on that, so a new term has to keep it.
 import extra/dual { Elementary }
-import ./forecast { Forecast, Rates }
-import ./migration { Migration, bits_per_byte, max_throttle }
+import ./forecast { Forecast, Rates, throttle_count }
+import ./migration { Migration, Throttle, bits_per_byte }
 
 pub table Term | may_be_negative: Bool {
   baseline     | false  // writes that go on with the vCPUs stopped, such as those of devices
@@ -75,13 +75,38 @@ pub fn Model.dirty_rate(self, percent: F64, megabits: F64) -> F64 {
   @units.dirty_rate * relative_rate(@coefficients.values, percent, @units.log_bandwidth(megabits))
 }
 
+// The model's own rate at a throttle, to the nearest bit per second, if that can be counted.
+pub spec fn Model.own_rate(self, migration: Migration, throttle: Throttle) -> Int? {
+  pages = @dirty_rate(F64(throttle), F64(migration.bandwidth) / 1e6)
+  (pages * (F64(migration.page_bytes) * 8.0)).round().to_int(low: 0)
+}
+
 // Tries every throttle, since the derivative can't find the valley's bottom: where the model is
 // saturated, it cancels to 0 long before the rate falls.
 pub fn Model.forecast(self, migration: Migration) -> Forecast {
+  claim fails == any throttle in 0..100 { @own_rate(migration, throttle) is none }
+
+  // The forecast is the model's own rate, or above it by no more than a rounding error.
+  claim if succeeds {
+    every throttle, rate in result.rates {
+      @own_rate(migration, throttle) is some(own) and own <= rate <= own + 1 + own / 1_000_000_000
+    }
+  }
+
+  // The best throttle is the gentlest of those at which the model's own rate is lowest.
+  claim if succeeds {
+    @own_rate(migration, result.best) == result.rates[result.best] and every throttle in 0..100 {
+      @own_rate(migration, throttle) is some(own)
+        and own >= result.rates[result.best] + if throttle < result.best { 1 } else { 0 }
+    }
+  }
+
   megabits = migration.megabits()
   page_bits = F64(migration.page_bytes) * F64(bits_per_byte)
-  var rates: Rates = [0; forecast.throttle_count]
-  for throttle in 0..=max_throttle {
+  var rates: Rates = [0; throttle_count]
+  for throttle in 0..throttle_count {
+    invariant every done in 0..throttle { @own_rate(migration, done) == rates[done] }
+
     bits = @dirty_rate(F64(throttle), megabits) * page_bits
     rates[throttle] = bits.round().to_int(low: 0) else fail RateTooLarge {}
   }

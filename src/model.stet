@@ -67,7 +67,9 @@ pub fn relative_rate<T: Elementary>(
     + guest * power(1.0 - throttle, 1.0 + bend) * (coupling * log_bandwidth).exp()
     + rebound * power(throttle, 2.0 + onset)
 
-  (link * log_bandwidth).exp() * writes / (1.0 + saturation * writes)
+  crowding = 1.0 + saturation * writes
+  if not crowding.real().is_finite() { return crowding }  // Dividing would hide it as a rate of 0.
+  (link * log_bandwidth).exp() * writes / crowding
 }
 
 // Returns pages per second.

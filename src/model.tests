@@ -53,6 +53,10 @@ test "a rate that can't be counted is refused" {
   expect model_of([(:guest, 1e300)]).forecast(gigabit) fails RateTooLarge {}
 }
 
+test "so is one whose saturation overflows, which would come out as 0" {
+  expect model_of([(:guest, 1e308), (:saturation, 2.0)]).forecast(gigabit) fails RateTooLarge {}
+}
+
 fn expect_own_rates(model: Model, megabits: Int) {
   predicted = model.forecast(Migration { ..gigabit, bandwidth: megabits * 1_000_000 })
   for throttle, rate in predicted.rates {

@@ -83,7 +83,7 @@ fn main() -> u8 {
 
   io.with_stdout(add => {
     add(report.describe(job, fitted, predicted, chosen))
-    add(report.warnings(job, measured, fitted, chosen))
+    add(report.warnings(options.bandwidth, measured, fitted, chosen))
   }) catch e {
     return complain(exit_output_lost, "the output is incomplete: {e}")
   }

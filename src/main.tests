@@ -529,6 +529,20 @@ test "close bandwidths earn that warning just outside their true range" with sce
   })
 }
 
+test "that warning goes by the bandwidth as it's given, and not to the nearest bit" with scenarios {
+  (sampled, planned, is_warned) = each(
+    ("9470", "9470.0000004", true),
+    ("9470", "9469.9999996", true),
+    ("941.1234567", "941.1234567", false),
+    ("941.1234562", "941.1234562", false),
+  )
+  warning = "this extrapolates from samples at {sampled} Mbit/s."
+  with_tool(() => {
+    printed = warnings_for("--bandwidth {planned}", "0,{sampled},900\n99,{sampled},9\n")
+    expect if is_warned { printed == [warning] } else { printed.is_empty() }
+  })
+}
+
 test "samples with a hump, which the model can't follow, earn a warning" with scenarios {
   with_tool(() => {
     expect warnings_for("", "0,32.768,300\n50,32.768,900\n99,32.768,100\n")

@@ -67,16 +67,17 @@ pub fn describe(migration: Migration, fitted: Fit, predicted: Forecast, chosen: 
     """
 }
 
-// Returns a line for each reason to doubt the plan's predictions.
-pub fn warnings(migration: Migration, measured: Samples, fitted: Fit, chosen: Plan) -> Text {
+// Returns a line for each reason to doubt the plan's predictions. The link's speed is in `megabits`
+// as the operator gave it, since rounding could take it into the sampled range, or out of it.
+pub fn warnings(megabits: F64, measured: Samples, fitted: Fit, chosen: Plan) -> Text {
   // "Unreachable" always comes with the warning about throttles, unless the samples reach 99%.
   claim if not chosen.is_reachable and measured.all(sample => sample.throttle < 99.0) {
     result.contains("% throttle.\n")
   }
 
   // A link that's faster or slower than every sample always gets the one about bandwidths.
-  claim if measured.all(sample => sample.bandwidth < migration.megabits())
-      or measured.all(sample => sample.bandwidth > migration.megabits()) {
+  claim if measured.all(sample => sample.bandwidth < megabits)
+      or measured.all(sample => sample.bandwidth > megabits) {
     result.contains(" Mbit/s.\n")
   }
 
@@ -92,7 +93,7 @@ pub fn warnings(migration: Migration, measured: Samples, fitted: Fit, chosen: Pl
   }
 
   bandwidths = samples.span(measured, sample => sample.bandwidth)
-  if not bandwidths.covers(migration.megabits()) {
+  if not bandwidths.covers(megabits) {
     text.add("Warning: this extrapolates from samples at {bandwidths} Mbit/s.\n")
   }
 

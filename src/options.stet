@@ -1,0 +1,67 @@
+// The command line, and the migration that it describes.
+import cli
+import settings
+import ./migration { Budget, Migration, Positive, Step, bits_per_megabit }
+
+data ByteCount { bytes: Positive }
+
+ByteCount is Shown {
+  fn text(self) -> Text { "{@bytes}" }
+}
+
+ByteCount is FromText {
+  misfit = "has to be a size above 0, such as 4KiB or 16GiB"
+
+  fn read(text: Str) -> ByteCount? {
+    ByteCount { bytes: try Positive.of(try settings.SizeBase.binary.parse_size(text)) }
+  }
+}
+
+// These are the speeds whose bits per second fit a Positive.
+type LinkMegabits = F64 where 1e-6 <= it <= 9e12, "has to be from 0.000001 to 9e12"
+
+// Plans a vCPU throttle for each copy round of a live migration, for the shortest total time.
+// Exits with 0 if the downtime budget is reachable, and with 1 if it isn't.
+pub data Options {
+  samples: cli.FileOrDash,  // CSV with throttle_percent, bandwidth_mbps and dirty_pages_per_sec
+  memory: ByteCount,        // the machine's memory, such as 16GiB
+  bandwidth: LinkMegabits,  // the link's speed, in megabits per second
+  downtime: Budget,         // the longest final pause, such as 300ms
+  // the most that the throttle may rise in a round, in percentage points
+  max_step: Step = 10,
+  max_rounds: Positive = 30,                         // the most copy rounds
+  page_size: ByteCount = ByteCount { bytes: 4096 },  // the size of the pages that the samples count
+}
+
+pub Options is cli.Cli {
+  samples as "SAMPLES",
+  memory as "--memory SIZE",
+  bandwidth as "--bandwidth MBPS",
+  downtime as "--downtime TIME",
+  page_size as "--page-size SIZE"
+}
+
+// The migration is the one that the operator asked about. Its pages hold all of the memory, and one
+// fewer wouldn't. Its link has their speed, to the nearest bit per second.
+pub spec fn Options.describes(self, job: Migration) -> Bool {
+  job.page_bytes == @page_size.bytes
+    and (job.pages - 1) * job.page_bytes < @memory.bytes <= job.pages * job.page_bytes
+    and F64(job.bandwidth) == (@bandwidth * 1_000_000.0).round()
+    and job.downtime == @downtime
+    and job.max_step == @max_step
+    and job.max_rounds == @max_rounds
+}
+
+pub fn Options.migration(self) -> Migration {
+  claim never panics
+  claim @describes(result)
+
+  Migration {
+    pages: @memory.bytes.ceil_div(@page_size.bytes),
+    page_bytes: @page_size.bytes,
+    bandwidth: (@bandwidth * bits_per_megabit).round().to_int() else panic("its range fits an Int"),
+    downtime: @downtime,
+    max_step: @max_step,
+    max_rounds: @max_rounds,
+  }
+}

@@ -4,6 +4,7 @@
 import cli
 import io
 import system
+import ./doubts
 import ./fit
 import ./options { Options }
 import ./plan
@@ -34,7 +35,7 @@ fn main() -> u8 {
 
   io.with_stdout(add => {
     add(report.describe(job, fitted, predicted, chosen))
-    add(report.warnings(options.bandwidth, measured, fitted, chosen))
+    add(doubts.warnings(options.bandwidth, measured, fitted, chosen))
   }) catch e {
     return complain(exit_output_lost, "the output is incomplete: {e}")
   }

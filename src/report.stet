@@ -2,11 +2,8 @@
 import unicode
 import ./fit { Fit }
 import ./forecast { Forecast }
-import ./migration { DirtyRate, Migration, bits_per_byte, max_throttle }
+import ./migration { DirtyRate, Migration, bits_per_byte }
 import ./plan { Plan }
-import ./samples { Samples }
-
-const poor_fit = 0.1  // A typical error above this earns a warning.
 
 // Times are exact to the microsecond, so a pause that's over its budget never looks equal to it.
 fn milliseconds(micros: i128) -> Text {
@@ -65,37 +62,4 @@ pub fn describe(migration: Migration, fitted: Fit, predicted: Forecast, chosen: 
     Fit error:   {percent(fitted.typical_error)} typical, {percent(fitted.worst_error)} at worst
 
     """
-}
-
-// Returns a line for each reason to doubt the plan's predictions. The link's speed is in `megabits`
-// as the operator gave it, since rounding could take it into the sampled range, or out of it.
-pub fn warnings(megabits: F64, measured: Samples, fitted: Fit, chosen: Plan) -> Text {
-  // "Unreachable" always comes with the warning about throttles, unless the samples reach 99%.
-  claim if not chosen.is_reachable and measured.all(sample => sample.throttle < 99.0) {
-    result.contains("% throttle.\n")
-  }
-
-  // A link that's faster or slower than every sample always gets the one about bandwidths.
-  claim if measured.all(sample => sample.bandwidth < megabits)
-      or measured.all(sample => sample.bandwidth > megabits) {
-    result.contains(" Mbit/s.\n")
-  }
-
-  var text = ""
-  if fitted.typical_error > poor_fit { text.add("Warning: the model fits the samples poorly.\n") }
-
-  // Calling the budget unreachable rules out every throttle, even if the plan stops short of them.
-  throttles = samples.span(measured, sample => sample.throttle)
-  is_sampled = chosen.rounds.all(round => throttles.covers(F64(round.throttle)))
-    and (chosen.is_reachable or throttles.high >= F64(max_throttle))
-  if not is_sampled {
-    text.add("Warning: this extrapolates from samples at {throttles}% throttle.\n")
-  }
-
-  bandwidths = samples.span(measured, sample => sample.bandwidth)
-  if not bandwidths.covers(megabits) {
-    text.add("Warning: this extrapolates from samples at {bandwidths} Mbit/s.\n")
-  }
-
-  text
 }

@@ -37,11 +37,20 @@ pub fn span(samples: Samples, measure: fn(Sample) -> F64) -> Span {
       and samples.any(sample => measure(sample) == result.high)
   }
 
+  // And it covers them all.
+  claim if samples.all(sample => measure(sample).is_finite()) {
+    every sample in samples { result.low <= measure(sample) <= result.high }
+  }
+
   var low = F64.infinity(), high = -F64.infinity()
   for at, sample in samples {
     invariant if at == 0 { low == F64.infinity() and high == -F64.infinity() }
     invariant if at > 0 and samples.all(each => measure(each).is_finite()) {
       samples.any(each => measure(each) == low) and samples.any(each => measure(each) == high)
+    }
+
+    invariant if samples.all(each => measure(each).is_finite()) {
+      every each in samples[..at] { low <= measure(each) <= high }
     }
 
     low = min(low, measure(sample))

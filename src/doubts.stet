@@ -1,0 +1,76 @@
+// Warns the operator of each reason to doubt a plan's predictions.
+import ./fit { Fit }
+import ./migration { max_throttle }
+import ./plan { Plan }
+import ./samples { Megabits, Samples }
+
+const poor_fit = 0.1  // A typical error above this earns a warning.
+
+spec fn is_unsampled_throttle(measured: Samples, throttle: F64) -> Bool {
+  measured.all(sample => sample.throttle < throttle)
+    or measured.all(sample => sample.throttle > throttle)
+}
+
+spec fn is_unsampled_bandwidth(measured: Samples, megabits: F64) -> Bool {
+  measured.all(sample => sample.bandwidth < megabits)
+    or measured.all(sample => sample.bandwidth > megabits)
+}
+
+spec fn uses_unsampled_throttle(measured: Samples, chosen: Plan) -> Bool {
+  chosen.rounds.any(round => is_unsampled_throttle(measured, F64(round.throttle)))
+}
+
+spec fn gives_up_short_of_99(measured: Samples, chosen: Plan) -> Bool {
+  not chosen.is_reachable and measured.all(sample => sample.throttle < 99.0)
+}
+
+spec fn line_if(is_due: Bool, warning: [u8]) -> [u8] {
+  if is_due { "Warning: ".bytes + warning + ".\n".bytes } else { [] }
+}
+
+// Returns a line for each reason. The link's speed is in `megabits` as the operator gave it, since
+// rounding could take it into the sampled range, or out of it.
+pub fn warnings(megabits: Megabits, measured: Samples, fitted: Fit, chosen: Plan) -> Text {
+  spec sampled_throttles = samples.span(measured, sample => sample.throttle)
+  spec sampled_bandwidths = samples.span(measured, sample => sample.bandwidth)
+  spec doubts_throttles =
+    uses_unsampled_throttle(measured, chosen) or gives_up_short_of_99(measured, chosen)
+
+  // Each warning is given once if it's due, with the true sampled range, and otherwise not at all.
+  claim result
+    == line_if(fitted.typical_error > 0.1, "the model fits the samples poorly")
+      + line_if(doubts_throttles, "this extrapolates from samples at {sampled_throttles}% throttle")
+      + line_if(
+        is_unsampled_bandwidth(measured, megabits),
+        "this extrapolates from samples at {sampled_bandwidths} Mbit/s",
+      )
+
+  // No plan that uses a throttle outside the sampled ones goes without a warning of it.
+  claim if uses_unsampled_throttle(measured, chosen) { result.contains("% throttle.\n") }
+
+  // "Unreachable" always comes with the warning about throttles, unless the samples reach 99%.
+  claim if not chosen.is_reachable and measured.all(sample => sample.throttle < 99.0) {
+    result.contains("% throttle.\n")
+  }
+
+  // A link that's faster or slower than every sample always gets the one about bandwidths.
+  claim if is_unsampled_bandwidth(measured, megabits) { result.contains(" Mbit/s.\n") }
+
+  var text = ""
+  if fitted.typical_error > poor_fit { text.add("Warning: the model fits the samples poorly.\n") }
+
+  // Calling the budget unreachable rules out every throttle, even if the plan stops short of them.
+  throttles = samples.span(measured, sample => sample.throttle)
+  is_sampled = chosen.rounds.all(round => throttles.covers(F64(round.throttle)))
+    and (chosen.is_reachable or throttles.high >= F64(max_throttle))
+  if not is_sampled {
+    text.add("Warning: this extrapolates from samples at {throttles}% throttle.\n")
+  }
+
+  bandwidths = samples.span(measured, sample => sample.bandwidth)
+  if not bandwidths.covers(megabits) {
+    text.add("Warning: this extrapolates from samples at {bandwidths} Mbit/s.\n")
+  }
+
+  text
+}

@@ -45,9 +45,14 @@ pub fn Migration.pages_dirtied(self, sent: Pages, rate: DirtyRate) -> Pages {
   Int(min(dirtied, i128(@pages)))
 }
 
+pub spec fn Migration.sending_micros(self, pages: Int) -> Int {
+  (pages * @page_bytes * 8 * 1_000_000).ceil_div(@bandwidth)
+}
+
 // Returns how long the pages take to cross the link, rounded up to a whole microsecond.
 pub fn Migration.micros_to_send(self, pages: i128) -> i128 {
   require pages >= 0
+  claim result == @sending_micros(pages)
   claim (result <= @downtime.micros()) == @fits_budget(pages)
 
   bits = pages * @page_bytes * bits_per_byte

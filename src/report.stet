@@ -3,10 +3,10 @@ import unicode
 import ./fit { Fit }
 import ./forecast { Forecast }
 import ./migration { DirtyRate, Migration, bits_per_byte }
-import ./plan { Plan }
+import ./plan { Plan, Round }
 
 spec fn time_text(micros: Int) -> [u8] {
-  decimal_with_commas(micros / 1000) + ".".bytes + zero_padded(micros % 1000, 3) + " ms".bytes
+  decimal_with_commas(micros / 1000) + "." + zero_padded(micros % 1000, 3) + " ms"
 }
 
 // Times are exact to the microsecond, so a pause that's over its budget never looks equal to it.
@@ -19,6 +19,10 @@ fn milliseconds(micros: i128) -> Text {
 
 fn percent(share: F64) -> Text { "{(share * 100.0).to_fixed(1)}%" }
 
+spec fn rate_text(migration: Migration, rate: DirtyRate) -> [u8] {
+  decimal_with_commas(pages_per_second(migration, rate))
+}
+
 // Returns the rate to the nearest whole page, with a half rounded up.
 fn pages_per_second(migration: Migration, rate: DirtyRate) -> Int {
   claim -4 * migration.page_bytes
@@ -29,7 +33,29 @@ fn pages_per_second(migration: Migration, rate: DirtyRate) -> Int {
   Int((page_bits / 2 + rate) / page_bits)
 }
 
+spec fn rounds_text(count: Int) -> [u8] {
+  decimal_with_commas(count) + if count == 1 { " round" } else { " rounds" }
+}
+
+spec fn verdict_text(migration: Migration, predicted: Forecast, chosen: Plan) -> [u8] {
+  rounds = rounds_text(chosen.rounds.size)
+  if chosen.is_reachable { return "Reachable in " + rounds + "." }
+
+  reason = if every rate in predicted.rates { rate >= migration.bandwidth } {
+    "at every throttle, memory is dirtied at least as fast as the link copies it"
+  } else {
+    "no plan fits the budget within "
+      + rounds_text(migration.max_rounds)
+      + ", with a step of "
+      + signed_decimal(migration.max_step)
+  }
+
+  "Unreachable: " + reason + ".\nThe closest plan has " + rounds + "."
+}
+
 fn verdict(migration: Migration, predicted: Forecast, chosen: Plan) -> Text {
+  claim result == verdict_text(migration, predicted, chosen)
+
   rounds = chosen.rounds.size.with_noun("round", "rounds")
   if chosen.is_reachable { return "Reachable in {rounds}." }
 
@@ -43,36 +69,111 @@ fn verdict(migration: Migration, predicted: Forecast, chosen: Plan) -> Text {
   "Unreachable: {reason}.\nThe closest plan has {rounds}."
 }
 
-fn round_table(migration: Migration, predicted: Forecast, chosen: Plan) -> Text {
-  var rows: List<List<Text>> = [
-    ["round", "throttle", "dirty pages/s", "pages sent", "pages left", "time", "pause if last"],
-  ]
-
-  for index, round in chosen.rounds {
-    rows.push([
-      "{index + 1}",
-      "{round.throttle}%",
-      pages_per_second(migration, predicted.rates[round.throttle]).with_commas(),
-      round.sent.with_commas(),
-      round.left.with_commas(),
-      milliseconds(migration.micros_to_send(round.sent)),
-      milliseconds(migration.micros_to_send(round.left)),
-    ])
-  }
-
-  unicode.format_table(rows, List.filled(rows[0].size, unicode.Align.right))
+// The cells of a round's row, in the order of the headings.
+spec fn shows_round(
+  cells: [Text],
+  migration: Migration,
+  rate: DirtyRate,
+  number: Int,
+  round: Round,
+) -> Bool {
+  cells.size == 7
+    and cells[0] == signed_decimal(number)
+    and cells[1] == signed_decimal(round.throttle) + "%"
+    and cells[2] == rate_text(migration, rate)
+    and cells[3] == decimal_with_commas(round.sent)
+    and cells[4] == decimal_with_commas(round.left)
+    and cells[5] == time_text(migration.sending_micros(round.sent))
+    and cells[6] == time_text(migration.sending_micros(round.left))
 }
 
-pub fn describe(migration: Migration, fitted: Fit, predicted: Forecast, chosen: Plan) -> Text {
+const headings: List<Text> = [
+  "round", "throttle", "dirty pages/s", "pages sent", "pages left", "time", "pause if last",
+]
+
+fn round_cells(migration: Migration, rate: DirtyRate, number: Int, round: Round) -> List<Text> {
+  claim shows_round(result, migration, rate, number, round)
+
+  [
+    "{number}",
+    "{round.throttle}%",
+    pages_per_second(migration, rate).with_commas(),
+    round.sent.with_commas(),
+    round.left.with_commas(),
+    milliseconds(migration.micros_to_send(round.sent)),
+    milliseconds(migration.micros_to_send(round.left)),
+  ]
+}
+
+fn table_rows(migration: Migration, predicted: Forecast, chosen: Plan) -> List<List<Text>> {
+  claim result.size == 1 + chosen.rounds.size and result[0] == headings
+  claim every i, round in chosen.rounds {
+    shows_round(result[i + 1], migration, predicted.rates[round.throttle], i + 1, round)
+  }
+
+  var rows: List<List<Text>> = [headings]
+  for index, round in chosen.rounds {
+    invariant rows.size == 1 + index and rows[0] == headings
+    invariant every i, done in chosen.rounds[..index] {
+      shows_round(rows[i + 1], migration, predicted.rates[done.throttle], i + 1, done)
+    }
+
+    rows.push(round_cells(migration, predicted.rates[round.throttle], index + 1, round))
+  }
+
+  rows
+}
+
+fn round_table(migration: Migration, predicted: Forecast, chosen: Plan) -> Text {
+  unicode.format_table(
+    table_rows(migration, predicted, chosen),
+    List.filled(headings.size, unicode.Align.right),
+  )
+}
+
+fn summary(migration: Migration, fitted: Fit, chosen: Plan) -> Text {
+  spec left = chosen.rounds[chosen.rounds.size - 1].left
+  spec sent = chosen.rounds.sum(round => i128(round.sent))
+  claim result
+    == "Final pause: "
+      + time_text(migration.sending_micros(left))
+      + ", for a budget of "
+      + time_text(migration.downtime.micros())
+      + "\nTotal time:  "
+      + time_text(migration.sending_micros(sent + left))
+      + ", with the pause\nLink speed:  "
+      + rate_text(migration, migration.bandwidth)
+      + " pages/s\nFit error:   "
+      + percent(fitted.typical_error)
+      + " typical, "
+      + percent(fitted.worst_error)
+      + " at worst\n"
+
   pause = milliseconds(migration.micros_to_send(chosen.pages_left()))
   """
-    {verdict(migration, predicted, chosen)}
-
-    {round_table(migration, predicted, chosen)}
     Final pause: {pause}, for a budget of {milliseconds(migration.downtime.micros())}
     Total time:  {milliseconds(migration.micros_to_send(chosen.total_pages()))}, with the pause
     Link speed:  {pages_per_second(migration, migration.bandwidth).with_commas()} pages/s
     Fit error:   {percent(fitted.typical_error)} typical, {percent(fitted.worst_error)} at worst
 
+    """
+}
+
+pub fn describe(migration: Migration, fitted: Fit, predicted: Forecast, chosen: Plan) -> Text {
+  claim result
+    == verdict_text(migration, predicted, chosen)
+      + "\n\n"
+      + unicode.format_table(
+        table_rows(migration, predicted, chosen),
+        List.filled(7, unicode.Align.right),
+      )
+      + "\n"
+      + summary(migration, fitted, chosen)
+
+  """
+    {verdict(migration, predicted, chosen)}
+
+    {round_table(migration, predicted, chosen)}
+    {summary(migration, fitted, chosen)}
     """
 }

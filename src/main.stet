@@ -4,14 +4,10 @@
 import cli
 import io
 import system
-import ./doubts
-import ./fit
+import ./answer { Answer }
 import ./options { Options }
-import ./plan
-import ./report
 import ./samples
 
-const exit_unreachable: u8 = 1
 const exit_bad_input: u8 = 2
 const exit_output_lost: u8 = 3
 
@@ -20,6 +16,26 @@ fn complain(exit_code: u8, message: Str) -> u8 {
 }
 
 fn main() -> u8 {
+  claim never uses files except [files.read]
+  claim never uses programs
+
+  // Unless the options or the samples can't be read, it prints their answer and nothing else, and
+  // exits with its code, or with 3 if that couldn't be written. It exits with 2 if they have none.
+  claim cli.read<Options> failed _
+    or (result == 2 and (io.reader_or_stdin failed _ or io.Reader.read_all failed _))
+    or any cli.read<Options>(_, _, _, _, _) returned given {
+      any io.Reader.read_all(_, _) returned input {
+        if input.utf8() is some(csv)
+            and samples.parse(csv) returns parsed
+            and Answer(given, parsed) returns expected {
+          (io.printed() == expected.text.bytes and result == expected.exit_code)
+            or (io.with_stdout failed _ and result == 3)
+        } else {
+          result == 2 and io.with_stdout never called
+        }
+      }
+    }
+
   options = cli.read<Options>("throttle-plan") catch e { return cli.report(e) }
   bytes = io.reader_or_stdin(options.samples.path()).read_all() catch e {
     return complain(exit_bad_input, "{e}")
@@ -27,18 +43,10 @@ fn main() -> u8 {
 
   text = bytes.utf8() else return complain(exit_bad_input, "the samples aren't UTF-8 text")
   measured = samples.parse(text) catch e { return complain(exit_bad_input, "{e}") }
-
-  job = options.migration()
-  fitted = fit.fit(measured)
-  predicted = fitted.model.forecast(job) catch e { return complain(exit_bad_input, "{e}") }
-  chosen = plan.quickest(job, predicted)
-
-  io.with_stdout(add => {
-    add(report.describe(job, fitted, predicted, chosen))
-    add(doubts.warnings(options.bandwidth, measured, fitted, chosen))
-  }) catch e {
+  answer = Answer(options, measured) catch e { return complain(exit_bad_input, "{e}") }
+  io.with_stdout(add => add(answer.text)) catch e {
     return complain(exit_output_lost, "the output is incomplete: {e}")
   }
 
-  if chosen.is_reachable { 0 } else { exit_unreachable }
+  answer.exit_code
 }

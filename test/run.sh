@@ -39,5 +39,13 @@ printf '\377\n' > binary
 expect_exit 2 "$PROGRAM" binary $job
 expect_text err "aren't UTF-8"
 
+# A plan that was lost mustn't look like a verdict.
+if [ -w /dev/full ]; then
+  for rounds in 8 30; do
+    expect_exit 3 sh -c '"$@" > /dev/full' sh "$PROGRAM" samples.csv $job --max-rounds $rounds
+    expect_text err 'the output is incomplete'
+  done
+fi
+
 expect_exit 0 "$PROGRAM" --help
 expect_text out usage

@@ -1,6 +1,7 @@
 // Works out all that the command prints, and its exit code, from the options and the samples.
 import ./doubts
 import ./fit
+import ./migration { Throttle }
 import ./options { Options }
 import ./plan
 import ./report
@@ -40,5 +41,46 @@ pub fn Answer.new(options: Options, measured: Samples) -> Answer {
     text: report.describe(job, fitted, predicted, chosen)
       + doubts.warnings(options.bandwidth, measured, fitted, chosen),
     exit_code: if chosen.is_reachable { 0 } else { exit_unreachable },
+  }
+}
+
+// The operator is never told to give up on a budget that some plan within their limits would meet.
+pub proof fn never_gives_up_wrongly(options: Options, measured: Samples, rival: [Throttle]) {
+  require plan.is_allowed(options.migration(), rival)
+
+  spec job = options.migration()
+  claim if Answer(options, measured) returns given
+      and fit.fit(measured).model.forecast(job) returns predicted
+      and job.fits_budget(plan.rival_left(job, predicted, rival)) {
+    given.text.starts_with("Reachable") and given.exit_code == 0
+  }
+
+  if fit.fit(measured).model.forecast(job) returns predicted {
+    plan.no_rival_is_better(job, predicted, rival)
+  }
+}
+
+// Nor are they told that no throttle would do, if the model has one that the link outruns.
+pub proof fn never_blames_the_link_wrongly(
+  options: Options,
+  measured: Samples,
+  throttle: Throttle,
+) {
+  spec job = options.migration()
+  claim if Answer(options, measured) returns given
+      and given.text.starts_with("Unreachable: at every throttle") {
+    fit.fit(measured).model.own_rate(job, throttle) is some(rate) and rate >= job.bandwidth
+  }
+
+  if Answer(options, measured) returns given
+      and fit.fit(measured).model.forecast(job) returns predicted {
+    // The two reasons differ at their first letter, as the two verdicts do.
+    prove if given.text.starts_with("Unreachable: at every throttle") {
+      given.text[0] == 'U' and given.text[13] == 'a'
+    }
+
+    prove if given.text[0] == 'U' and given.text[13] == 'a' {
+      predicted.rates[predicted.best] >= job.bandwidth
+    }
   }
 }

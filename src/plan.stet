@@ -90,7 +90,7 @@ pub fn quickest(migration: Migration, forecast: Forecast) -> Plan {
 }
 
 // A rival is any list of throttles within the limits, which needn't stop once it fits the budget.
-spec fn is_allowed(migration: Migration, rival: [Throttle]) -> Bool {
+pub spec fn is_allowed(migration: Migration, rival: [Throttle]) -> Bool {
   1 <= rival.size <= migration.max_rounds and keeps_step(migration, rival)
 }
 
@@ -101,7 +101,7 @@ spec fn keeps_step(migration: Migration, rival: [Throttle]) -> Bool {
 }
 
 // The pages that a rival leaves for its pause.
-spec fn rival_left(migration: Migration, forecast: Forecast, rival: [Throttle]) -> Int {
+pub spec fn rival_left(migration: Migration, forecast: Forecast, rival: [Throttle]) -> Int {
   claim 0 <= result <= migration.pages
 
   last = rival.last() else return migration.pages

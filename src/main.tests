@@ -550,6 +550,85 @@ test "samples with a hump, which the model can't follow, earn a warning" with sc
   })
 }
 
+// Returns the numbers in a line. A time loses its decimal point, and so comes out in microseconds.
+fn numbers_in(text: Str) -> List<Int> {
+  text.words().filter_map(word => word.replace(",", "").replace(".", "").trim_suffix("%").to_int())
+}
+
+// A machine whose dirty rate is a straight line, and what its operator asks for. Rates and the link
+// are in pages per second.
+data Case {
+  idle_rate: Int where 0 <= it <= 1_500,
+  rate_per_percent: Int where 1 <= it <= 60,
+  link: Int where 1 <= it <= 3_000,
+  pages: Int where 1 <= it <= 10_000_000,
+  page_kib: Int where 1 <= it <= 2_048,
+  budget_ms: Int where 0 <= it <= 5_000,
+  step: Int where 0 <= it <= 120,
+  max_rounds: Int where 1 <= it <= 40,
+}
+
+fn Case.dirty_rate(self, throttle: Int) -> Int { @idle_rate + @rate_per_percent * (100 - throttle) }
+
+fn Case.micros(self, pages: Int) -> Int { (pages * 1_000_000).ceil_div(@link) }
+
+fn Case.run(self) -> CommandResult {
+  megabits = "{@link * @page_kib * 1024 * 8}e-6"
+  rows = [50, 100, 0].map(throttle => "{throttle},{megabits},{@dirty_rate(throttle)}\n")
+  run_command(
+    "- --memory {@pages * @page_kib}KiB --page-size {@page_kib}KiB --bandwidth {megabits}"
+      + " --downtime {@budget_ms}ms --max-step {@step} --max-rounds {@max_rounds}",
+    input: header + rows.join(""),
+  )
+}
+
+// Checks the rows as an operator would by hand, and returns what each round leaves.
+fn Case.check_table(self, lines: [Text]) -> List<Int> {
+  var lefts = List<Int>(), throttle_before = 0
+  for index, text in lines[1..] {
+    expect text.size == lines[0].size
+    [number, throttle, rate, sent, left, time, pause] = numbers_in(text) else panic("a bad row")
+    expect number == index + 1 and 0 <= throttle <= min(throttle_before + @step, 99)
+    expect rate == @dirty_rate(throttle) and sent == (lefts.last() else @pages)
+    expect time == @micros(sent) and pause == @micros(left)
+
+    // The fit is only exact to a few bits per second, and a part of a page counts as a page.
+    dirtied = min(F64(sent * rate) / F64(@link), F64(@pages))
+    expect dirtied * (1.0 - 1e-6) <= F64(left) <= dirtied * (1.0 + 1e-6) + 1.0
+
+    lefts.push(left)
+    throttle_before = throttle
+  }
+
+  lefts
+}
+
+// This covers what the proofs take as given: reading the input, the fit, and the table's layout.
+test "what's printed for any straight line adds up, and keeps the limits" (case: Case)
+    with scenarios {
+  with_tool(() => {
+    result = case.run()
+    parts = result.stdout.split_text("\n\n").map(part => part.lines().map(text => "{text}"))
+    [verdict, rows, summary] = parts else panic("the report has three parts")
+    lefts = case.check_table(rows)
+    expect 1 <= lefts.size <= case.max_rounds
+    expect numbers_in(verdict[verdict.size - 1]) == [lefts.size]
+
+    budget = case.budget_ms * 1_000
+    pause = case.micros(lefts[lefts.size - 1])
+    expect lefts[..lefts.size - 1].all(left => case.micros(left) > budget)
+    expect result.exit_code == if pause <= budget { 0 } else { 1 }
+    expect verdict[0].starts_with(if pause <= budget { "Reachable in " } else { "Unreachable: " })
+    if pause > budget and case.dirty_rate(99) != case.link {
+      expect verdict[0].contains("at every throttle") == (case.dirty_rate(99) > case.link)
+    }
+
+    // The samples cover the plan, so no warning follows these lines.
+    expect summary.map(text => numbers_in(text))
+      == [[pause, budget], [case.micros(case.pages + lefts.sum())], [case.link], [0, 0]]
+  })
+}
+
 test "bad samples are refused" with scenarios {
   with_tool(() => {
     expect run_command("missing {job}") == refusal("\"missing\": no such file or folder")

@@ -247,9 +247,44 @@ fn has_one_bandwidth(measured: Samples) -> Bool {
   exact_product(bandwidths.high, 4).compare(exact_product(bandwidths.low, 5)) < 0
 }
 
-pub fn fit(measured: Samples) -> Fit {
-  if not has_one_bandwidth(measured) { return fit_as_given(measured) }
+// The logarithm of 1 is exactly 0, so not even rounding gives a power of the bandwidth any pull.
+fn without_bandwidths(measured: Samples) -> Samples {
+  measured.map(sample => Sample { ..sample, bandwidth: 1.0 })
+}
 
-  // The logarithm of 1 is exactly 0, so not even rounding gives a power of the bandwidth any pull.
-  fit_as_given(measured.map(sample => Sample { ..sample, bandwidth: 1.0 }))
+pub fn fit(measured: Samples) -> Fit {
+  claim if has_one_bandwidth(measured) {
+    identical(result, fit_as_given(without_bandwidths(measured)))
+  }
+
+  if not has_one_bandwidth(measured) { return fit_as_given(measured) }
+  fit_as_given(without_bandwidths(measured))
+}
+
+// Samples that count as one bandwidth get the same fit, whatever their bandwidths are.
+pub proof fn close_bandwidths_change_nothing(measured: Samples, others: Samples) {
+  require measured.size == others.size
+  require every i, sample in measured {
+    identical(others[i], Sample { ..sample, bandwidth: others[i].bandwidth })
+  }
+
+  claim if has_one_bandwidth(measured)
+      and has_one_bandwidth(others)
+      and fit(measured) returns ours
+      and fit(others) returns theirs {
+    identical(ours, theirs)
+  }
+
+  prove identical(without_bandwidths(measured), without_bandwidths(others))
+  prove if has_one_bandwidth(measured) and fit(measured) returns ours {
+    identical(ours, fit_as_given(without_bandwidths(measured)))
+  }
+
+  prove if has_one_bandwidth(others) and fit(others) returns theirs {
+    identical(theirs, fit_as_given(without_bandwidths(others)))
+  }
+
+  prove if has_one_bandwidth(others) and fit(others) returns theirs {
+    identical(theirs, fit_as_given(without_bandwidths(measured)))
+  }
 }

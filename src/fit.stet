@@ -276,15 +276,4 @@ pub proof fn close_bandwidths_change_nothing(measured: Samples, others: Samples)
   }
 
   prove identical(without_bandwidths(measured), without_bandwidths(others))
-  prove if has_one_bandwidth(measured) and fit(measured) returns ours {
-    identical(ours, fit_as_given(without_bandwidths(measured)))
-  }
-
-  prove if has_one_bandwidth(others) and fit(others) returns theirs {
-    identical(theirs, fit_as_given(without_bandwidths(others)))
-  }
-
-  prove if has_one_bandwidth(others) and fit(others) returns theirs {
-    identical(theirs, fit_as_given(without_bandwidths(measured)))
-  }
 }

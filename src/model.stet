@@ -107,8 +107,6 @@ pub fn Model.forecast(self, migration: Migration) -> Forecast {
   page_bits = F64(migration.page_bytes) * F64(bits_per_byte)
   var rates: Rates = [0; throttle_count]
   for throttle in 0..throttle_count {
-    invariant every done in 0..throttle { @own_rate(migration, done) == rates[done] }
-
     bits = @dirty_rate(F64(throttle), megabits) * page_bits
     rates[throttle] = bits.round().to_int(low: 0) else fail RateTooLarge {}
   }

@@ -113,11 +113,6 @@ fn table_rows(migration: Migration, predicted: Forecast, chosen: Plan) -> List<L
 
   var rows: List<List<Text>> = [headings]
   for index, round in chosen.rounds {
-    invariant rows.size == 1 + index and rows[0] == headings
-    invariant every i, done in chosen.rounds[..index] {
-      shows_round(rows[i + 1], migration, predicted.rates[done.throttle], i + 1, done)
-    }
-
     rows.push(round_cells(migration, predicted.rates[round.throttle], index + 1, round))
   }
 

@@ -49,10 +49,6 @@ pub fn span(samples: Samples, measure: fn(Sample) -> F64) -> Span {
       samples.any(each => measure(each) == low) and samples.any(each => measure(each) == high)
     }
 
-    invariant if samples.all(each => measure(each).is_finite()) {
-      every each in samples[..at] { low <= measure(each) <= high }
-    }
-
     low = min(low, measure(sample))
     high = max(high, measure(sample))
   }

@@ -18,7 +18,8 @@ None.
 ## Other rules
 - A round leaves its dirty rate times its length, rounded up to a whole page, and never more than the whole memory. So a budget that's too short for one page is unreachable unless nothing is dirtied.
 - The pause is just the time to send the pages that are left. Nothing is allowed for device state or protocol overhead.
-- Memory that isn't a whole number of pages is rounded up, and printed times are rounded up to a microsecond.
+- Memory that isn't a whole number of pages is rounded up, and printed times are rounded up to a microsecond. The total time is rounded once, so it can be a little under the sum of the table's times and the pause.
+- The plan takes the link's speed to the nearest bit per second, but the warning about bandwidth goes by the number as it's given.
 - A sample's throttle may be any number from 0 to 100. Columns are found by name, and others are ignored.
 - The fit's errors are relative to each sample's rate, but a rate under about 1% of the highest counts for less. A typical error above 10% is a poor fit.
 - A slope or a curve that can't be told from the samples' noise is left out of the model. If throttling has no clear effect, the plan doesn't throttle.
@@ -26,4 +27,4 @@ None.
 - The 5% for a few samples' line applies before rounding, so a line that's 5.04% off misses it. If its slope is then left out, the error that's printed is the flat model's, which may be above 5%.
 - The 1.25 times between bandwidths goes by the decimal numbers as they're written, to 15 significant digits, so 0.28 and 0.35 count as different bandwidths.
 - Samples that rise with throttle and then fall get the nearest curve that has a single valley.
-- A predicted dirty rate of 2⁶³ bits per second or more is refused as bad input.
+- A predicted dirty rate of 2⁶³ bits per second or more is refused as bad input, and so is a link so far from the sampled ones that the model's formula overflows.

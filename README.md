@@ -31,10 +31,10 @@ The samples are a CSV file, or `-` for standard input, with the columns `throttl
 | `--max-rounds N` | the most copy rounds, not counting the pause | 30 |
 | `--page-size SIZE` | the size of the pages that the samples count | 4KiB |
 
-It exits with 0 if the budget is reachable, 1 if it's unreachable (and shows the closest plan), 2 for bad input, and 3 if the output couldn't be written.
+It exits with 0 if the budget is reachable, 1 if it's unreachable (and shows the closest plan), 2 for bad input, and 3 if the output couldn't be written, or 141 if its reader went away.
 
 ## How it works
-The model (src/model.stet) is a smooth curve with a single valley: the dirty rate may fall with throttle, rise, or fall and then rise. The fit (src/fit.stet) gives it only the terms that the samples call for. The planner (src/plan.stet) climbs to the bottom of the valley as fast as the step allows, and stays there.
+The model (src/model.stet) is a smooth curve with a single valley: the dirty rate may fall with throttle, rise, or fall and then rise. The fit (src/fit.stet) gives it only the terms that the samples call for. The forecast (src/forecast.stet) is the model's rate at each whole throttle on your link. The planner (src/plan.stet) climbs to the bottom of the valley as fast as the step allows, and stays there.
 
 Speeds that are measured on one link never quite agree. So with any number of samples, if the highest sampled bandwidth is **less than 1.25 times** the lowest, the samples count as taken at one bandwidth. The dirty rate is then taken to be the same at any other, and the plan and fit error are those that identical bandwidths would get. The warning about bandwidth still goes by the true sampled range. A real effect within so narrow a range is missed, so to learn what bandwidth does, sample at clearly different speeds, such as 8000 and 10000.
 
@@ -47,15 +47,40 @@ A few samples can't settle what's noise and what's a curve, so with **fewer than
 So a gentle real curve is missed with so few samples. And beyond the samples, any model is a guess.
 
 ## What's proved, and what's only tested
-Given the predicted dirty rate of each throttle, these are **proved** of every plan:
+The proofs run from the values of your options and the fitted model to the printed text and the exit code. They're about runs that finish, and don't rule out a crash. They don't say that the model is right, and nothing here has been compared with a real migration.
+
+### Proved
+**Your options** (src/options.stet). The plan is for the fewest pages of your size that hold your memory, for your bandwidth to the nearest bit per second, and for exactly your downtime, step and limit on rounds.
+
+**The forecast** (src/model.stet). It's never below the model's own rate, taken to the nearest bit per second, and is just that rate unless there's a dent in the curve's way down. Its lowest rate, and the gentlest throttle that has it, are always the model's own. It's refused only if a rate can't be counted.
+
+**The plan** (src/plan.stet), going by that forecast:
 - Every throttle is a whole percent from 0 to 99, and rises by no more than the step.
-- It has no more rounds than the limit.
+- It has at least one round, and no more than the limit.
 - Each round sends what the one before left, and leaves what's dirtied meanwhile.
 - It ends with the first round that fits the budget, and is called reachable only if one does.
 - If any plan within the limits fits the budget, this one does, and none takes less total time.
 - If none does, no plan leaves fewer pages than this one, or as few in less time.
 - It never throttles harder than the gentlest throttle that has the lowest dirty rate.
 
-It's also **proved** that an unreachable plan's warnings include the one about throttles, if no sample reaches 99%. And that any plan's warnings include the one about bandwidth, if the link is faster than every sample or slower than every sample.
+**The report** (src/report.stet, src/answer.stet). The verdict, its reason, every cell of the table, the final pause, the budget, the total time and the link's speed are those of that plan. Times are rounded up to a microsecond, and rates to the nearest page. It never says "Unreachable" if a plan within your limits fits the budget, nor "at every throttle" if the model has a throttle that the link outruns.
 
-The predicted rates themselves are **only tested**: the fit against made-up machines with and without noise, the rule for a few samples against a slow search for their best line, the rule for close bandwidths against identical ones and on both sides of 1.25 times, and the model's single valley on generated coefficients. So are reading the samples and options, the printed report, and all else about its warnings, such as their ranges and that they're printed. Nothing here has been compared with a real migration.
+**The warnings** (src/doubts.stet). Each is given once in these cases, and never otherwise:
+- The fit's typical error is above 10%.
+- The plan uses a throttle that's above every sample or below every sample, or it's unreachable and no sample reaches 99%.
+- The link is faster than every sample, or slower than every sample.
+
+**The command** (src/main.stet). Once its options and input are read, it prints that report and those warnings, and nothing else. It exits with 0 if the pause fits the budget, when the first word is "Reachable", and otherwise with 1, when that's "Unreachable". If the output couldn't be written, it gives neither code. If the samples or the forecast are refused, it prints no plan and exits with 2.
+
+**Of the fit** (src/fit.stet), just one thing: samples that count as one bandwidth get the same fit, whatever those bandwidths are.
+
+### Checked on every run
+A dent in the curve's way down is filled in, so the forecast may be above the model's rate there. That it's by no more than a rounding error, of one bit per second plus a billionth of the rate, is checked and not proved. A deeper dent would be a bug in the model, and stops the tool with 101.
+
+### Only tested
+- **The rest of the fit:** its model and its errors against made-up machines with and without noise, the rule for a few samples against a slow search for their best line, and which bandwidths count as one, on both sides of 1.25 times.
+- **The model's formula,** and its single valley on generated coefficients, including saturated ones.
+- **Reading:** turning words such as `16GiB` and `300ms` into values, the defaults, refusing bad options, opening the right file, and the CSV.
+- **The last of the printing:** lining the table's cells up into text, and writing the fit's errors and the warnings' ranges.
+
+One test covers all of these together. It runs the command on generated straight-line machines and options, and checks the printed numbers as you would by hand.

@@ -83,4 +83,4 @@ A dent in the curve's way down is filled in, so the forecast may be above the mo
 - **Reading:** turning words such as `16GiB` and `300ms` into values, the defaults, refusing bad options, opening the right file, and the CSV.
 - **The last of the printing:** lining the table's cells up into text, and writing the fit's errors and the warnings' ranges.
 
-One test covers all of these together. It runs the command on generated straight-line machines and options, and checks the printed numbers as you would by hand.
+One more test runs the whole command on generated straight-line machines and options, and checks the printed numbers as you would by hand.

@@ -19,6 +19,9 @@ fn main() -> u8 {
   claim never uses files except [files.read]
   claim never uses programs
 
+  // Output that was lost is never passed off as a verdict.
+  claim if result <= 1 { io.with_stdout never failed }
+
   // Unless the options or the samples can't be read, it prints their answer and nothing else, and
   // exits with its code, or with 3 if that couldn't be written. It exits with 2 if they have none.
   claim cli.read<Options> failed _

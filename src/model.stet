@@ -95,6 +95,15 @@ pub fn Model.forecast(self, migration: Migration) -> Forecast {
     }
   }
 
+  // It's exactly the model's own if that never rises on the way to the best throttle.
+  claim every own: Rates {
+    if succeeds
+        and (every throttle, rate in own { @own_rate(migration, throttle) == rate })
+        and forecast.falls_over(own, 0, result.best) {
+      every throttle, rate in own { result.rates[throttle] == rate }
+    }
+  }
+
   // The best throttle is the gentlest of those at which the model's own rate is lowest.
   claim if succeeds {
     @own_rate(migration, result.best) == result.rates[result.best] and every throttle in 0..100 {

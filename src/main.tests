@@ -88,6 +88,17 @@ test "a rate that only falls after a long plateau isn't called hopeless" with sc
   })
 }
 
+test "the order of the rows doesn't change the verdict" with scenarios {
+  rising = "0,1000,106867\n33,1000,76471\n66,1000,37919\n99,1000,91674\n"
+  falling = "99,1000,91674\n66,1000,37919\n33,1000,76471\n0,1000,106867\n"
+  command = "- --memory 16GiB --bandwidth 1000 --downtime 300ms"
+  with_tool(() => {
+    expected = run_command(command, input: header + rising)
+    expect expected.exit_code == 1
+    expect run_command(command, input: header + falling) == expected
+  })
+}
+
 test "memory is counted in pages of the given size, rounded up" with scenarios {
   with_tool(() => {
     printed = run_command("line {job} --page-size 64KiB --memory 6401KiB --max-step 99").stdout

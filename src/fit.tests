@@ -257,6 +257,20 @@ test "close bandwidths predict just what identical ones do, at every bandwidth" 
   }
 }
 
+// The throttles and bandwidths are rounded, so that some samples tie in one or both.
+test "the samples get exactly the same fit in any order" (seed: u64) {
+  set_time_limit(120s)
+  measured = draw_samples(seed, 1_000.0, each(1.2, 3.0)).map(sample => Sample {
+    ..sample,
+    throttle: (sample.throttle / 11.0).round() * 11.0,
+    bandwidth: (sample.bandwidth / 200.0).round() * 200.0,
+  })
+
+  var rng = random.new(seed), shuffled = copy measured
+  rng.shuffle(edit shuffled)
+  expect fit(shuffled) == fit(measured)
+}
+
 // Returns whether the fit notices that a machine's rate is in proportion to these bandwidths.
 fn follows_bandwidth(bandwidths: [F64]) -> Bool {
   model = fit(bandwidths.flat_map(bandwidth => [0.0, 40.0, 80.0].map(throttle => Sample {

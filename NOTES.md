@@ -20,7 +20,7 @@ None.
 - The pause is just the time to send the pages that are left. Nothing is allowed for device state or protocol overhead.
 - Memory that isn't a whole number of pages is rounded up, and printed times are rounded up to a microsecond. The total time is rounded once, so it can be a little under the sum of the table's times and the pause.
 - The plan takes the link's speed to the nearest bit per second, but the warning about bandwidth goes by the number as it's given.
-- A sample's throttle may be any number from 0 to 100. Columns are found by name, and others are ignored.
+- A sample's throttle may be any number from 0 to 100. Columns are found by name, and others are ignored. The order of the rows makes no difference.
 - The fit's errors are relative to each sample's rate, but a rate under about 1% of the highest counts for less. A typical error above 10% is a poor fit.
 - A slope or a curve that can't be told from the samples' noise is left out of the model. If throttling has no clear effect, the plan doesn't throttle.
 - A few samples' line that's within 5% is only compared with a constant rate, and never with a power of the bandwidth. So a small real effect of the bandwidth is missed, or taken for a slope if the harder throttles were sampled at other bandwidths.

@@ -78,7 +78,7 @@ The proofs run from the values of your options and the fitted model to the print
 A dent in the curve's way down is filled in, so the forecast may be above the model's rate there. That it's by no more than a rounding error, of one bit per second plus a billionth of the rate, is checked and not proved. A deeper dent would be a bug in the model, and stops the tool with 101.
 
 ### Only tested
-- **The rest of the fit:** its model and its errors against made-up machines with and without noise, the rule for a few samples against a slow search for their best line, and which bandwidths count as one, on both sides of 1.25 times.
+- **The rest of the fit:** its model and its errors against made-up machines with and without noise, the rule for a few samples against a slow search for their best line, that the rows' order makes no difference, and which bandwidths count as one, on both sides of 1.25 times.
 - **The model's formula,** and its single valley on generated coefficients, including saturated ones.
 - **Reading:** turning words such as `16GiB` and `300ms` into values, the defaults, refusing bad options, opening the right file, and the CSV.
 - **The last of the printing:** lining the table's cells up into text, and writing the fit's errors and the warnings' ranges.

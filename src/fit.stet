@@ -216,7 +216,9 @@ fn units_for(measured: Samples) -> Units {
   }
 }
 
-fn fit_as_given(measured: Samples) -> Fit {
+fn fit_as_given(given: Samples) -> Fit {
+  // Sums round differently in another order, and that can decide between curves that fit alike.
+  measured = given.sorted_by(sample => (sample.bandwidth, sample.throttle, sample.dirty_rate))
   units = units_for(measured)
   points = measured.map(sample => Point {
     percent: sample.throttle,

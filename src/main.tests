@@ -88,6 +88,28 @@ test "a rate that only falls after a long plateau isn't called hopeless" with sc
   })
 }
 
+// The link carries 30,518 pages a second, and no sample comes near that.
+test "three samples of a valley don't promise a deeper one somewhere else" with scenarios {
+  rows = "0,1000,254000\n50,1000,45000\n99,1000,228000\n"
+  options = "--memory 16GiB --bandwidth 1000 --downtime 300ms --max-step 99"
+  with_tool(() => {
+    result = run_command("- {options}", input: header + rows)
+    expect result.exit_code == 1 and result.stdout.starts_with("Unreachable: at every throttle")
+    expect result.stdout.contains("\n    1       49%") and not result.stdout.contains("Warning")
+  })
+}
+
+// This link carries 305,176.
+test "nor do two equal samples after a sudden drop" with scenarios {
+  rows = [0, 10, 20, 30, 40, 50, 60, 70, 80].map(throttle => "{throttle},10000,1600000\n").join("")
+    + "90,10000,320000\n99,10000,320000\n"
+  with_tool(() => {
+    result =
+      run_command("- --memory 16GiB --bandwidth 10000 --downtime 300ms", input: header + rows)
+    expect result.exit_code == 1 and not result.stdout.contains("Warning")
+  })
+}
+
 test "the order of the rows doesn't change the verdict" with scenarios {
   rising = "0,1000,106867\n33,1000,76471\n66,1000,37919\n99,1000,91674\n"
   falling = "99,1000,91674\n66,1000,37919\n33,1000,76471\n0,1000,106867\n"

@@ -299,6 +299,46 @@ test "it's the lowest and the highest bandwidth that are compared, in any order"
   expect not follows_bandwidth([F64.max_value(), 1.5e308])
 }
 
+// Returns 3 to 6 evenly spread throttles' samples at each bandwidth, with up to 5% noise. They come
+// from a valley whose two sides may each be gentle, steep or a cliff.
+fn draw_valley(seed: u64, bandwidths: [F64]) -> Samples {
+  var rng = random.new(seed), measured = List<Sample>()
+  gaps = 2 + rng.below(4)
+  bottom = 99.0 * rng.float()
+  (fall, rise) = (20.0 * rng.float(), 20.0 * rng.float())
+  bend = [0.1, 1.0, 2.0][rng.below(3)]
+  link = rng.float() - 0.5
+  for bandwidth in bandwidths {
+    for i in 0..=gaps {
+      throttle = F64(99 * i / gaps)
+      side = ((throttle - bottom).abs() / 100.0).pow(bend)
+        * if throttle < bottom { fall } else { rise }
+      rate = 1e5 * (1.0 + side) * (bandwidth / 10_000.0).pow(link)
+      measured.push(Sample { throttle, bandwidth, dirty_rate: rate * (0.95 + 0.1 * rng.float()) })
+    }
+  }
+
+  measured
+}
+
+test "no throttle between the samples promises under half of the lowest one" (seed: u64) {
+  set_time_limit(120s)
+  bandwidths = each<List<F64>>([10_000.0], [4_000.0, 10_000.0, 25_000.0])
+  measured = draw_valley(seed, bandwidths)
+  fitted = fit(measured)
+  quiet = samples.span(measured, sample => sample.dirty_rate).high / 100.0
+  for bandwidth in bandwidths {
+    on_link = measured.filter(sample => sample.bandwidth == bandwidth)
+    lowest = samples.span(on_link, sample => sample.dirty_rate).low
+
+    // The model may be under that sample by the worst error, which the operator is told of.
+    admitted = (lowest + quiet) / fitted.worst_error.exp() - quiet
+    for percent in 0..100 {
+      expect fitted.model.dirty_rate(F64(percent), bandwidth) >= admitted / 2.0
+    }
+  }
+}
+
 test "two samples give the line through them, at any bandwidth" {
   fitted = fit([
     Sample { throttle: 0.0, bandwidth: 1000.0, dirty_rate: 900.0 },

@@ -26,5 +26,6 @@ None.
 - A few samples' line that's within 5% is only compared with a constant rate, and never with a power of the bandwidth. So a small real effect of the bandwidth is missed, or taken for a slope if the harder throttles were sampled at other bandwidths.
 - The 5% for a few samples' line applies before rounding, so a line that's 5.04% off misses it. If its slope is then left out, the error that's printed is the flat model's, which may be above 5%.
 - The 1.25 times between bandwidths goes by the decimal numbers as they're written, to 15 significant digits, so 0.28 and 0.35 count as different bandwidths.
+- The limit on a dip between samples is applied at the lowest and the highest sampled bandwidth, and at the samples' geometric mean. If no curve keeps it and fits well, the fit is a poor one, with its warning.
 - Samples that rise with throttle and then fall get the nearest curve that has a single valley.
 - A predicted dirty rate of 2⁶³ bits per second or more is refused as bad input, and so is a link so far from the sampled ones that the model's formula overflows.

@@ -34,7 +34,7 @@ The samples are a CSV file, or `-` for standard input, with the columns `throttl
 It exits with 0 if the budget is reachable, 1 if it's unreachable (and shows the closest plan), 2 for bad input, and 3 if the output couldn't be written, or 141 if its reader went away.
 
 ## How it works
-The model (src/model.stet) is a smooth curve with a single valley: the dirty rate may fall with throttle, rise, or fall and then rise. The fit (src/fit.stet) gives it only the terms that the samples call for. The forecast (src/forecast.stet) is the model's rate at each whole throttle on your link. The planner (src/plan.stet) climbs to the bottom of the valley as fast as the step allows, and stays there.
+The model (src/model.stet) is a smooth curve with a single valley: the dirty rate may fall with throttle, rise, or fall and then rise. The fit (src/fit.stet) gives it only the terms that the samples call for, and passes over a curve that dips between two samples to under half of its lowest rate at a sampled throttle. The forecast (src/forecast.stet) is the model's rate at each whole throttle on your link. The planner (src/plan.stet) climbs to the bottom of the valley as fast as the step allows, and stays there.
 
 Speeds that are measured on one link never quite agree. So with any number of samples, if the highest sampled bandwidth is **less than 1.25 times** the lowest, the samples count as taken at one bandwidth. The dirty rate is then taken to be the same at any other, and the plan and fit error are those that identical bandwidths would get. The warning about bandwidth still goes by the true sampled range. A real effect within so narrow a range is missed, so to learn what bandwidth does, sample at clearly different speeds, such as 8000 and 10000.
 
@@ -78,7 +78,7 @@ The proofs run from the values of your options and the fitted model to the print
 A dent in the curve's way down is filled in, so the forecast may be above the model's rate there. That it's by no more than a rounding error, of one bit per second plus a billionth of the rate, is checked and not proved. A deeper dent would be a bug in the model, and stops the tool with 101.
 
 ### Only tested
-- **The rest of the fit:** its model and its errors against made-up machines with and without noise, the rule for a few samples against a slow search for their best line, that the rows' order makes no difference, and which bandwidths count as one, on both sides of 1.25 times.
+- **The rest of the fit:** its model and its errors against made-up machines with and without noise, the rule for a few samples against a slow search for their best line, that the rows' order makes no difference, the limit on a dip between samples, and which bandwidths count as one, on both sides of 1.25 times.
 - **The model's formula,** and its single valley on generated coefficients, including saturated ones.
 - **Reading:** turning words such as `16GiB` and `300ms` into values, the defaults, refusing bad options, opening the right file, and the CSV.
 - **The last of the printing:** lining the table's cells up into text, and writing the fit's errors and the warnings' ranges.

@@ -6,6 +6,7 @@
 // Bandwidths that barely differ can't show what bandwidth does, so they count as one.
 import decimal { Unbounded }
 import extra/dual { Dual, Elementary }
+import ./migration { max_throttle }
 import ./model { Coefficients, Model, Term, Units, relative_rate, term_count }
 import ./samples { Sample, Samples }
 
@@ -19,6 +20,9 @@ const negligible_error = 0.001
 // With fewer samples than this, a line whose typical error is within the tolerance is the model.
 const enough_samples = 12
 const line_tolerance = 0.05
+
+// Between samples, a curve may dip to this share of its lowest rate at a sampled throttle.
+const deepest_dip = 0.5
 
 const max_steps = 200
 const least_gain = 1e-9  // A step that removes less than this share of the misfit is the last.
@@ -188,11 +192,29 @@ fn close_line(points: [Point]) -> Candidate? {
   if scaled.typical_error() <= line_tolerance { scaled.or_flat(points, flat_shapes) } else { none }
 }
 
+// Steep terms can match every sample and plunge between two of them, just where the planner would
+// then go. This looks for that at both ends of the sampled bandwidths, and at the typical one.
+fn Candidate.invents_dip(self, points: [Point]) -> Bool {
+  between = List.filled_by(max_throttle + 1, throttle => F64(throttle)).filter(percent => {
+    points.any(point => point.percent < percent) and points.any(point => point.percent > percent)
+  })
+
+  sampled = points.map(point => point.log_bandwidth)
+  slowest = sampled.min() else panic("there are samples")
+  fastest = sampled.max() else panic("there are samples")
+  [slowest, 0.0, fastest].any(log_bandwidth => {
+    rates = points.map(point => relative_rate(@coefficients.values, point.percent, log_bandwidth))
+    floor = deepest_dip * (rates.min() else panic("there are samples"))
+    between.any(percent => relative_rate(@coefficients.values, percent, log_bandwidth) < floor)
+  })
+}
+
 // Adds the most helpful term until all are in, since one may only pay off along with a later one,
-// and returns the candidate that scored best on the way.
+// and returns the candidate that scored best on the way. One that invents a dip is never returned,
+// but it's still built on, since more terms may fit as well without the dip.
 fn choose_terms(points: [Point]) -> Candidate {
   var latest = fit_terms(points, line_terms), best = latest
-  while latest.misfit > negligible_error.powi(2) {
+  while latest.misfit > negligible_error.powi(2) or latest.invents_dip(points) {
     unused = Term.all.filter(term => not latest.terms.has(term))
     var trials = List<Candidate>()
     for term in unused {
@@ -202,7 +224,9 @@ fn choose_terms(points: [Point]) -> Candidate {
     }
 
     latest = trials.min_by(trial => trial.misfit) else break
-    if latest.score(points.size) < best.score(points.size) { best = latest }
+    trials.retain(trial => not trial.invents_dip(points))
+    closest = trials.min_by(trial => trial.misfit) else continue
+    if closest.score(points.size) < best.score(points.size) { best = closest }
   }
 
   best.or_flat(points, flat_shapes)

@@ -44,7 +44,7 @@ A few samples can't settle what's noise and what's a curve, so with **fewer than
 3. In either case, a slope that can't be told from noise is left out, and the plan then doesn't throttle.
 4. If neither is within 5%, the samples are fitted as twelve or more would be, so a clear curve or valley is still followed.
 
-So a gentle real curve is missed with so few samples. And beyond the samples, any model is a guess.
+So a gentle real curve is missed with so few samples. And beyond the samples, any model is a guess. So is a curve between samples that are far apart, and that gets no warning, so sample at the throttle where the plan ends before you rely on it.
 
 ## What's proved, and what's only tested
 The proofs run from the values of your options and the fitted model to the printed text and the exit code. They're about runs that finish, and don't rule out a crash. They don't say that the model is right, and nothing here has been compared with a real migration.

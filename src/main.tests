@@ -583,6 +583,118 @@ test "samples with a hump, which the model can't follow, earn a warning" with sc
   })
 }
 
+const large_job = "--memory 16GiB --bandwidth 10000 --downtime 300ms"
+const long_pause = "on straight lines between the samples, the pause is over twice the budget."
+
+test "a plan that counts on a dip under every sample earns a warning" with scenarios {
+  rows = "0,10000,1600000\n33,10000,1600000\n66,10000,320000\n99,10000,320000\n"
+  expected = """
+    Reachable in 20 rounds.
+
+    round  throttle  dirty pages/s  pages sent  pages left           time  pause if last
+        1       10%      1,600,282   4,194,304   4,194,304  13,743.896 ms  13,743.896 ms
+        2       20%      1,600,249   4,194,304   4,194,304  13,743.896 ms  13,743.896 ms
+        3       30%      1,599,990   4,194,304   4,194,304  13,743.896 ms  13,743.896 ms
+        4       40%      1,597,277   4,194,304   4,194,304  13,743.896 ms  13,743.896 ms
+        5       50%      1,555,289   4,194,304   4,194,304  13,743.896 ms  13,743.896 ms
+        6       60%        917,276   4,194,304   4,194,304  13,743.896 ms  13,743.896 ms
+        7       70%        233,284   4,194,304   3,206,236  13,743.896 ms  10,506.195 ms
+        8       72%        227,493   3,206,236   2,390,082  10,506.195 ms   7,831.821 ms
+        9       72%        227,493   2,390,082   1,781,682   7,831.821 ms   5,838.216 ms
+       10       72%        227,493   1,781,682   1,328,152   5,838.216 ms   4,352.089 ms
+       11       72%        227,493   1,328,152     990,069   4,352.089 ms   3,244.259 ms
+       12       72%        227,493     990,069     738,045   3,244.259 ms   2,418.426 ms
+       13       72%        227,493     738,045     550,175   2,418.426 ms   1,802.814 ms
+       14       72%        227,493     550,175     410,127   1,802.814 ms   1,343.905 ms
+       15       72%        227,493     410,127     305,729   1,343.905 ms   1,001.813 ms
+       16       72%        227,493     305,729     227,906   1,001.813 ms     746.803 ms
+       17       72%        227,493     227,906     169,893     746.803 ms     556.706 ms
+       18       72%        227,493     169,893     126,647     556.706 ms     414.997 ms
+       19       72%        227,493     126,647      94,409     414.997 ms     309.360 ms
+       20       72%        227,493      94,409      70,377     309.360 ms     230.612 ms
+
+    Final pause: 230.612 ms, for a budget of 300.000 ms
+    Total time:  136,805.277 ms, with the pause
+    Link speed:  305,176 pages/s
+    Fit error:   0.0% typical, 0.0% at worst
+    Warning: on straight lines between the samples, the pause is over twice the budget.
+
+    """
+  with_tool(() => {
+    expect run_command("- {large_job}", input: header + rows) == CommandResult { stdout: expected }
+  })
+}
+
+test "so does one that counts on a steep fall where nothing was sampled" with scenarios {
+  rows = "0,10000,400000\n50,10000,20000\n99,10000,20000\n"
+  expected = """
+    Reachable in 2 rounds.
+
+    round  throttle  dirty pages/s  pages sent  pages left           time  pause if last
+        1       10%         32,477   4,194,304     446,357  13,743.896 ms   1,462.623 ms
+        2       20%         20,274     446,357      29,653   1,462.623 ms      97.167 ms
+
+    Final pause: 97.167 ms, for a budget of 300.000 ms
+    Total time:  15,303.685 ms, with the pause
+    Link speed:  305,176 pages/s
+    Fit error:   0.0% typical, 0.0% at worst
+    Warning: on straight lines between the samples, the pause is over twice the budget.
+
+    """
+  with_tool(() => {
+    expect run_command("- {large_job}", input: header + rows) == CommandResult { stdout: expected }
+  })
+}
+
+// The straight lines leave 6,390, 1,657 and then 227 pages, which take 227 ms.
+test "a pause of exactly twice the budget earns no warning, and any more does" with scenarios {
+  rows = "0,32.768,1500\n50,32.768,300\n99,32.768,100\n"
+  (budget, warning) = each(("113.500", ""), ("113.499", "Warning: {long_pause}\n"))
+  expected = """
+    Reachable in 3 rounds.
+
+    round  throttle  dirty pages/s  pages sent  pages left          time  pause if last
+        1       30%            614       8,192       5,033  8,192.000 ms   5,033.000 ms
+        2       60%            207       5,033       1,042  5,033.000 ms   1,042.000 ms
+        3       90%            102       1,042         107  1,042.000 ms     107.000 ms
+
+    Final pause: 107.000 ms, for a budget of {budget} ms
+    Total time:  14,374.000 ms, with the pause
+    Link speed:  1,000 pages/s
+    Fit error:   0.0% typical, 0.0% at worst
+
+    """
+  with_tool(() => {
+    expect run_command("- {job} --downtime {budget}ms --max-step 30", input: header + rows)
+      == CommandResult { stdout: expected + warning }
+  })
+}
+
+test "the straight lines go by the lowest rate at each throttle" with scenarios {
+  rows = "0,32.768,1210\n50,32.768,690\n99,32.768,205\n"
+    + "0,131.072,3330\n50,131.072,1960\n99,131.072,570\n"
+  options = "--memory 33554432B --page-size 4096 --downtime 300ms --max-step 33"
+  expected = """
+    Reachable in 4 rounds.
+
+    round  throttle  dirty pages/s  pages sent  pages left          time  pause if last
+        1       33%            868       8,192       7,113  8,192.000 ms   7,113.000 ms
+        2       66%            536       7,113       3,816  7,113.000 ms   3,816.000 ms
+        3       99%            205       3,816         781  3,816.000 ms     781.000 ms
+        4       99%            205         781         160    781.000 ms     160.000 ms
+
+    Final pause: 160.000 ms, for a budget of 300.000 ms
+    Total time:  20,062.000 ms, with the pause
+    Link speed:  1,000 pages/s
+    Fit error:   0.6% typical, 1.0% at worst
+
+    """
+  with_tool(() => {
+    expect run_command("- {job} {options}", input: header + rows)
+      == CommandResult { stdout: expected }
+  })
+}
+
 // Returns the numbers in a line. A time loses its decimal point, and so comes out in microseconds.
 fn numbers_in(text: Str) -> List<Int> {
   text.words().filter_map(word => word.replace(",", "").replace(".", "").trim_suffix("%").to_int())

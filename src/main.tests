@@ -1,4 +1,5 @@
 // These tests run the real main on a simulated machine.
+import random
 import server/scenarios { CommandResult, run_command, start_command }
 
 const header = "throttle_percent,bandwidth_mbps,dirty_pages_per_sec\n"
@@ -771,6 +772,69 @@ test "what's printed for any straight line adds up, and keeps the limits" (case:
     // The samples cover the plan, so no warning follows these lines.
     expect summary.map(text => numbers_in(text))
       == [[pause, budget], [case.micros(case.pages + lefts.sum())], [case.link], [0, 0]]
+  })
+}
+
+// A sample in whole numbers, which can be worked with exactly. Its rate is in pages per second.
+data Reading { throttle: Int, megabits: Str, rate: Int }
+
+// Returns 2 to 7 readings in no order, which may share a throttle. Their rates are all over the
+// place, so that the model is often wrong about them.
+fn draw_readings(edit rng: random.Rng, rates: [Int]) -> List<Reading> {
+  ends = [[0, 0, 15][rng.below(3)], [80, 99, 99, 100][rng.below(4)]]
+  others = List.filled_by(rng.below(6), _ => [0, 20, 33, 50, 66, 90, 99, 100][rng.below(8)])
+  var readings = (others + ends).map(throttle => Reading {
+    throttle,
+    megabits: ["32.768", "32.768", "32.768", "65.536"][rng.below(4)],
+    rate: rates[rng.below(rates.size)],
+  })
+
+  rng.shuffle(edit readings)
+  readings
+}
+
+fn run_on(readings: [Reading], options: Str) -> CommandResult {
+  rows = readings.map(reading => "{reading.throttle},{reading.megabits},{reading.rate}\n")
+  run_command("- {job} {options}", input: header + rows.join(""))
+}
+
+// Returns the pages that these rounds of `job` leave on straight lines between the readings, or
+// none if one of them is outside the readings.
+fn left_by_hand(readings: [Reading], throttles: [Int]) -> Int? {
+  sampled = readings.map(reading => reading.throttle)
+  var left = 8_192
+  for throttle in throttles {
+    low = try sampled.filter(at => at <= throttle).min_by(at => throttle - at)
+    high = try sampled.filter(at => at >= throttle).min_by(at => at - throttle)
+    low_rate = try readings.filter(reading => reading.throttle == low).map(each => each.rate).min()
+    high_rate =
+      try readings.filter(reading => reading.throttle == high).map(each => each.rate).min()
+    width = max(high - low, 1)
+    area = low_rate * width + (high_rate - low_rate) * (throttle - low)
+    left = min((left * area).ceil_div(width * 1_000), 8_192)
+  }
+
+  left
+}
+
+test "any reachable plan is warned of just when straight lines double its budget" (seed: u64)
+    with scenarios {
+  set_time_limit(120s)
+  var rng = random.new(seed)
+  readings = draw_readings(edit rng, [0, 20, 100, 300, 700, 1_050, 1_500, 5_000])
+  budget_ms = [0, 10, 100, 300, 2_000][rng.below(5)]
+  options = "--downtime {budget_ms}ms --max-step {10 + rng.below(40)}"
+  with_tool(() => {
+    result = run_on(readings, options)
+    [_, rows, _] = result.stdout.split_text("\n\n").list() else panic("the report has three parts")
+    throttles = rows.lines()[1..].map(text => numbers_in(text)[1])
+
+    // A page takes a millisecond.
+    is_due = result.exit_code == 0
+      and left_by_hand(readings, throttles) is some(left)
+      and left > 2 * budget_ms
+    expect result.stdout.count(long_pause) == if is_due { 1 } else { 0 }
+    if is_due { expect result.stdout.ends_with("\nWarning: {long_pause}\n") }
   })
 }
 

@@ -33,6 +33,17 @@ The samples are a CSV file, or `-` for standard input, with the columns `throttl
 
 It exits with 0 if the budget is reachable, 1 if it's unreachable (and shows the closest plan), 2 for bad input, and 3 if the output couldn't be written, or 141 if its reader went away.
 
+### When the samples don't bear the verdict out
+This warning comes after any others, and doesn't change the plan, the verdict or the exit code.
+
+    Warning: on straight lines between the samples, the pause is over twice the budget.
+
+The plan is reachable by the model, but it counts on rates that you didn't measure. **Don't start the migration yet.** Sample at the plan's throttles on your link, above all where it ends, and plan again.
+
+The check takes the lowest rate at each sampled throttle, whatever its bandwidth, and joins neighboring throttles by straight lines. It goes through all of the plan's rounds at those rates, and warns if the last one's pause is more than twice the budget. A plan that goes outside the sampled throttles gets the warning about that instead.
+
+**It's no safety margin.** A plan with no warning may pause for twice the budget even on those lines, and for longer if the true rate is above them. It's also lenient where rates differ a lot between bandwidths, since the lowest rate may be from a link that's unlike yours.
+
 ## How it works
 The model (src/model.stet) is a smooth curve with a single valley: the dirty rate may fall with throttle, rise, or fall and then rise. The fit (src/fit.stet) gives it only the terms that the samples call for, and passes over a curve that dips between two samples to under half of its lowest rate at a sampled throttle. The forecast (src/forecast.stet) is the model's rate at each whole throttle on your link. The planner (src/plan.stet) climbs to the bottom of the valley as fast as the step allows, and stays there.
 
@@ -44,7 +55,7 @@ A few samples can't settle what's noise and what's a curve, so with **fewer than
 3. In either case, a slope that can't be told from noise is left out, and the plan then doesn't throttle.
 4. If neither is within 5%, the samples are fitted as twelve or more would be, so a clear curve or valley is still followed.
 
-So a gentle real curve is missed with so few samples. And beyond the samples, any model is a guess. So is a curve between samples that are far apart, and that gets no warning, so sample at the throttle where the plan ends before you rely on it.
+So a gentle real curve is missed with so few samples. And beyond the samples, any model is a guess. So is a curve between samples that are far apart, and that only gets a warning if straight lines put the pause at over twice the budget, so sample at the throttle where the plan ends before you rely on it.
 
 ## What's proved, and what's only tested
 The proofs run from the values of your options and the fitted model to the printed text and the exit code. They're about runs that finish, and don't rule out a crash. They don't say that the model is right, and nothing here has been compared with a real migration.

@@ -1,6 +1,7 @@
 // Warns the operator of each reason to doubt a plan's predictions.
 import ./fit { Fit }
-import ./migration { max_throttle }
+import ./lines
+import ./migration { Migration, max_throttle }
 import ./plan { Plan }
 import ./samples { Megabits, Samples }
 
@@ -73,4 +74,15 @@ pub fn warnings(megabits: Megabits, measured: Samples, fitted: Fit, chosen: Plan
   }
 
   text
+}
+
+// Returns a line if the samples themselves, without the model, speak against the verdict.
+pub fn contradiction(migration: Migration, measured: Samples, chosen: Plan) -> Text {
+  if chosen.is_reachable
+      and lines.pages_left(migration, measured, chosen.rounds) is some(left)
+      and migration.micros_to_send(left) > 2 * i128(migration.downtime.micros()) {
+    return "Warning: on straight lines between the samples, the pause is over twice the budget.\n"
+  }
+
+  ""
 }

@@ -21,3 +21,9 @@ code=0
 "$PROGRAM" slow.csv --memory 1TiB --bandwidth 32768 --downtime 1ms --max-rounds 1000000 > out || code=$?
 test $code = 1
 test "$(grep -c ' 999,999 .* ms$' out)" = 1000000
+
+# The model is the same here, but at the plan's 0% the samples gain nothing in any of its rounds.
+printf '%s\n0,32768,1000001\n99,32768,999997\n' $header > stalled.csv
+"$PROGRAM" stalled.csv --memory 1TiB --bandwidth 32768 --downtime 100s --max-rounds 1000000 > out
+grep -qx 'Reachable in 99.,... rounds.' out
+tail -n 1 out | grep -q '^Warning: on straight lines between the samples'

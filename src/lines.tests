@@ -1,0 +1,64 @@
+// The link carries 1,000 pages a second, and the memory has 9,000.
+const job = Migration {
+  pages: 9_000,
+  page_bytes: 4096,
+  bandwidth: 32_768_000,
+  downtime: 300ms,
+  max_step: 99,
+  max_rounds: 30,
+}
+
+// Each point is a throttle and its rate. The rounds' own pages are the model's, and don't count.
+fn left_after(points: [(F64, F64)], throttles: [Throttle]) -> Pages? {
+  pages_left(
+    job,
+    points.map(((throttle, dirty_rate)) => Sample { throttle, bandwidth: 32.768, dirty_rate }),
+    throttles.map(throttle => Round { throttle, sent: 0, left: 0 }),
+  )
+}
+
+test "each round leaves its own share of the one before, rounded up" {
+  points = [(0.0, 900.0), (50.0, 400.0), (99.0, 1.0)]
+  expect left_after(points, [0]) == 8_100
+  expect left_after(points, [10, 50]) == 2_880
+  expect left_after(points, [10, 50, 99]) == 3
+  expect left_after(points, [10, 50, 99, 99]) == 1
+}
+
+test "a round that gets within any budget doesn't end the count" {
+  expect left_after([(0.0, 1.0), (50.0, 5_000.0)], [0, 50, 50]) == 225
+}
+
+test "no round leaves more than the whole memory, however high its rate" {
+  points = [(0.0, each(1_001.0, 1e20, F64.max_value())), (50.0, 100.0)]
+  expect left_after(points, [0, 0]) == 9_000
+  expect left_after(points, [0, 0, 50]) == 900
+}
+
+test "the lowest rate at a throttle counts, on either side and wherever its row is" {
+  var points = [(0.0, 900.0), (0.0, 500.0), (0.0, 700.0), (40.0, 300.0), (40.0, 100.0)]
+  if each(false, true) { points.reverse() }
+  expect [0, 20, 40].map(throttle => left_after(points, [throttle])) == [4_500, 2_700, 900]
+}
+
+test "a throttle of -0 is the same as one of 0" {
+  (first, second) = each((0.0, -0.0), (-0.0, 0.0))
+  expect left_after([(first, 900.0), (second, 500.0), (40.0, 100.0)], [20]) == 2_700
+}
+
+// The first would leave a page more if it were taken to the nearest bit, and the second as a float.
+test "rates aren't rounded" {
+  expect left_after([(0.0, 0.0), (3.0, 1_000.0)], [1]) == 3_000
+  expect left_after([(0.7, 0.0), (1.7, 1_000.0)], [1]) == 2_700
+}
+
+test "only a rate of 0 leaves nothing" {
+  expect left_after([(0.0, 5e-324), (50.0, 0.0)], [49]) == 1
+  expect left_after([(0.0, 5e-324), (50.0, 0.0)], [50]) == 0
+}
+
+test "there are no lines outside the sampled throttles" {
+  points = [(9.5, 500.0), (60.5, 500.0)]
+  expect left_after(points, [10, 60]) == 2_250
+  expect left_after(points, [9, 60]) is none and left_after(points, [10, 61]) is none
+}

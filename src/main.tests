@@ -696,6 +696,51 @@ test "the straight lines go by the lowest rate at each throttle" with scenarios 
   })
 }
 
+const slow_sample = "a sample dirties memory more slowly than the link copies it."
+
+test "\"at every throttle\" earns a warning if a sample is slower than the link" with scenarios {
+  rows = "0,140,1000000\n50,140,500000\n90,140,95000\n99,140,3500\n"
+  expected = """
+    Unreachable: at every throttle, memory is dirtied at least as fast as the link copies it.
+    The closest plan has 1 round.
+
+    round  throttle  dirty pages/s  pages sent  pages left            time   pause if last
+        1       10%        890,079   4,194,304   4,194,304  981,706.811 ms  981,706.811 ms
+
+    Final pause: 981,706.811 ms, for a budget of 300.000 ms
+    Total time:  1,963,413.622 ms, with the pause
+    Link speed:  4,272 pages/s
+    Fit error:   6.9% typical, 8.7% at worst
+    Warning: a sample dirties memory more slowly than the link copies it.
+
+    """
+  with_tool(() => {
+    expect run_command("- {large_job} --bandwidth 140", input: header + rows)
+      == CommandResult { exit_code: 1, stdout: expected }
+  })
+}
+
+test "a sample that's just as fast as the link earns no warning" with scenarios {
+  rows = "0,32.768,1040\n50,32.768,1050\n99,32.768,1000\n"
+  expected = """
+    Unreachable: at every throttle, memory is dirtied at least as fast as the link copies it.
+    The closest plan has 1 round.
+
+    round  throttle  dirty pages/s  pages sent  pages left          time  pause if last
+        1       10%          1,046       8,192       8,192  8,192.000 ms   8,192.000 ms
+
+    Final pause: 8,192.000 ms, for a budget of 300.000 ms
+    Total time:  16,384.000 ms, with the pause
+    Link speed:  1,000 pages/s
+    Fit error:   1.4% typical, 1.9% at worst
+
+    """
+  with_tool(() => {
+    expect run_command("- {job} --downtime 300ms", input: header + rows)
+      == CommandResult { exit_code: 1, stdout: expected }
+  })
+}
+
 // Returns the numbers in a line. A time loses its decimal point, and so comes out in microseconds.
 fn numbers_in(text: Str) -> List<Int> {
   text.words().filter_map(word => word.replace(",", "").replace(".", "").trim_suffix("%").to_int())

@@ -883,6 +883,23 @@ test "any reachable plan is warned of just when straight lines double its budget
   })
 }
 
+test "any \"at every throttle\" is warned of just when a sample denies it" (seed: u64)
+    with scenarios {
+  set_time_limit(120s)
+  var rng = random.new(seed)
+  readings = draw_readings(edit rng, [900, 999, 1_000, 1_001, 1_500, 1_500, 5_000, 200_000])
+
+  // In 9 s, all of the memory fits the budget, even if the link never gains on the dirtying.
+  options = "--downtime {["300ms", "300ms", "9s"][rng.below(3)]}"
+  with_tool(() => {
+    printed = run_on(readings, options).stdout
+    is_due = printed.starts_with("Unreachable: at every throttle")
+      and readings.any(reading => reading.throttle <= 99 and reading.rate < 1_000)
+    expect printed.count(slow_sample) == if is_due { 1 } else { 0 }
+    if is_due { expect printed.ends_with("\nWarning: {slow_sample}\n") }
+  })
+}
+
 test "bad samples are refused" with scenarios {
   with_tool(() => {
     expect run_command("missing {job}") == refusal("\"missing\": no such file or folder")

@@ -5,7 +5,6 @@ The examples use `--memory 16GiB --downtime 300ms`, and none of them gets a warn
 
 3. **Does rule 7 cover a line that rises, or that goes below zero before 100%?** Today it doesn't, as README.md's steps say, and such samples get a curve. So 1,200,000, 1,260,000, 1,415,000 and 1,446,000 at 0, 33, 66 and 99% get a dip at 14%, and 400,000 and 0 at 0 and 99% promise 20,566 at 40%. The alternative is no throttle for a rising line, and a falling one that stops at zero.
 4. **Should a bandwidth count as sampled when it was only sampled at other throttles?** Today it does, and the model may be far off there. Take 153,700, 151,300, 153,300, 152,100 and 34,900 at 0, 25, 50, 75 and 99% on 12000 Mbit/s, and 132,500 at 0% on 8000. They promise 2,497 at 99% on 10000. The alternative is to warn, or to allow only a modest power of the bandwidth.
-5. **Should the smallest rates still count for less when the link is as slow as they are?** Today they do. So at 140 Mbit/s, which is 4,272 pages/s, 1,000,000, 500,000, 95,000 and 3,500 at 0, 50, 90 and 99% are "Unreachable: at every throttle". The model has 4,460 at 99%, which is 27% too high, and the worst error is printed as 8.7%. The alternative is to warn when the verdict contradicts a sample.
 6. **Should `--memory` need a unit?** Today a bare number is bytes, so `--memory 16384`, which is 16 GiB to QEMU, is "Reachable in 1 round" for four pages. The alternative is to refuse it.
 
 ## Rules that must always hold
@@ -20,12 +19,13 @@ The examples use `--memory 16GiB --downtime 300ms`, and none of them gets a warn
 9. When my highest sampled bandwidth is less than 1.25 times my lowest, their differences never change my plan.
 10. I'm warned whenever I plan for a bandwidth outside the range that I sampled, however narrow it is.
 11. I'm never told "reachable" without a warning, if straight lines between my samples put that plan's pause at over twice my budget.
+12. I'm never told "at every throttle" without a warning, if a sample at 99% or less is slower than my link.
 
 ## Other rules
 - A round leaves its dirty rate times its length, rounded up to a whole page, and never more than the whole memory. So a budget that's too short for one page is unreachable unless nothing is dirtied.
 - The pause is just the time to send the pages that are left. Nothing is allowed for device state or protocol overhead.
 - Memory that isn't a whole number of pages is rounded up, and printed times are rounded up to a microsecond. The total time is rounded once, so it can be a little under the sum of the table's times and the pause.
-- The plan takes the link's speed to the nearest bit per second, but the warning about bandwidth goes by the number as it's given.
+- The plan takes the link's speed to the nearest bit per second, but the warnings about bandwidth and about a slow sample go by the number as it's given.
 - The straight lines' rates are exact, going by the samples' decimal numbers as they're written, to 15 significant digits. Unlike the model's, they aren't taken to the nearest bit per second. Their link is the plan's.
 - A sample's throttle may be any number from 0 to 100. Columns are found by name, and others are ignored. The order of the rows makes no difference.
 - The fit's errors are the logarithm of the model's rate over each sample's. That's close to a percentage when it's small, and double or half is 69%. But a rate under about 1% of the highest counts for less. A typical error above 10% is a poor fit.

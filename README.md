@@ -34,7 +34,7 @@ The samples are a CSV file, or `-` for standard input, with the columns `throttl
 It exits with 0 if the budget is reachable, 1 if it's unreachable (and shows the closest plan), 2 for bad input, and 3 if the output couldn't be written, or 141 if its reader went away.
 
 ### When the samples don't bear the verdict out
-This warning comes after any others, and doesn't change the plan, the verdict or the exit code.
+Each of these two warnings comes after any others, and neither changes the fit, the plan, the verdict or the exit code.
 
     Warning: on straight lines between the samples, the pause is over twice the budget.
 
@@ -43,6 +43,10 @@ The plan is reachable by the model, but it counts on rates that you didn't measu
 The check takes the lowest rate at each sampled throttle, whatever its bandwidth, and joins neighboring throttles by straight lines. It goes through all of the plan's rounds at those rates, and warns if the last one's pause is more than twice the budget. A plan that goes outside the sampled throttles gets the warning about that instead.
 
 **It's no safety margin.** A plan with no warning may pause for twice the budget even on those lines, and for longer if the true rate is above them. It's also lenient where rates differ a lot between bandwidths, since the lowest rate may be from a link that's unlike yours.
+
+    Warning: a sample dirties memory more slowly than the link copies it.
+
+The model says "Unreachable: at every throttle", but a sample at 99% or less, at any bandwidth, has a rate below the link's speed. **Don't call the migration off yet.** Sample that throttle and those near it again on your link. If the low rate holds, plan again from just the samples around it, since the fit gives little weight to rates that are far under the highest.
 
 ## How it works
 The model (src/model.stet) is a smooth curve with a single valley: the dirty rate may fall with throttle, rise, or fall and then rise. The fit (src/fit.stet) gives it only the terms that the samples call for, and passes over a curve that dips between two samples to under half of its lowest rate at a sampled throttle. The forecast (src/forecast.stet) is the model's rate at each whole throttle on your link. The planner (src/plan.stet) climbs to the bottom of the valley as fast as the step allows, and stays there.

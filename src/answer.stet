@@ -22,7 +22,7 @@ pub fn Answer.new(options: Options, measured: Samples) -> Answer {
       and result.text
         == report.describe(asked, their_fit, rates, quickest)
           + doubts.warnings(options.bandwidth, measured, their_fit, quickest)
-          + doubts.contradiction(asked, measured, quickest)
+          + doubts.contradiction(options.bandwidth, asked, measured, rates, quickest)
       and result.exit_code == if asked.fits_budget(quickest.pages_left()) { 0 } else { 1 }
   } else {
     fails
@@ -41,7 +41,7 @@ pub fn Answer.new(options: Options, measured: Samples) -> Answer {
   Answer {
     text: report.describe(job, fitted, predicted, chosen)
       + doubts.warnings(options.bandwidth, measured, fitted, chosen)
-      + doubts.contradiction(job, measured, chosen),
+      + doubts.contradiction(options.bandwidth, job, measured, predicted, chosen),
     exit_code: if chosen.is_reachable { 0 } else { exit_unreachable },
   }
 }

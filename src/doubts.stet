@@ -1,9 +1,11 @@
 // Warns the operator of each reason to doubt a plan's predictions.
 import ./fit { Fit }
+import ./forecast { Forecast }
+import ./fraction { Fraction }
 import ./lines
-import ./migration { Migration, max_throttle }
+import ./migration { Migration, Positive, bits_per_byte, bits_per_megabit, max_throttle }
 import ./plan { Plan }
-import ./samples { Megabits, Samples }
+import ./samples { Megabits, Sample, Samples }
 
 const poor_fit = 0.1  // A typical error above this earns a warning.
 
@@ -76,12 +78,30 @@ pub fn warnings(megabits: Megabits, measured: Samples, fitted: Fit, chosen: Plan
   text
 }
 
+// This goes by the numbers as they're written, since rounding could make or break a tie.
+fn is_slower_than_link(sample: Sample, megabits: Megabits, page_bytes: Positive) -> Bool {
+  dirtied = Fraction.as_written(sample.dirty_rate).mul_int(page_bytes).mul_int(bits_per_byte)
+  dirtied.is_below(Fraction.as_written(megabits).mul(Fraction.as_written(bits_per_megabit)))
+}
+
 // Returns a line if the samples themselves, without the model, speak against the verdict.
-pub fn contradiction(migration: Migration, measured: Samples, chosen: Plan) -> Text {
-  if chosen.is_reachable
-      and lines.pages_left(migration, measured, chosen.rounds) is some(left)
-      and migration.micros_to_send(left) > 2 * i128(migration.downtime.micros()) {
-    return "Warning: on straight lines between the samples, the pause is over twice the budget.\n"
+pub fn contradiction(
+  megabits: Megabits,
+  migration: Migration,
+  measured: Samples,
+  predicted: Forecast,
+  chosen: Plan,
+) -> Text {
+  if chosen.is_reachable {
+    if lines.pages_left(migration, measured, chosen.rounds) is some(left)
+        and migration.micros_to_send(left) > 2 * i128(migration.downtime.micros()) {
+      return "Warning: on straight lines between the samples, the pause is over twice the budget.\n"
+    }
+  } else if predicted.always_outruns(migration) {
+    usable = measured.filter(sample => sample.throttle <= F64(max_throttle))
+    if usable.any(sample => is_slower_than_link(sample, megabits, migration.page_bytes)) {
+      return "Warning: a sample dirties memory more slowly than the link copies it.\n"
+    }
   }
 
   ""

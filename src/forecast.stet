@@ -1,5 +1,5 @@
 // The predicted dirty rate of every throttle, at the bandwidth that's being planned for.
-import ./migration { DirtyRate, Throttle, max_throttle }
+import ./migration { DirtyRate, Migration, Throttle, max_throttle }
 
 pub const throttle_count = max_throttle + 1
 
@@ -19,6 +19,11 @@ pub spec fn falls_over(rates: Rates, first: Throttle, last: Throttle) -> Bool {
   every low in first..=last {
     every high in low..=last { rates[low] >= rates[high] }
   }
+}
+
+// Returns whether memory is dirtied at least as fast as the link copies it, at every throttle.
+pub fn Forecast.always_outruns(self, migration: Migration) -> Bool {
+  @rates[@best] >= migration.bandwidth
 }
 
 // Takes rates that form a single valley. Rounding can leave a dent in such a curve where it's

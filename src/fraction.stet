@@ -45,6 +45,8 @@ pub fn Fraction.div(self, divisor: Fraction) -> Fraction {
   @mul(Fraction { numerator: divisor.denominator, denominator: divisor.numerator })
 }
 
+pub fn Fraction.is_below(self, other: Fraction) -> Bool { @sub(other).numerator.sign() < 0 }
+
 // Rounds up to a whole number, and returns that or `limit`, whichever is less.
 pub fn Fraction.ceil_up_to(self, limit: Int) -> Int {
   require @numerator.sign() >= 0

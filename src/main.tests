@@ -741,6 +741,41 @@ test "a sample that's just as fast as the link earns no warning" with scenarios 
   })
 }
 
+// The last two links aren't a whole number of bits per second, and round opposite ways.
+test "a sample is compared with the link as both are written" with scenarios {
+  (options, equal, slower) = each(
+    ("--bandwidth 32.768", "1000", "999.999999999999"),
+    ("--bandwidth 32.768 --page-size 8KiB", "500", "499.999999999999"),
+    ("--bandwidth 3.2800768", "100.1", "100.099999999999"),
+    ("--bandwidth 3.2866304", "100.3", "100.299999999999"),
+  )
+  rows = "0,32.768,1050\n50,32.768,1060\n99,32.768,1050\n"
+  with_tool(() => {
+    expect not warnings_for(options, "{rows}50,32.768,{equal}\n").has(slow_sample)
+    expect warnings_for(options, "{rows}50,32.768,{slower}\n").has(slow_sample)
+  })
+}
+
+test "a slow sample counts at any bandwidth, but not above 99%" with scenarios {
+  rows = "0,32.768,1040\n50,32.768,1050\n99,32.768,1040\n"
+  with_tool(() => {
+    expect warnings_for("", "{rows}99,8,999\n") == [slow_sample]
+    expect warnings_for("", "{rows}{each("99.001", "100")},32.768,999\n") == []
+  })
+}
+
+test "a warning of the samples against the verdict comes after all the others" with scenarios {
+  poor_fit = "the model fits the samples poorly."
+  throttles = "this extrapolates from samples at 0 to 90% throttle."
+  bandwidth = "this extrapolates from samples at 20 Mbit/s."
+  with_tool(() => {
+    expect warnings_for("", "0,20,5000\n30,20,9000\n45,20,900\n60,20,9000\n90,20,5000\n")
+      == [poor_fit, throttles, bandwidth, slow_sample]
+    expect warnings_for("", "0,20,1100\n30,20,100\n45,20,900\n60,20,100\n90,20,900\n")
+      == [poor_fit, bandwidth, long_pause]
+  })
+}
+
 // Returns the numbers in a line. A time loses its decimal point, and so comes out in microseconds.
 fn numbers_in(text: Str) -> List<Int> {
   text.words().filter_map(word => word.replace(",", "").replace(".", "").trim_suffix("%").to_int())

@@ -59,7 +59,7 @@ fn verdict(migration: Migration, predicted: Forecast, chosen: Plan) -> Text {
   rounds = chosen.rounds.size.with_noun("round", "rounds")
   if chosen.is_reachable { return "Reachable in {rounds}." }
 
-  reason = if predicted.rates[predicted.best] >= migration.bandwidth {
+  reason = if predicted.always_outruns(migration) {
     "at every throttle, memory is dirtied at least as fast as the link copies it"
   } else {
     limit = migration.max_rounds.with_noun("round", "rounds")

@@ -965,6 +965,15 @@ test "a bad option is refused by name" with scenarios {
   })
 }
 
+test "memory without a unit is refused" with scenarios {
+  rows = "0,10000,400000\n99,10000,10000\n"
+  with_tool(() => {
+    result =
+      run_command("- --memory 16384 --bandwidth 10000 --downtime 300ms", input: header + rows)
+    expect result.exit_code == 2 and result.stdout == "" and result.stderr.contains("unit")
+  })
+}
+
 test "the ends of every option's range give a verdict" with scenarios {
   memory = each(1, Int.max_value())
   page_size = each(1, 1 << 40)

@@ -3,8 +3,13 @@ import system { FakeEnv }
 
 // A later option replaces an earlier one.
 fn migration_for(options: Str) -> Migration {
-  line = "samples.csv --memory 1GiB --bandwidth 1000 --downtime 1s {options}"
-  with Env = FakeEnv { arguments: line.words().map(word => "{word}") } {
+  migration_from(options.words().map(word => "{word}"))
+}
+
+fn migration_from(options: [Text]) -> Migration {
+  required =
+    "samples.csv --memory 1GiB --bandwidth 1000 --downtime 1s".words().map(word => "{word}")
+  with Env = FakeEnv { arguments: required + options } {
     cli.read<Options>("throttle-plan").migration()
   }
 }
@@ -30,6 +35,26 @@ test "every spelling of a size's unit is a power of 1,024" (count: u16) {
 
 test "a size may have a fraction" {
   expect migration_for("--memory 1.5GiB --page-size 2MiB").pages == 768
+}
+
+test "no way of writing a bare number is taken for the memory" (count: u32) {
+  before = each("", "0", ".", "+", "-", " ", "0x")
+  after = each("", ".", ".0", ".5", "e3", "E3", "e+3", "0e-1", "e99", ",000", "_000", " ", "\t")
+  complaint = {
+    _ = migration_from(["--memory={before}{count}{after}"])
+    "none"
+  } catch e {
+    "{e}"
+  }
+
+  expect complaint.contains("--memory") and complaint.contains("unit")
+}
+
+test "bytes need a B for the memory, and not for a page" (count: u32) {
+  bytes = Int(count) + 1
+  size = "{bytes}{each("", ".0", "0e-1")}{each("B", "b", " B")}"
+  expect migration_from(["--memory", size, "--page-size", "1"]).pages == bytes
+  expect migration_for("--page-size {bytes}{each("", "B")}").page_bytes == bytes
 }
 
 test "a bandwidth with up to six decimals is exact" (megabits: u32, bits: u32) {

@@ -5,7 +5,6 @@ The examples use `--memory 16GiB --downtime 300ms`, and none of them gets a warn
 
 3. **Does rule 7 cover a line that rises, or that goes below zero before 100%?** Today it doesn't, as README.md's steps say, and such samples get a curve. So 1,200,000, 1,260,000, 1,415,000 and 1,446,000 at 0, 33, 66 and 99% get a dip at 14%, and 400,000 and 0 at 0 and 99% promise 20,566 at 40%. The alternative is no throttle for a rising line, and a falling one that stops at zero.
 4. **Should a bandwidth count as sampled when it was only sampled at other throttles?** Today it does, and the model may be far off there. Take 153,700, 151,300, 153,300, 152,100 and 34,900 at 0, 25, 50, 75 and 99% on 12000 Mbit/s, and 132,500 at 0% on 8000. They promise 2,497 at 99% on 10000. The alternative is to warn, or to allow only a modest power of the bandwidth.
-6. **Should `--memory` need a unit?** Today a bare number is bytes, so `--memory 16384`, which is 16 GiB to QEMU, is "Reachable in 1 round" for four pages. The alternative is to refuse it.
 
 ## Rules that must always hold
 1. Every throttle is a whole percent from 0 to 99.

@@ -24,12 +24,12 @@ The samples are a CSV file, or `-` for standard input, with the columns `throttl
 
 | Option | Meaning | Default |
 |-|-|-|
-| `--memory SIZE` | the machine's memory. `16G`, `16GB` and `16GiB` all mean 16 × 2³⁰ bytes | required |
+| `--memory SIZE` | the machine's memory, with a unit. `16G`, `16GB` and `16GiB` all mean 16 × 2³⁰ bytes, `16384B` is bytes, and a bare number is refused | required |
 | `--bandwidth MBPS` | the link's speed, in megabits per second | required |
 | `--downtime TIME` | the longest final pause | required |
 | `--max-step N` | the most that the throttle may rise in a round, starting from 0 | 10 |
 | `--max-rounds N` | the most copy rounds, not counting the pause | 30 |
-| `--page-size SIZE` | the size of the pages that the samples count | 4KiB |
+| `--page-size SIZE` | the size of the pages that the samples count. A bare number is bytes | 4KiB |
 
 It exits with 0 if the budget is reachable, 1 if it's unreachable (and shows the closest plan), 2 for bad input, and 3 if the output couldn't be written, or 141 if its reader went away.
 

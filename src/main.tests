@@ -950,6 +950,7 @@ test "bad samples are refused" with scenarios {
 test "a bad option is refused by name" with scenarios {
   (name, value) = each(
     ("--memory", "0"),
+    ("--memory", "0GiB"),
     ("--memory", "lots"),
     ("--page-size", "0"),
     ("--bandwidth", "0"),
@@ -980,7 +981,7 @@ test "the ends of every option's range give a verdict" with scenarios {
   bandwidth = each("1e-6", "9e12")
   downtime = each("0s", "300000000h")
   with_tool(() => {
-    sizes = "--memory {memory} --page-size {page_size}"
+    sizes = "--memory {memory}B --page-size {page_size}"
     result = run_command("line {sizes} --bandwidth {bandwidth} --downtime {downtime}")
     expect result.stderr == "" and result.stdout.contains("Total time")
     expect result.exit_code == if result.stdout.starts_with("Reachable") { 0 } else { 1 }

@@ -17,6 +17,22 @@ ByteCount is FromText {
   }
 }
 
+// A bare number would be bytes here and mebibytes to QEMU, so this size has to have a unit.
+data MemorySize { bytes: Positive }
+
+MemorySize is Shown {
+  fn text(self) -> Text { "{@bytes}B" }
+}
+
+MemorySize is FromText {
+  misfit = "needs a number above 0 and a unit, such as 16GiB"
+
+  fn read(text: Str) -> MemorySize? {
+    size = try ByteCount.read(text)
+    if (try text.bytes.last()).is_letter() { MemorySize { bytes: size.bytes } } else { none }
+  }
+}
+
 // These are the speeds whose bits per second fit a Positive.
 type LinkMegabits = F64 where 1e-6 <= it <= 9e12, "has to be from 0.000001 to 9e12"
 
@@ -24,7 +40,7 @@ type LinkMegabits = F64 where 1e-6 <= it <= 9e12, "has to be from 0.000001 to 9e
 // Exits with 0 if the downtime budget is reachable, and with 1 if it isn't.
 pub data Options {
   samples: cli.FileOrDash,  // CSV with throttle_percent, bandwidth_mbps and dirty_pages_per_sec
-  memory: ByteCount,        // the machine's memory, such as 16GiB
+  memory: MemorySize,       // the machine's memory, with a unit, such as 16GiB
   bandwidth: LinkMegabits,  // the link's speed, in megabits per second
   downtime: Budget,         // the longest final pause, such as 300ms
   // the most that the throttle may rise in a round, in percentage points

@@ -1,10 +1,7 @@
 # Notes
 
 ## Open questions about the spec
-The examples use `--memory 16GiB --downtime 300ms`, and none of them gets a warning. Unless one says otherwise, its samples and link are at 10000 Mbit/s.
-
-3. **Does rule 7 cover a line that rises, or that goes below zero before 100%?** Today it doesn't, as README.md's steps say, and such samples get a curve. So 1,200,000, 1,260,000, 1,415,000 and 1,446,000 at 0, 33, 66 and 99% get a dip at 14%, and 400,000 and 0 at 0 and 99% promise 20,566 at 40%. The alternative is no throttle for a rising line, and a falling one that stops at zero.
-4. **Should a bandwidth count as sampled when it was only sampled at other throttles?** Today it does, and the model may be far off there. Take 153,700, 151,300, 153,300, 152,100 and 34,900 at 0, 25, 50, 75 and 99% on 12000 Mbit/s, and 132,500 at 0% on 8000. They promise 2,497 at 99% on 10000. The alternative is to warn, or to allow only a modest power of the bandwidth.
+None.
 
 ## Rules that must always hold
 1. Every throttle is a whole percent from 0 to 99.
@@ -13,7 +10,7 @@ The examples use `--memory 16GiB --downtime 300ms`, and none of them gets a warn
 4. A plan ends with the first round whose remaining pages fit my downtime budget, and one that I'm told is reachable never pauses for longer than that.
 5. No plan within my limits is predicted to finish sooner. A hard throttle doesn't count against a plan, so it goes as far as 99% for any predicted gain.
 6. I'm told "unreachable" only if no plan within my limits gets there, and then none comes closer than the one that I'm shown. The closest plan leaves the fewest pages, and of those it's the quickest.
-7. When I have fewer than twelve samples and a straight line fits them within 5%, I'm never given a plan that rests on a curve.
+7. When I have fewer than twelve samples and a straight line that never rises and isn't below zero at 100% fits them within 5%, I'm never given a plan that rests on a curve.
 8. I'm never told "unreachable" without a warning, unless I sampled up to 99% throttle.
 9. When my highest sampled bandwidth is less than 1.25 times my lowest, their differences never change my plan.
 10. I'm warned whenever I plan for a bandwidth outside the range that I sampled, however narrow it is.

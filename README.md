@@ -20,7 +20,7 @@ Build it with `stet build`, which writes tmp/main. Then, with the made-up sample
     Link speed:  305,176 pages/s
     Fit error:   1.5% typical, 2.8% at worst
 
-The samples are a CSV file, or `-` for standard input, with the columns `throttle_percent`, `bandwidth_mbps` and `dirty_pages_per_sec`. They need at least two different throttles. Sample up to the highest throttle that you can, since the plan will use it if it helps. A warning follows a plan that goes beyond the sampled throttles or bandwidths, or whose model fits poorly. "Unreachable" is a verdict on every throttle, so it's also followed by a warning whenever the samples stop short of 99%.
+The samples are a CSV file, or `-` for standard input, with the columns `throttle_percent`, `bandwidth_mbps` and `dirty_pages_per_sec`. They need at least two different throttles. Sample up to the highest throttle that you can, since the plan will use it if it helps. Sample each bandwidth at both a low and a high throttle, since a bandwidth counts as sampled at whatever throttle, and the model may be far off at the others. A warning follows a plan that goes beyond the sampled throttles or bandwidths, or whose model fits poorly. "Unreachable" is a verdict on every throttle, so it's also followed by a warning whenever the samples stop short of 99%.
 
 | Option | Meaning | Default |
 |-|-|-|

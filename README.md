@@ -84,6 +84,8 @@ The proofs run from the values of your options and the fitted model to the print
 - The fit's typical error is above 10%.
 - The plan uses a throttle that's above every sample or below every sample, or it's unreachable and no sample reaches 99%.
 - The link is faster than every sample, or slower than every sample.
+- The verdict is "Reachable", every round is within the sampled throttles, and the pages that were counted on straight lines take over twice the budget. The samples that are picked for a line's ends are the slowest at the nearest throttle on each side (src/lines.stet). Joining them and counting the pages are only tested.
+- The reason is "at every throttle", and a sample at 99% or less was found to be slower than the link. Comparing a sample's rate with the link's is only tested.
 
 **The command** (src/main.stet). Once its options and input are read, it prints that report and those warnings, and nothing else. It exits with 0 if the pause fits the budget, when the first word is "Reachable", and otherwise with 1, when that's "Unreachable". If the output couldn't be written, it gives neither code. If the samples or the forecast are refused, it prints no plan and exits with 2.
 
@@ -95,7 +97,8 @@ A dent in the curve's way down is filled in, so the forecast may be above the mo
 ### Only tested
 - **The rest of the fit:** its model and its errors against made-up machines with and without noise, the rule for a few samples against a slow search for their best line, that the rows' order makes no difference, the limit on a dip between samples, and which bandwidths count as one, on both sides of 1.25 times.
 - **The model's formula,** and its single valley on generated coefficients, including saturated ones.
-- **Reading:** turning words such as `16GiB` and `300ms` into values, the defaults, refusing bad options, opening the right file, and the CSV.
+- **The exact arithmetic behind the last two warnings** (src/fraction.stet): the rates on the straight lines, the pages that they leave, and whether a sample is slower than the link. They're tested at their ties, and on generated samples against a count in whole numbers.
+- **Reading:** turning words such as `16GiB` and `300ms` into values, the defaults, refusing bad options and a `--memory` with no unit, opening the right file, and the CSV.
 - **The last of the printing:** lining the table's cells up into text, and writing the fit's errors and the warnings' ranges.
 
 One more test runs the whole command on generated straight-line machines and options, and checks the printed numbers as you would by hand.

@@ -1,6 +1,7 @@
 // Works out all that the command prints, and its exit code, from the options and the samples.
 import ./doubts
 import ./fit
+import ./lines
 import ./migration { Throttle }
 import ./options { Options }
 import ./plan
@@ -84,5 +85,57 @@ pub proof fn never_blames_the_link_wrongly(
     prove if given.text[0] == 'U' and given.text[13] == 'a' {
       predicted.rates[predicted.best] >= job.bandwidth
     }
+  }
+}
+
+// "Reachable" never goes unwarned if straight lines between the samples double the budget.
+pub proof fn never_promises_unwarned(options: Options, measured: Samples) {
+  spec job = options.migration()
+  claim if Answer(options, measured) returns given
+      and given.text.starts_with("Reachable")
+      and fit.fit(measured).model.forecast(job) returns predicted
+      and lines.pages_left(job, measured, plan.quickest(job, predicted).rounds) returns some(left)
+      and job.is_over_twice_budget(left) {
+    given.text.ends_with(
+      "Warning: on straight lines between the samples, the pause is over twice the budget.\n"
+    )
+  }
+
+  if Answer(options, measured) returns given
+      and fit.fit(measured).model.forecast(job) returns predicted {
+    chosen = plan.quickest(job, predicted)
+    prove if given.text.starts_with("Reachable") { given.text[0] == 'R' }
+    prove if given.text[0] == 'R' { chosen.is_reachable }
+    prove given.text.ends_with(
+      doubts.contradiction(options.bandwidth, job, measured, predicted, chosen)
+    )
+  }
+}
+
+// Nor does "at every throttle", if a sample at 99% or less is slower than the link.
+pub proof fn never_denies_a_sample_unwarned(options: Options, measured: Samples, at: Int) {
+  require 0 <= at < measured.size and measured[at].throttle <= 99.0
+
+  spec job = options.migration()
+  claim if Answer(options, measured) returns given
+      and given.text.starts_with("Unreachable: at every throttle")
+      and doubts.is_slower_than_link(measured[at], options.bandwidth, job.page_bytes) {
+    given.text.ends_with("Warning: a sample dirties memory more slowly than the link copies it.\n")
+  }
+
+  if Answer(options, measured) returns given
+      and fit.fit(measured).model.forecast(job) returns predicted {
+    chosen = plan.quickest(job, predicted)
+    prove if given.text.starts_with("Unreachable: at every throttle") {
+      given.text[0] == 'U' and given.text[13] == 'a'
+    }
+
+    prove if given.text[0] == 'U' and given.text[13] == 'a' {
+      not chosen.is_reachable and predicted.always_outruns(job)
+    }
+
+    prove given.text.ends_with(
+      doubts.contradiction(options.bandwidth, job, measured, predicted, chosen)
+    )
   }
 }

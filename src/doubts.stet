@@ -5,14 +5,9 @@ import ./fraction { Fraction }
 import ./lines
 import ./migration { Migration, Positive, bits_per_byte, bits_per_megabit, max_throttle }
 import ./plan { Plan }
-import ./samples { Megabits, Sample, Samples }
+import ./samples { Megabits, Sample, Samples, is_unsampled_throttle }
 
 const poor_fit = 0.1  // A typical error above this earns a warning.
-
-spec fn is_unsampled_throttle(measured: Samples, throttle: F64) -> Bool {
-  measured.all(sample => sample.throttle < throttle)
-    or measured.all(sample => sample.throttle > throttle)
-}
 
 spec fn is_unsampled_bandwidth(measured: Samples, megabits: F64) -> Bool {
   measured.all(sample => sample.bandwidth < megabits)
@@ -79,7 +74,7 @@ pub fn warnings(megabits: Megabits, measured: Samples, fitted: Fit, chosen: Plan
 }
 
 // This goes by the numbers as they're written, since rounding could make or break a tie.
-fn is_slower_than_link(sample: Sample, megabits: Megabits, page_bytes: Positive) -> Bool {
+pub fn is_slower_than_link(sample: Sample, megabits: Megabits, page_bytes: Positive) -> Bool {
   dirtied = Fraction.as_written(sample.dirty_rate).mul_int(page_bytes).mul_int(bits_per_byte)
   dirtied.is_below(Fraction.as_written(megabits).mul(Fraction.as_written(bits_per_megabit)))
 }
@@ -92,6 +87,23 @@ pub fn contradiction(
   predicted: Forecast,
   chosen: Plan,
 ) -> Text {
+  spec is_long = lines.pages_left(migration, measured, chosen.rounds) is some(left)
+    and migration.is_over_twice_budget(left)
+  spec blames_link = every rate in predicted.rates { rate >= migration.bandwidth }
+  spec has_slow_sample = any sample in measured {
+    sample.throttle <= 99.0 and is_slower_than_link(sample, megabits, migration.page_bytes)
+  }
+
+  claim result
+    == if chosen.is_reachable {
+      line_if(is_long, "on straight lines between the samples, the pause is over twice the budget")
+    } else {
+      line_if(
+        blames_link and has_slow_sample,
+        "a sample dirties memory more slowly than the link copies it",
+      )
+    }
+
   if chosen.is_reachable {
     if lines.pages_left(migration, measured, chosen.rounds) is some(left)
         and migration.micros_to_send(left) > 2 * i128(migration.downtime.micros()) {

@@ -3,17 +3,33 @@ import ./forecast { throttle_count }
 import ./fraction { Fraction }
 import ./migration { Migration, Pages, Throttle, bits_per_byte }
 import ./plan { Round }
-import ./samples { Sample, Samples }
+import ./samples { Percent, Sample, Samples }
 
 // Returns the slowest sample of the nearest throttle that isn't above `percent`.
-fn sample_below(measured: Samples, percent: F64) -> Sample? {
+fn sample_below(measured: Samples, percent: Percent) -> Sample? {
+  claim (result is none) == measured.all(sample => sample.throttle > percent)
+  claim if result is some(found) {
+    measured.has(found) and found.throttle <= percent and every sample in measured {
+      not (found.throttle < sample.throttle <= percent)
+        and (sample.throttle != found.throttle or sample.dirty_rate >= found.dirty_rate)
+    }
+  }
+
   measured
     .filter(sample => sample.throttle <= percent)
     .min_by(sample => (-sample.throttle, sample.dirty_rate))
 }
 
 // Returns the slowest sample of the nearest throttle that isn't below `percent`.
-fn sample_above(measured: Samples, percent: F64) -> Sample? {
+fn sample_above(measured: Samples, percent: Percent) -> Sample? {
+  claim (result is none) == measured.all(sample => sample.throttle < percent)
+  claim if result is some(found) {
+    measured.has(found) and found.throttle >= percent and every sample in measured {
+      not (percent <= sample.throttle < found.throttle)
+        and (sample.throttle != found.throttle or sample.dirty_rate >= found.dirty_rate)
+    }
+  }
+
   measured
     .filter(sample => sample.throttle >= percent)
     .min_by(sample => (sample.throttle, sample.dirty_rate))
@@ -21,6 +37,8 @@ fn sample_above(measured: Samples, percent: F64) -> Sample? {
 
 // Returns pages per second, or none outside the sampled throttles.
 fn dirty_rate(measured: Samples, throttle: Throttle) -> Fraction? {
+  claim (result is none) == samples.is_unsampled_throttle(measured, F64(throttle))
+
   below = try sample_below(measured, F64(throttle))
   above = try sample_above(measured, F64(throttle))
   first_rate = Fraction.as_written(below.dirty_rate)
@@ -35,6 +53,9 @@ fn dirty_rate(measured: Samples, throttle: Throttle) -> Fraction? {
 // Returns the pages that the last round leaves, or none if any round is outside the sampled
 // throttles. They're counted as in `Migration.pages_dirtied`, but at rates that aren't rounded.
 pub fn pages_left(migration: Migration, measured: Samples, rounds: [Round]) -> Pages? {
+  claim (result is none)
+    == rounds.any(round => samples.is_unsampled_throttle(measured, F64(round.throttle)))
+
   link = Fraction(migration.bandwidth).div(Fraction(migration.page_bytes).mul_int(bits_per_byte))
   dirtied_per_page_sent = List.filled_by(
     throttle_count,

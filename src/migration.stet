@@ -32,6 +32,10 @@ pub spec fn Migration.fits_budget(self, pages: Int) -> Bool {
   pages * @page_bytes * 8 * 1_000_000 <= @downtime.micros() * @bandwidth
 }
 
+pub spec fn Migration.is_over_twice_budget(self, pages: Int) -> Bool {
+  pages * @page_bytes * 8 * 1_000_000 > 2 * @downtime.micros() * @bandwidth
+}
+
 pub spec fn Migration.left_after(self, sent: Int, rate: Int) -> Int {
   min((sent * rate).ceil_div(@bandwidth), @pages)
 }

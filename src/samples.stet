@@ -13,6 +13,11 @@ Sample is csv.Csv {
 
 pub type Samples = List<Sample> where it.size >= 2
 
+pub spec fn is_unsampled_throttle(measured: Samples, throttle: F64) -> Bool {
+  measured.all(sample => sample.throttle < throttle)
+    or measured.all(sample => sample.throttle > throttle)
+}
+
 pub type TooFewThrottles {}
 
 pub TooFewThrottles is Shown {

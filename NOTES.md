@@ -4,23 +4,28 @@
 None.
 
 ## Rules that must always hold
-1. Every throttle is a whole percent from 0 to 99.
+1. Every throttle is a whole percent from 0 to 99, and no plan that I'm shown, even the closest, throttles above my cap. The cap is one of "my limits" below, with the step and the rounds.
 2. No round's throttle rises above the one before by more than the allowed step. The first round rises from 0%.
 3. A plan has at least one round, even if all of the memory already fits the budget, and never has more than my limit.
 4. A plan ends with the first round whose remaining pages fit my downtime budget, and one that I'm told is reachable never pauses for longer than that.
-5. No plan within my limits is predicted to finish sooner. A hard throttle doesn't count against a plan, so it goes as far as 99% for any predicted gain.
-6. I'm told "unreachable" only if no plan within my limits gets there, and then none comes closer than the one that I'm shown. The closest plan leaves the fewest pages, and of those it's the quickest.
+5. Without a deadline, no plan within my limits is predicted to finish sooner, so a plan goes as far as my cap for any predicted gain. With one, no plan within my limits finishes sooner without a higher throttle. A plan never goes harder than the gentlest throttle that has the lowest rate up to my cap.
+6. I'm told "unreachable" only if no plan within my limits fits the budget and meets any deadline, and then none comes closer than the one that I'm shown. If some fit the budget, the closest plan is the quickest of them. If none does, it leaves the fewest pages, and of those it's the quickest.
 7. When I have fewer than twelve samples and a straight line that never rises and isn't below zero at 100% fits them within 5%, I'm never given a plan that rests on a curve.
-8. I'm never told "unreachable" without a warning, unless I sampled up to 99% throttle.
+8. I'm never told "unreachable" without a warning, unless I sampled up to my cap, and up to any cap that's suggested.
 9. When my highest sampled bandwidth is less than 1.25 times my lowest, their differences never change my plan.
 10. I'm warned whenever I plan for a bandwidth outside the range that I sampled, however narrow it is.
 11. I'm never told "reachable" without a warning, if straight lines between my samples put that plan's pause at over twice my budget.
-12. I'm never told "at every throttle" without a warning, if a sample at 99% or less is slower than my link.
+12. I'm never told "at every throttle" without a warning, if a sample at or below my cap is slower than my link.
+13. A plan that I'm told is reachable meets my deadline, and no plan within my limits meets it and the budget with a lower highest throttle.
+14. A suggested cap gives "Reachable", and no lower one does.
 
 ## Other rules
 - A round leaves its dirty rate times its length, rounded up to a whole page, and never more than the whole memory. So a budget that's too short for one page is unreachable unless nothing is dirtied.
 - The pause is just the time to send the pages that are left. Nothing is allowed for device state or protocol overhead.
 - Memory that isn't a whole number of pages is rounded up, and printed times are rounded up to a microsecond. The total time is rounded once, so it can be a little under the sum of the table's times and the pause.
+- The guest's loss is rounded once too, so it can be a little under what the table's times give.
+- A deadline of 0s is accepted, as a budget of 0s is, and no plan meets it.
+- A suggested cap goes by my deadline as well as my budget. So none is suggested if a higher cap would fit the budget but still be late.
 - The plan takes the link's speed to the nearest bit per second, but the warnings about bandwidth and about a slow sample go by the number as it's given.
 - The straight lines' rates are exact, going by the samples' decimal numbers as they're written, to 15 significant digits. Unlike the model's, they aren't taken to the nearest bit per second. Their link is the plan's.
 - A sample's throttle may be any number from 0 to 100. Columns are found by name, and others are ignored. The order of the rows makes no difference.

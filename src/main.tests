@@ -29,6 +29,7 @@ test "a reachable plan is printed round by round" with scenarios {
 
     Final pause: 1,319.000 ms, for a budget of 1,319.000 ms
     Total time:  24,265.000 ms, with the pause
+    Guest loses: 14,597.600 ms per vCPU, with the pause
     Link speed:  1,000 pages/s
     Fit error:   0.0% typical, 0.0% at worst
 
@@ -51,6 +52,7 @@ test "too few rounds are unreachable, and the closest plan is shown" with scenar
 
     Final pause: 6,562.000 ms, for a budget of 500.000 ms
     Total time:  22,946.000 ms, with the pause
+    Guest loses: 13,934.800 ms per vCPU, with the pause
     Link speed:  1,000 pages/s
     Fit error:   0.0% typical, 0.0% at worst
 
@@ -159,6 +161,7 @@ test "three samples near a line get that line's plan" with scenarios {
 
     Final pause: 273.000 ms, for a budget of 300.000 ms
     Total time:  79,738.000 ms, with the pause
+    Guest loses: 42,914.640 ms per vCPU, with the pause
     Link speed:  1,000 pages/s
     Fit error:   0.9% typical, 1.2% at worst
     Warning: this extrapolates from samples at 0 to 40% throttle.
@@ -184,6 +187,7 @@ test "a line that would go below zero ends at zero instead" with scenarios {
 
     Final pause: 141.000 ms, for a budget of 300.000 ms
     Total time:  37,704.000 ms, with the pause
+    Guest loses: 21,272.050 ms per vCPU, with the pause
     Link speed:  1,000 pages/s
     Fit error:   4.2% typical, 7.0% at worst
     Warning: this extrapolates from samples at 0 to 60% throttle.
@@ -211,6 +215,7 @@ test "a few samples that dip at the end don't promise a steep fall" with scenari
 
     Final pause: 7,836.000 ms, for a budget of 300.000 ms
     Total time:  56,808.000 ms, with the pause
+    Guest loses: 40,261.960 ms per vCPU, with the pause
     Link speed:  1,000 pages/s
     Fit error:   4.1% typical, 5.7% at worst
     Warning: this extrapolates from samples at 0 to 40% throttle.
@@ -241,6 +246,7 @@ test "a few samples at two bandwidths get a line times a power of the bandwidth"
 
     Final pause: 103.000 ms, for a budget of 300.000 ms
     Total time:  41,031.000 ms, with the pause
+    Guest loses: 24,565.400 ms per vCPU, with the pause
     Link speed:  1,000 pages/s
     Fit error:   1.9% typical, 2.8% at worst
     Warning: this extrapolates from samples at 0 to 50% throttle.
@@ -279,6 +285,7 @@ test "four samples whose bandwidths wobble get the plan of one bandwidth" with s
 
     Final pause: 243.000 ms, for a budget of 300.000 ms
     Total time:  39,774.000 ms, with the pause
+    Guest loses: 23,322.370 ms per vCPU, with the pause
     Link speed:  1,000 pages/s
     Fit error:   7.8% typical, 12.5% at worst
     Warning: this extrapolates from samples at 0 to 90% throttle.
@@ -307,6 +314,7 @@ test "close bandwidths say nothing about a link that's much faster" with scenari
 
     Final pause: 170.000 ms, for a budget of 300.000 ms
     Total time:  35,643.000 ms, with the pause
+    Guest loses: 23,246.030 ms per vCPU, with the pause
     Link speed:  1,000 pages/s
     Fit error:   6.5% typical, 10.1% at worst
     Warning: this extrapolates from samples at 0 to 90% throttle.
@@ -334,6 +342,7 @@ test "close bandwidths on both sides of the planned one change nothing, and earn
 
     Final pause: 294.000 ms, for a budget of 300.000 ms
     Total time:  28,462.000 ms, with the pause
+    Guest loses: 20,070.240 ms per vCPU, with the pause
     Link speed:  1,000 pages/s
     Fit error:   7.1% typical, 12.0% at worst
 
@@ -362,6 +371,7 @@ test "twelve samples whose bandwidths wobble get the plan of one bandwidth" with
 
     Final pause: 226.000 ms, for a budget of 300.000 ms
     Total time:  43,554.000 ms, with the pause
+    Guest loses: 27,064.400 ms per vCPU, with the pause
     Link speed:  1,000 pages/s
     Fit error:   3.0% typical, 5.7% at worst
     Warning: this extrapolates from samples at 0 to 88% throttle.
@@ -389,6 +399,7 @@ test "a real effect of the bandwidth is missed just short of 1.25 times" with sc
 
     Final pause: 236.000 ms, for a budget of 300.000 ms
     Total time:  37,456.000 ms, with the pause
+    Guest loses: 21,169.030 ms per vCPU, with the pause
     Link speed:  1,000 pages/s
     Fit error:   8.9% typical, 9.0% at worst
     Warning: this extrapolates from samples at 0 to 80% throttle.
@@ -415,6 +426,7 @@ test "a real effect of the bandwidth is followed at 1.25 times" with scenarios {
 
     Final pause: 177.000 ms, for a budget of 300.000 ms
     Total time:  36,124.000 ms, with the pause
+    Guest loses: 19,947.990 ms per vCPU, with the pause
     Link speed:  1,000 pages/s
     Fit error:   0.0% typical, 0.0% at worst
     Warning: this extrapolates from samples at 0 to 80% throttle.
@@ -452,6 +464,7 @@ test "samples that look flat as far as 40% are unreachable with a warning" with 
 
     Final pause: 8,192.000 ms, for a budget of 300.000 ms
     Total time:  16,384.000 ms, with the pause
+    Guest loses: 8,192.000 ms per vCPU, with the pause
     Link speed:  1,000 pages/s
     Fit error:   0.5% typical, 0.7% at worst
     Warning: this extrapolates from samples at 0 to 40% throttle.
@@ -475,6 +488,7 @@ test "a valley in a few samples is followed, with a warning of the throttles bey
 
     Final pause: 8,192.000 ms, for a budget of 300.000 ms
     Total time:  16,384.000 ms, with the pause
+    Guest loses: 12,288.000 ms per vCPU, with the pause
     Link speed:  1,000 pages/s
     Fit error:   0.0% typical, 0.0% at worst
     Warning: this extrapolates from samples at 0 to 80% throttle.
@@ -497,6 +511,7 @@ test "samples that are flat as far as 99% are unreachable with no warning" with 
 
     Final pause: 8,192.000 ms, for a budget of 300.000 ms
     Total time:  16,384.000 ms, with the pause
+    Guest loses: 8,192.000 ms per vCPU, with the pause
     Link speed:  1,000 pages/s
     Fit error:   0.5% typical, 0.7% at worst
 
@@ -616,6 +631,7 @@ test "a plan that counts on a dip under every sample earns a warning" with scena
 
     Final pause: 230.612 ms, for a budget of 300.000 ms
     Total time:  136,805.277 ms, with the pause
+    Guest loses: 67,778.045 ms per vCPU, with the pause
     Link speed:  305,176 pages/s
     Fit error:   0.0% typical, 0.0% at worst
     Warning: on straight lines between the samples, the pause is over twice the budget.
@@ -637,6 +653,7 @@ test "so does one that counts on a steep fall where nothing was sampled" with sc
 
     Final pause: 97.167 ms, for a budget of 300.000 ms
     Total time:  15,303.685 ms, with the pause
+    Guest loses: 1,764.082 ms per vCPU, with the pause
     Link speed:  305,176 pages/s
     Fit error:   0.0% typical, 0.0% at worst
     Warning: on straight lines between the samples, the pause is over twice the budget.
@@ -661,6 +678,7 @@ test "a pause of exactly twice the budget earns no warning, and any more does" w
 
     Final pause: 107.000 ms, for a budget of {budget} ms
     Total time:  14,374.000 ms, with the pause
+    Guest loses: 6,522.200 ms per vCPU, with the pause
     Link speed:  1,000 pages/s
     Fit error:   0.0% typical, 0.0% at worst
 
@@ -686,6 +704,7 @@ test "the straight lines go by the lowest rate at each throttle" with scenarios 
 
     Final pause: 160.000 ms, for a budget of 300.000 ms
     Total time:  20,062.000 ms, with the pause
+    Guest loses: 12,108.970 ms per vCPU, with the pause
     Link speed:  1,000 pages/s
     Fit error:   0.6% typical, 1.0% at worst
 
@@ -709,6 +728,7 @@ test "\"at every throttle\" earns a warning if a sample is slower than the link"
 
     Final pause: 981,706.811 ms, for a budget of 300.000 ms
     Total time:  1,963,413.622 ms, with the pause
+    Guest loses: 1,079,877.492 ms per vCPU, with the pause
     Link speed:  4,272 pages/s
     Fit error:   6.9% typical, 8.7% at worst
     Warning: a sample dirties memory more slowly than the link copies it.
@@ -731,6 +751,7 @@ test "a sample that's just as fast as the link earns no warning" with scenarios 
 
     Final pause: 8,192.000 ms, for a budget of 300.000 ms
     Total time:  16,384.000 ms, with the pause
+    Guest loses: 9,011.200 ms per vCPU, with the pause
     Link speed:  1,000 pages/s
     Fit error:   1.4% typical, 1.9% at worst
 
@@ -849,9 +870,12 @@ test "what's printed for any straight line adds up, and keeps the limits" (case:
       expect verdict[0].contains("at every throttle") == (case.dirty_rate(99) > case.link)
     }
 
+    throttled = rows[1..].map(text => numbers_in(text)).sum(cells => cells[1] * cells[3])
+    lost = ((throttled + 100 * lefts[lefts.size - 1]) * 10_000).ceil_div(case.link)
+
     // The samples cover the plan, so no warning follows these lines.
     expect summary.map(text => numbers_in(text))
-      == [[pause, budget], [case.micros(case.pages + lefts.sum())], [case.link], [0, 0]]
+      == [[pause, budget], [case.micros(case.pages + lefts.sum())], [lost], [case.link], [0, 0]]
   })
 }
 

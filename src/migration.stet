@@ -63,6 +63,19 @@ pub fn Migration.micros_to_send(self, pages: i128) -> i128 {
   (bits * micros_per_second + @bandwidth - 1) / @bandwidth
 }
 
+pub spec fn Migration.hundredths_micros(self, hundredths: Int) -> Int {
+  (hundredths * @page_bytes * 8 * 1_000_000).ceil_div(100 * @bandwidth)
+}
+
+// Returns how long these hundredths of a page take, rounded up in the same way.
+pub fn Migration.micros_to_send_hundredths(self, hundredths: i128) -> i128 {
+  require hundredths >= 0
+  claim result == @hundredths_micros(hundredths)
+
+  bits = hundredths * @page_bytes * bits_per_byte
+  (bits * (micros_per_second / 100) + @bandwidth - 1) / @bandwidth
+}
+
 // Returns the most pages that can be sent within the downtime budget.
 pub fn Migration.pages_in_budget(self) -> i128 {
   claim every pages: Int { (pages <= result) == @fits_budget(pages) }

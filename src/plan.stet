@@ -18,6 +18,12 @@ pub fn Plan.pages_left(self) -> Pages { @rounds[@rounds.size - 1].left }
 // Returns all of the pages that cross the link, including those of the pause.
 pub fn Plan.total_pages(self) -> i128 { @rounds.sum(round => i128(round.sent)) + @pages_left() }
 
+// Returns the time that each vCPU is held back: its throttle's share of each round, and the pause.
+pub fn Plan.lost_micros(self, migration: Migration) -> i128 {
+  throttled = @rounds.sum(round => i128(round.sent) * round.throttle)
+  migration.micros_to_send_hundredths(throttled + i128(@pages_left()) * 100)
+}
+
 fn next_round(migration: Migration, forecast: Forecast, previous: Round) -> Round {
   throttle = previous.throttle + min(migration.max_step, forecast.best - previous.throttle)
   left = migration.pages_dirtied(previous.left, forecast.rates[throttle])

@@ -72,6 +72,23 @@ test "a step of 0 never throttles" {
   expect plan.steps() == [(0, 800), (0, 80)]
 }
 
+test "the guest loses each round's throttled share, and all of the pause" {
+  expect quickest(small, proportional(1_000)).lost_micros(small) == 8_000_500
+  expect quickest(Migration { ..small, max_step: 0 }, proportional(100)).lost_micros(small)
+    == 80_000
+}
+
+// A page takes a third of a microsecond here, so rounding each part up would give 3.
+test "the loss is rounded up once" {
+  fast = Migration { ..small, bandwidth: 3_000_000 * page_bits }
+  (second_throttle, micros) = each((1, 1), (50, 1), (51, 2))
+  rounds: List<Round> = [
+    Round { throttle: 50, sent: 2, left: 2 },
+    Round { throttle: second_throttle, sent: 2, left: 1 },
+  ]
+  expect Plan { rounds, is_reachable: true }.lost_micros(fast) == micros
+}
+
 // Outcomes sort from best to worst: the pages over the budget, and then all the pages sent.
 data Outcome { excess: Int, total: Int }
 Outcome is Ordered

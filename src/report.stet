@@ -129,6 +129,7 @@ fn round_table(migration: Migration, predicted: Forecast, chosen: Plan) -> Text 
 fn summary(migration: Migration, fitted: Fit, chosen: Plan) -> Text {
   spec left = chosen.rounds[chosen.rounds.size - 1].left
   spec sent = chosen.rounds.sum(round => i128(round.sent))
+  spec throttled = chosen.rounds.sum(round => i128(round.sent) * round.throttle)
   claim result
     == "Final pause: "
       + time_text(migration.sending_micros(left))
@@ -136,7 +137,9 @@ fn summary(migration: Migration, fitted: Fit, chosen: Plan) -> Text {
       + time_text(migration.downtime.micros())
       + "\nTotal time:  "
       + time_text(migration.sending_micros(sent + left))
-      + ", with the pause\nLink speed:  "
+      + ", with the pause\nGuest loses: "
+      + time_text(migration.hundredths_micros(throttled + 100 * i128(left)))
+      + " per vCPU, with the pause\nLink speed:  "
       + rate_text(migration, migration.bandwidth)
       + " pages/s\nFit error:   "
       + percent(fitted.typical_error)
@@ -148,6 +151,7 @@ fn summary(migration: Migration, fitted: Fit, chosen: Plan) -> Text {
   """
     Final pause: {pause}, for a budget of {milliseconds(migration.downtime.micros())}
     Total time:  {milliseconds(migration.micros_to_send(chosen.total_pages()))}, with the pause
+    Guest loses: {milliseconds(chosen.lost_micros(migration))} per vCPU, with the pause
     Link speed:  {pages_per_second(migration, migration.bandwidth).with_commas()} pages/s
     Fit error:   {percent(fitted.typical_error)} typical, {percent(fitted.worst_error)} at worst
 

@@ -22,7 +22,7 @@ pub fn Answer.new(options: Options, measured: Samples) -> Answer {
     succeeds
       and result.text
         == report.describe(asked, their_fit, rates, quickest)
-          + doubts.warnings(options.bandwidth, measured, their_fit, quickest)
+          + doubts.warnings(options.bandwidth, measured, their_fit, quickest, asked.cap)
           + doubts.contradiction(options.bandwidth, asked, measured, rates, quickest)
       and result.exit_code == if asked.fits_budget(quickest.pages_left()) { 0 } else { 1 }
   } else {
@@ -41,7 +41,7 @@ pub fn Answer.new(options: Options, measured: Samples) -> Answer {
   chosen = plan.quickest(job, predicted)
   Answer {
     text: report.describe(job, fitted, predicted, chosen)
-      + doubts.warnings(options.bandwidth, measured, fitted, chosen)
+      + doubts.warnings(options.bandwidth, measured, fitted, chosen, job.cap)
       + doubts.contradiction(options.bandwidth, job, measured, predicted, chosen),
     exit_code: if chosen.is_reachable { 0 } else { exit_unreachable },
   }
@@ -63,16 +63,23 @@ pub proof fn never_gives_up_wrongly(options: Options, measured: Samples, rival: 
   }
 }
 
-// Nor are they told that no throttle would do, if the model has one that the link outruns.
+// Nor are they told that no throttle would do, if the model has one under their cap that the link
+// outruns. A cap that's short of the valley's bottom goes by the forecast, whose dents are filled
+// in.
 pub proof fn never_blames_the_link_wrongly(
   options: Options,
   measured: Samples,
   throttle: Throttle,
 ) {
+  require throttle <= options.max_throttle
+
   spec job = options.migration()
   claim if Answer(options, measured) returns given
-      and given.text.starts_with("Unreachable: at every throttle") {
-    fit.fit(measured).model.own_rate(job, throttle) is some(rate) and rate >= job.bandwidth
+      and given.text.starts_with("Unreachable: at every throttle")
+      and fit.fit(measured).model.forecast(job) returns predicted {
+    fit.fit(measured).model.own_rate(job, throttle) is some(rate)
+      and rate + (if job.cap < predicted.best { 1 + rate / 1_000_000_000 } else { 0 })
+        >= job.bandwidth
   }
 
   if Answer(options, measured) returns given
@@ -82,9 +89,7 @@ pub proof fn never_blames_the_link_wrongly(
       given.text[0] == 'U' and given.text[13] == 'a'
     }
 
-    prove if given.text[0] == 'U' and given.text[13] == 'a' {
-      predicted.rates[predicted.best] >= job.bandwidth
-    }
+    prove if given.text[0] == 'U' and given.text[13] == 'a' { predicted.always_outruns(job) }
   }
 }
 
@@ -112,9 +117,9 @@ pub proof fn never_promises_unwarned(options: Options, measured: Samples) {
   }
 }
 
-// Nor does "at every throttle", if a sample at 99% or less is slower than the link.
+// Nor does "at every throttle", if a sample at or below the cap is slower than the link.
 pub proof fn never_denies_a_sample_unwarned(options: Options, measured: Samples, at: Int) {
-  require 0 <= at < measured.size and measured[at].throttle <= 99.0
+  require 0 <= at < measured.size and measured[at].throttle <= F64(options.max_throttle)
 
   spec job = options.migration()
   claim if Answer(options, measured) returns given

@@ -3,7 +3,7 @@ import ./fit { Fit }
 import ./forecast { Forecast }
 import ./fraction { Fraction }
 import ./lines
-import ./migration { Migration, Positive, bits_per_byte, bits_per_megabit, max_throttle }
+import ./migration { Migration, Positive, Throttle, bits_per_byte, bits_per_megabit }
 import ./plan { Plan }
 import ./samples { Megabits, Sample, Samples, is_unsampled_throttle }
 
@@ -18,8 +18,8 @@ spec fn uses_unsampled_throttle(measured: Samples, chosen: Plan) -> Bool {
   chosen.rounds.any(round => is_unsampled_throttle(measured, F64(round.throttle)))
 }
 
-spec fn gives_up_short_of_99(measured: Samples, chosen: Plan) -> Bool {
-  not chosen.is_reachable and measured.all(sample => sample.throttle < 99.0)
+spec fn gives_up_short_of(measured: Samples, chosen: Plan, cap: Throttle) -> Bool {
+  not chosen.is_reachable and measured.all(sample => sample.throttle < F64(cap))
 }
 
 spec fn line_if(is_due: Bool, warning: [u8]) -> [u8] {
@@ -28,11 +28,17 @@ spec fn line_if(is_due: Bool, warning: [u8]) -> [u8] {
 
 // Returns a line for each reason. The link's speed is in `megabits` as the operator gave it, since
 // rounding could take it into the sampled range, or out of it.
-pub fn warnings(megabits: Megabits, measured: Samples, fitted: Fit, chosen: Plan) -> Text {
+pub fn warnings(
+  megabits: Megabits,
+  measured: Samples,
+  fitted: Fit,
+  chosen: Plan,
+  cap: Throttle,
+) -> Text {
   spec sampled_throttles = samples.span(measured, sample => sample.throttle)
   spec sampled_bandwidths = samples.span(measured, sample => sample.bandwidth)
   spec doubts_throttles =
-    uses_unsampled_throttle(measured, chosen) or gives_up_short_of_99(measured, chosen)
+    uses_unsampled_throttle(measured, chosen) or gives_up_short_of(measured, chosen, cap)
 
   // Each warning is given once if it's due, with the true sampled range, and otherwise not at all.
   claim result
@@ -46,8 +52,8 @@ pub fn warnings(megabits: Megabits, measured: Samples, fitted: Fit, chosen: Plan
   // No plan that uses a throttle outside the sampled ones goes without a warning of it.
   claim if uses_unsampled_throttle(measured, chosen) { result.contains("% throttle.\n") }
 
-  // "Unreachable" always comes with the warning about throttles, unless the samples reach 99%.
-  claim if not chosen.is_reachable and measured.all(sample => sample.throttle < 99.0) {
+  // "Unreachable" always comes with the warning about throttles, unless the samples reach the cap.
+  claim if not chosen.is_reachable and measured.all(sample => sample.throttle < F64(cap)) {
     result.contains("% throttle.\n")
   }
 
@@ -57,10 +63,11 @@ pub fn warnings(megabits: Megabits, measured: Samples, fitted: Fit, chosen: Plan
   var text = ""
   if fitted.typical_error > poor_fit { text.add("Warning: the model fits the samples poorly.\n") }
 
-  // Calling the budget unreachable rules out every throttle, even if the plan stops short of them.
+  // Calling the budget unreachable rules out every throttle up to the cap, even if the plan stops
+  // short of it.
   throttles = samples.span(measured, sample => sample.throttle)
   is_sampled = chosen.rounds.all(round => throttles.covers(F64(round.throttle)))
-    and (chosen.is_reachable or throttles.high >= F64(max_throttle))
+    and (chosen.is_reachable or throttles.high >= F64(cap))
   if not is_sampled {
     text.add("Warning: this extrapolates from samples at {throttles}% throttle.\n")
   }
@@ -89,9 +96,13 @@ pub fn contradiction(
 ) -> Text {
   spec is_long = lines.pages_left(migration, measured, chosen.rounds) is some(left)
     and migration.is_over_twice_budget(left)
-  spec blames_link = every rate in predicted.rates { rate >= migration.bandwidth }
+  spec blames_link = every throttle in 0..=migration.cap {
+    predicted.rates[throttle] >= migration.bandwidth
+  }
+
   spec has_slow_sample = any sample in measured {
-    sample.throttle <= 99.0 and is_slower_than_link(sample, megabits, migration.page_bytes)
+    sample.throttle <= F64(migration.cap)
+      and is_slower_than_link(sample, megabits, migration.page_bytes)
   }
 
   claim result
@@ -110,7 +121,7 @@ pub fn contradiction(
       return "Warning: on straight lines between the samples, the pause is over twice the budget.\n"
     }
   } else if predicted.always_outruns(migration) {
-    usable = measured.filter(sample => sample.throttle <= F64(max_throttle))
+    usable = measured.filter(sample => sample.throttle <= F64(migration.cap))
     if usable.any(sample => is_slower_than_link(sample, megabits, migration.page_bytes)) {
       return "Warning: a sample dirties memory more slowly than the link copies it.\n"
     }

@@ -21,9 +21,23 @@ pub spec fn falls_over(rates: Rates, first: Throttle, last: Throttle) -> Bool {
   }
 }
 
-// Returns whether memory is dirtied at least as fast as the link copies it, at every throttle.
+// Returns the gentlest throttle that has the lowest rate, of those up to the cap.
+pub fn Forecast.best_up_to(self, cap: Throttle) -> Throttle {
+  claim never panics
+  claim terminates
+  claim result <= min(cap, @best)
+  claim every throttle in 0..=cap { @rates[result] <= @rates[throttle] }
+  claim every gentler in 0..result { @rates[gentler] > @rates[result] }
+
+  @rates[..cap + 1].find_min_by(rate => rate) else panic("0 is under any cap")
+}
+
+// Returns whether memory is dirtied at least as fast as the link copies it, at every throttle up to
+// the cap.
 pub fn Forecast.always_outruns(self, migration: Migration) -> Bool {
-  @rates[@best] >= migration.bandwidth
+  claim result == every throttle in 0..=migration.cap { @rates[throttle] >= migration.bandwidth }
+
+  @rates[@best_up_to(migration.cap)] >= migration.bandwidth
 }
 
 // Takes rates that form a single valley. Rounding can leave a dent in such a curve where it's

@@ -14,6 +14,12 @@ test "of throttles that are equally good, the gentlest is best" {
   expect Forecast(rates_by(_ => 5)).best == 0
 }
 
+test "under a cap, the best throttle is the gentlest that has the lowest rate up to it" {
+  terraced = Forecast(rates_by(throttle => 100 + (throttle / 20 - 3).abs()))
+  expect [0, 19, 20, 39, 59, 60, 99].map(cap => terraced.best_up_to(cap))
+    == [0, 0, 20, 20, 40, 60, 60]
+}
+
 test "a dent on the way down is filled in, and one that's the lowest rate is the bottom" {
   var dented = rates_by(throttle => 100 + (throttle - 50).abs())
   dented[10] = 138

@@ -1,6 +1,7 @@
 // These tests run the real main on a simulated machine.
 import random
 import server/scenarios { CommandResult, run_command, start_command }
+import ./migration { Throttle }
 
 const header = "throttle_percent,bandwidth_mbps,dirty_pages_per_sec\n"
 
@@ -797,6 +798,112 @@ test "a warning of the samples against the verdict comes after all the others" w
   })
 }
 
+// These lie on a line that meets the link's speed just above 32%.
+const rows_to_60 = "0,32.768,1417\n30,32.768,1027\n60,32.768,637\n"
+const steep_job = "{job} --downtime 300ms --max-step 20"
+
+test "a plan holds at the cap" with scenarios {
+  expected = """
+    Reachable in 10 rounds.
+
+    round  throttle  dirty pages/s  pages sent  pages left          time  pause if last
+        1       20%          1,157       8,192       8,192  8,192.000 ms   8,192.000 ms
+        2       40%            897       8,192       7,349  8,192.000 ms   7,349.000 ms
+        3       60%            637       7,349       4,682  7,349.000 ms   4,682.000 ms
+        4       60%            637       4,682       2,983  4,682.000 ms   2,983.000 ms
+        5       60%            637       2,983       1,901  2,983.000 ms   1,901.000 ms
+        6       60%            637       1,901       1,211  1,901.000 ms   1,211.000 ms
+        7       60%            637       1,211         772  1,211.000 ms     772.000 ms
+        8       60%            637         772         492    772.000 ms     492.000 ms
+        9       60%            637         492         314    492.000 ms     314.000 ms
+       10       60%            637         314         201    314.000 ms     201.000 ms
+
+    Final pause: 201.000 ms, for a budget of 300.000 ms
+    Total time:  36,289.000 ms, with the pause
+    Guest loses: 16,938.600 ms per vCPU, with the pause
+    Link speed:  1,000 pages/s
+    Fit error:   0.0% typical, 0.0% at worst
+
+    """
+  with_tool(() => {
+    expect run_command("- {steep_job} --max-throttle 60", input: header + rows_to_60)
+      == CommandResult { stdout: expected }
+  })
+}
+
+test "\"at every throttle\" goes by the throttles up to the cap, and names it" with scenarios {
+  expected = """
+    Unreachable: at every throttle up to 30%, memory is dirtied at least as fast as the link copies it.
+    The closest plan has 1 round.
+
+    round  throttle  dirty pages/s  pages sent  pages left          time  pause if last
+        1       20%          1,157       8,192       8,192  8,192.000 ms   8,192.000 ms
+
+    Final pause: 8,192.000 ms, for a budget of 300.000 ms
+    Total time:  16,384.000 ms, with the pause
+    Guest loses: 9,830.400 ms per vCPU, with the pause
+    Link speed:  1,000 pages/s
+    Fit error:   0.0% typical, 0.0% at worst
+
+    """
+  with_tool(() => {
+    expect run_command("- {steep_job} --max-throttle 30", input: header + rows_to_60)
+      == CommandResult { exit_code: 1, stdout: expected }
+  })
+}
+
+test "too few rounds under a cap are unreachable, and the reason names the cap" with scenarios {
+  expected = """
+    Unreachable: no plan fits the budget within 8 rounds, with a step of 20 and a cap of 50%.
+    The closest plan has 8 rounds.
+
+    round  throttle  dirty pages/s  pages sent  pages left          time  pause if last
+        1       20%          1,157       8,192       8,192  8,192.000 ms   8,192.000 ms
+        2       40%            897       8,192       7,349  8,192.000 ms   7,349.000 ms
+        3       50%            767       7,349       5,637  7,349.000 ms   5,637.000 ms
+        4       50%            767       5,637       4,324  5,637.000 ms   4,324.000 ms
+        5       50%            767       4,324       3,317  4,324.000 ms   3,317.000 ms
+        6       50%            767       3,317       2,545  3,317.000 ms   2,545.000 ms
+        7       50%            767       2,545       1,953  2,545.000 ms   1,953.000 ms
+        8       50%            767       1,953       1,498  1,953.000 ms   1,498.000 ms
+
+    Final pause: 1,498.000 ms, for a budget of 300.000 ms
+    Total time:  43,007.000 ms, with the pause
+    Guest loses: 18,975.700 ms per vCPU, with the pause
+    Link speed:  1,000 pages/s
+    Fit error:   0.0% typical, 0.0% at worst
+
+    """
+  with_tool(() => {
+    expect run_command("- {steep_job} --max-throttle 50 --max-rounds 8", input: header + rows_to_60)
+      == CommandResult { exit_code: 1, stdout: expected }
+  })
+}
+
+test "a cap of 99 is the same as none" with scenarios {
+  options = "{job} {each("", "--max-rounds 2", "--bandwidth 0.1")}"
+  with_tool(() => {
+    expect run_command("line {options} --max-throttle 99") == run_command("line {options}")
+  })
+}
+
+test "\"unreachable\" warns of throttles only if the samples stop short of the cap" with scenarios {
+  rows = "0,32.768,2000\n60,32.768,2000\n"
+  with_tool(() => {
+    expect warnings_for("--max-throttle {each(0, 60)}", rows) == []
+    expect warnings_for("--max-throttle 61", rows)
+      == ["this extrapolates from samples at 0 to 60% throttle."]
+  })
+}
+
+test "a slow sample counts only at or below the cap" with scenarios {
+  rows = "0,32.768,1040\n50,32.768,1050\n99,32.768,1040\n40,32.768,999\n"
+  with_tool(() => {
+    expect warnings_for("--max-throttle 40", rows) == [slow_sample]
+    expect warnings_for("--max-throttle 39", rows) == []
+  })
+}
+
 // Returns the numbers in a line. A time loses its decimal point, and so comes out in microseconds.
 fn numbers_in(text: Str) -> List<Int> {
   text.words().filter_map(word => word.replace(",", "").replace(".", "").trim_suffix("%").to_int())
@@ -813,7 +920,10 @@ data Case {
   budget_ms: Int where 0 <= it <= 5_000,
   step: Int where 0 <= it <= 120,
   max_rounds: Int where 1 <= it <= 40,
+  max_throttle: Throttle?,
 }
+
+fn Case.cap(self) -> Int { @max_throttle else 99 }
 
 fn Case.dirty_rate(self, throttle: Int) -> Int { @idle_rate + @rate_per_percent * (100 - throttle) }
 
@@ -824,7 +934,8 @@ fn Case.run(self) -> CommandResult {
   rows = [50, 100, 0].map(throttle => "{throttle},{megabits},{@dirty_rate(throttle)}\n")
   run_command(
     "- --memory {@pages * @page_kib}KiB --page-size {@page_kib}KiB --bandwidth {megabits}"
-      + " --downtime {@budget_ms}ms --max-step {@step} --max-rounds {@max_rounds}",
+      + " --downtime {@budget_ms}ms --max-step {@step} --max-rounds {@max_rounds}"
+      + (@max_throttle.map(cap => " --max-throttle {cap}") else ""),
     input: header + rows.join(""),
   )
 }
@@ -835,7 +946,7 @@ fn Case.check_table(self, lines: [Text]) -> List<Int> {
   for index, text in lines[1..] {
     expect text.size == lines[0].size
     [number, throttle, rate, sent, left, time, pause] = numbers_in(text) else panic("a bad row")
-    expect number == index + 1 and 0 <= throttle <= min(throttle_before + @step, 99)
+    expect number == index + 1 and 0 <= throttle <= min(throttle_before + @step, @cap())
     expect rate == @dirty_rate(throttle) and sent == (lefts.last() else @pages)
     expect time == @micros(sent) and pause == @micros(left)
 
@@ -866,8 +977,8 @@ test "what's printed for any straight line adds up, and keeps the limits" (case:
     expect lefts[..lefts.size - 1].all(left => case.micros(left) > budget)
     expect result.exit_code == if pause <= budget { 0 } else { 1 }
     expect verdict[0].starts_with(if pause <= budget { "Reachable in " } else { "Unreachable: " })
-    if pause > budget and case.dirty_rate(99) != case.link {
-      expect verdict[0].contains("at every throttle") == (case.dirty_rate(99) > case.link)
+    if pause > budget and case.dirty_rate(case.cap()) != case.link {
+      expect verdict[0].contains("at every throttle") == (case.dirty_rate(case.cap()) > case.link)
     }
 
     throttled = rows[1..].map(text => numbers_in(text)).sum(cells => cells[1] * cells[3])
@@ -949,11 +1060,13 @@ test "any \"at every throttle\" is warned of just when a sample denies it" (seed
   readings = draw_readings(edit rng, [900, 999, 1_000, 1_001, 1_500, 1_500, 5_000, 200_000])
 
   // In 9 s, all of the memory fits the budget, even if the link never gains on the dirtying.
-  options = "--downtime {["300ms", "300ms", "9s"][rng.below(3)]}"
+  downtime = ["300ms", "300ms", "9s"][rng.below(3)]
+  cap = each(99, [0, 32, 33, 50, 98][rng.below(5)])
+  options = "--downtime {downtime} --max-throttle {cap}"
   with_tool(() => {
     printed = run_on(readings, options).stdout
     is_due = printed.starts_with("Unreachable: at every throttle")
-      and readings.any(reading => reading.throttle <= 99 and reading.rate < 1_000)
+      and readings.any(reading => reading.throttle <= cap and reading.rate < 1_000)
     expect printed.count(slow_sample) == if is_due { 1 } else { 0 }
     if is_due { expect printed.ends_with("\nWarning: {slow_sample}\n") }
   })
@@ -983,6 +1096,10 @@ test "a bad option is refused by name" with scenarios {
     ("--max-step", "-1"),
     ("--max-step", "2.5"),
     ("--max-rounds", "0"),
+    ("--max-throttle", "100"),
+    ("--max-throttle", "-1"),
+    ("--max-throttle", "2.5"),
+    ("--max-throttle", "50%"),
   )
   with_tool(() => {
     result = run_command("line {job} {name}={value}")

@@ -2,7 +2,9 @@
 
 pub const max_throttle = 99
 
-pub type Throttle = Int where 0 <= it <= max_throttle  // The percent of vCPU time that's withheld.
+// The percent of vCPU time that's withheld.
+pub type Throttle = Int where 0 <= it <= max_throttle, "has to be from 0 to 99"
+
 pub type Pages = Int where it >= 0
 pub type Positive = Int where it >= 1, "has to be at least 1"
 pub type Step = Int where it >= 0, "can't be negative"
@@ -22,6 +24,7 @@ pub data Migration {
   downtime: Budget,
   max_step: Step,  // percentage points
   max_rounds: Positive,
+  cap: Throttle = max_throttle,  // the highest throttle that a plan may use
 }
 
 // Returns the bandwidth in the samples' unit.

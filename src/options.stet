@@ -1,7 +1,7 @@
 // The command line, and the migration that it describes.
 import cli
 import settings
-import ./migration { Budget, Migration, Positive, Step, bits_per_megabit }
+import ./migration { Budget, Migration, Positive, Step, Throttle, bits_per_megabit }
 
 data ByteCount { bytes: Positive }
 
@@ -45,7 +45,8 @@ pub data Options {
   downtime: Budget,         // the longest final pause, such as 300ms
   // the most that the throttle may rise in a round, in percentage points
   max_step: Step = 10,
-  max_rounds: Positive = 30,                         // the most copy rounds
+  max_rounds: Positive = 30,  // the most copy rounds
+  max_throttle: Throttle = 99,  // the highest throttle that a plan may use, in percent
   page_size: ByteCount = ByteCount { bytes: 4096 },  // the size of the pages that the samples count
 }
 
@@ -66,6 +67,7 @@ pub spec fn Options.describes(self, job: Migration) -> Bool {
     and job.downtime == @downtime
     and job.max_step == @max_step
     and job.max_rounds == @max_rounds
+    and job.cap == @max_throttle
 }
 
 pub fn Options.migration(self) -> Migration {
@@ -79,5 +81,6 @@ pub fn Options.migration(self) -> Migration {
     downtime: @downtime,
     max_step: @max_step,
     max_rounds: @max_rounds,
+    cap: @max_throttle,
   }
 }

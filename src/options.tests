@@ -22,6 +22,7 @@ test "the defaults are those in README.md" {
     downtime: 1s,
     max_step: 10,
     max_rounds: 30,
+    cap: 99,
   }
 }
 
@@ -72,7 +73,7 @@ test "a downtime isn't guessed at, or rounded to a longer one" {
   expect migration_for("--downtime {each("300", "0.5us", "1.9999us")}") fails cli.Error { .. }
 }
 
-test "the limits are kept as they're given" (step: Step, rounds: Positive) {
-  job = migration_for("--max-step {step} --max-rounds {rounds}")
-  expect job.max_step == step and job.max_rounds == rounds
+test "the limits are kept as they're given" (step: Step, rounds: Positive, cap: Throttle) {
+  job = migration_for("--max-step {step} --max-rounds {rounds} --max-throttle {cap}")
+  expect job.max_step == step and job.max_rounds == rounds and job.cap == cap
 }

@@ -1,7 +1,8 @@
 // Chooses a throttle for each copy round.
 //
 // A round that leaves fewer pages makes every later round shorter, and the forecast is a single
-// valley. So the quickest plan climbs to the valley's bottom as fast as it may, and stays there.
+// valley. So the quickest plan climbs as fast as it may to the lowest rate that its cap allows, and
+// stays there.
 part proofs/plan
 
 import ./forecast { Forecast }
@@ -24,8 +25,8 @@ pub fn Plan.lost_micros(self, migration: Migration) -> i128 {
   migration.micros_to_send_hundredths(throttled + i128(@pages_left()) * 100)
 }
 
-fn next_round(migration: Migration, forecast: Forecast, previous: Round) -> Round {
-  throttle = previous.throttle + min(migration.max_step, forecast.best - previous.throttle)
+fn next_round(migration: Migration, forecast: Forecast, best: Throttle, previous: Round) -> Round {
+  throttle = previous.throttle + min(migration.max_step, best - previous.throttle)
   left = migration.pages_dirtied(previous.left, forecast.rates[throttle])
   Round { throttle, sent: previous.left, left }
 }
@@ -49,8 +50,9 @@ pub fn quickest(migration: Migration, forecast: Forecast) -> Plan {
     migration.fits_budget(round.left) == (result.is_reachable and i == result.rounds.size - 1)
   }
 
-  // The workload is never slowed by more than lowers the dirty rate.
-  claim every round in result.rounds { round.throttle <= forecast.best }
+  // The workload is never slowed by more than the cap, or than lowers the dirty rate.
+  claim every round in result.rounds { round.throttle <= migration.cap }
+  claim every round in result.rounds { round.throttle <= forecast.best_up_to(migration.cap) }
 
   // These say which plan it is, for the proof that no other is better.
   claim is_steepest(migration, forecast, result.rounds)
@@ -58,6 +60,7 @@ pub fn quickest(migration: Migration, forecast: Forecast) -> Plan {
     is_soonest_closest(migration, forecast, result.rounds.size, migration.max_rounds)
   }
 
+  best = forecast.best_up_to(migration.cap)
   budget = migration.pages_in_budget()
   var rounds = List<Round>(), useful_rounds = 1
   var previous = Round { throttle: 0, sent: 0, left: migration.pages }
@@ -77,7 +80,7 @@ pub fn quickest(migration: Migration, forecast: Forecast) -> Plan {
     }
 
     proof steepest_never_grows(migration, forecast, rounds.size, rounds.size + 1)
-    round = next_round(migration, forecast, previous)
+    round = next_round(migration, forecast, best, previous)
     rounds.push(round)
     if round.left <= budget { return Plan { rounds, is_reachable: true } }
 
@@ -97,12 +100,13 @@ pub fn quickest(migration: Migration, forecast: Forecast) -> Plan {
 
 // A rival is any list of throttles within the limits, which needn't stop once it fits the budget.
 pub spec fn is_allowed(migration: Migration, rival: [Throttle]) -> Bool {
-  1 <= rival.size <= migration.max_rounds and keeps_step(migration, rival)
+  1 <= rival.size <= migration.max_rounds and keeps_step_and_cap(migration, rival)
 }
 
-spec fn keeps_step(migration: Migration, rival: [Throttle]) -> Bool {
+spec fn keeps_step_and_cap(migration: Migration, rival: [Throttle]) -> Bool {
   every i, throttle in rival {
     throttle <= migration.max_step + (if i == 0 { 0 } else { rival[i - 1] })
+      and throttle <= migration.cap
   }
 }
 

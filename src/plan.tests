@@ -72,6 +72,17 @@ test "a step of 0 never throttles" {
   expect plan.steps() == [(0, 800), (0, 80)]
 }
 
+test "a plan stops climbing at its cap" {
+  plan = quickest(Migration { ..small, cap: 60 }, proportional(1_000))
+  expect plan.steps() == [(25, 6_000), (50, 3_000), (60, 1_200), (60, 480), (60, 192)]
+  expect quickest(Migration { ..small, cap: 0 }, proportional(100)).steps() == [(0, 800), (0, 80)]
+}
+
+test "a plan doesn't throttle for a gain that's beyond its cap" {
+  cliff = valley(throttle => if throttle <= 50 { 100 } else { 10 })
+  expect quickest(Migration { ..small, cap: 50 }, cliff).steps() == [(0, 800), (0, 80)]
+}
+
 test "the guest loses each round's throttled share, and all of the pause" {
   expect quickest(small, proportional(1_000)).lost_micros(small) == 8_000_500
   expect quickest(Migration { ..small, max_step: 0 }, proportional(100)).lost_micros(small)
@@ -94,11 +105,11 @@ data Outcome { excess: Int, total: Int }
 Outcome is Ordered
 
 // A world that's small enough to try every plan in. Its rates are in pages per second.
-data World { pages: Int, budget: Int, step: Int, rates: Rates }
+data World { pages: Int, budget: Int, step: Int, cap: Int, rates: Rates }
 
 fn World.best_outcome(self, throttle_before: Int, sent: Int, rounds: Int) -> Outcome {
   var outcomes = List<Outcome>()
-  for throttle in 0..=min(throttle_before + @step, 99) {
+  for throttle in 0..=min(throttle_before + @step, @cap) {
     left = min((sent * @rates[throttle]).ceil_div(1_000), @pages)
     outcomes.push(Outcome { excess: max(left - @budget, 0), total: sent + left })
     if left > @budget and rounds > 1 {
@@ -125,19 +136,23 @@ test "no plan is better, of all that the limits allow" (
   bottom: Throttle,
   lowest: u8,
   slope: u8,
+  drawn_cap: Throttle,
 ) {
+  cap = each(99, drawn_cap, drawn_cap % 10)
   rates = rates_by(throttle => Int(lowest) * 5 + (throttle - bottom).abs() * slope / 4)
-  world = World { pages: Int(pages) + 1, budget, step: limits.step, rates }
+  world = World { pages: Int(pages) + 1, budget, step: limits.step, cap, rates }
   migration = Migration {
     ..small,
     pages: world.pages,
     downtime: Duration.from_ms(budget),
     max_step: limits.step,
     max_rounds: limits.rounds,
+    cap,
   }
 
   plan = quickest(migration, valley(throttle => world.rates[throttle]))
   best = world.best_outcome(0, world.pages, limits.rounds)
   expect plan.is_reachable == (best.excess == 0)
   expect max(plan.pages_left() - budget, 0) == best.excess and plan.total_pages() == best.total
+  expect plan.rounds.all(round => round.throttle <= cap)
 }

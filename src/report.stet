@@ -2,7 +2,7 @@
 import unicode
 import ./fit { Fit }
 import ./forecast { Forecast }
-import ./migration { DirtyRate, Migration, bits_per_byte }
+import ./migration { DirtyRate, Migration, bits_per_byte, max_throttle }
 import ./plan { Plan, Round }
 
 spec fn time_text(micros: Int) -> [u8] {
@@ -37,20 +37,41 @@ spec fn rounds_text(count: Int) -> [u8] {
   decimal_with_commas(count) + if count == 1 { " round" } else { " rounds" }
 }
 
-spec fn verdict_text(migration: Migration, predicted: Forecast, chosen: Plan) -> [u8] {
-  rounds = rounds_text(chosen.rounds.size)
-  if chosen.is_reachable { return "Reachable in " + rounds + "." }
-
-  reason = if every rate in predicted.rates { rate >= migration.bandwidth } {
-    "at every throttle, memory is dirtied at least as fast as the link copies it"
+spec fn reason_text(migration: Migration, predicted: Forecast) -> [u8] {
+  cap = signed_decimal(migration.cap) + "%"
+  if every throttle in 0..=migration.cap { predicted.rates[throttle] >= migration.bandwidth } {
+    "at every throttle"
+      + (if migration.cap < 99 { " up to " + cap } else { "" })
+      + ", memory is dirtied at least as fast as the link copies it"
   } else {
     "no plan fits the budget within "
       + rounds_text(migration.max_rounds)
       + ", with a step of "
       + signed_decimal(migration.max_step)
+      + (if migration.cap < 99 { " and a cap of " + cap } else { "" })
   }
+}
 
-  "Unreachable: " + reason + ".\nThe closest plan has " + rounds + "."
+// Says why no plan fits the budget.
+fn reason(migration: Migration, predicted: Forecast) -> Text {
+  claim result == reason_text(migration, predicted)
+
+  is_capped = migration.cap < max_throttle
+  if predicted.always_outruns(migration) {
+    up_to = if is_capped { " up to {migration.cap}%" } else { "" }
+    "at every throttle{up_to}, memory is dirtied at least as fast as the link copies it"
+  } else {
+    limit = migration.max_rounds.with_noun("round", "rounds")
+    and_cap = if is_capped { " and a cap of {migration.cap}%" } else { "" }
+    "no plan fits the budget within {limit}, with a step of {migration.max_step}{and_cap}"
+  }
+}
+
+spec fn verdict_text(migration: Migration, predicted: Forecast, chosen: Plan) -> [u8] {
+  rounds = rounds_text(chosen.rounds.size)
+  if chosen.is_reachable { return "Reachable in " + rounds + "." }
+
+  "Unreachable: " + reason_text(migration, predicted) + ".\nThe closest plan has " + rounds + "."
 }
 
 fn verdict(migration: Migration, predicted: Forecast, chosen: Plan) -> Text {
@@ -59,14 +80,7 @@ fn verdict(migration: Migration, predicted: Forecast, chosen: Plan) -> Text {
   rounds = chosen.rounds.size.with_noun("round", "rounds")
   if chosen.is_reachable { return "Reachable in {rounds}." }
 
-  reason = if predicted.always_outruns(migration) {
-    "at every throttle, memory is dirtied at least as fast as the link copies it"
-  } else {
-    limit = migration.max_rounds.with_noun("round", "rounds")
-    "no plan fits the budget within {limit}, with a step of {migration.max_step}"
-  }
-
-  "Unreachable: {reason}.\nThe closest plan has {rounds}."
+  "Unreachable: {reason(migration, predicted)}.\nThe closest plan has {rounds}."
 }
 
 // The cells of a round's row, in the order of the headings.

@@ -1,12 +1,15 @@
-// The steepest plan climbs to the best throttle as fast as it may, and never stops. After any
-// number of rounds, it has left no more pages than a rival, and has sent no more.
+// The steepest plan climbs to the best throttle under its cap as fast as it may, and never stops.
+// After any number of rounds, it has left no more pages than a rival, and has sent no more.
 part of plan
 
 spec fn steepest_throttle(migration: Migration, forecast: Forecast, rounds: Int) -> Int {
-  claim 0 <= result <= forecast.best
+  claim 0 <= result <= forecast.best_up_to(migration.cap)
 
   if rounds <= 0 { return 0 }
-  min(steepest_throttle(migration, forecast, rounds - 1) + migration.max_step, forecast.best)
+  min(
+    steepest_throttle(migration, forecast, rounds - 1) + migration.max_step,
+    forecast.best_up_to(migration.cap),
+  )
 }
 
 spec fn steepest_left(migration: Migration, forecast: Forecast, rounds: Int) -> Int {
@@ -92,11 +95,12 @@ proof fn total_is_steepest(migration: Migration, forecast: Forecast, rounds: [Ro
 }
 
 proof fn steepest_beats(migration: Migration, forecast: Forecast, rival: [Throttle]) {
-  require keeps_step(migration, rival)
+  require keeps_step_and_cap(migration, rival)
   claim steepest_left(migration, forecast, rival.size) <= rival_left(migration, forecast, rival)
   claim steepest_total(migration, forecast, rival.size) <= rival_total(migration, forecast, rival)
   claim if rival.last() is some(last) {
-    min(last, forecast.best) <= steepest_throttle(migration, forecast, rival.size)
+    min(last, forecast.best_up_to(migration.cap))
+      <= steepest_throttle(migration, forecast, rival.size)
   }
 
   if rival.last() is some(last) {

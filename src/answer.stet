@@ -14,17 +14,20 @@ pub data Answer { text: Text, exit_code: u8 }
 
 pub fn Answer.new(options: Options, measured: Samples) -> Answer {
   // It reports the quickest plan for these options and these samples' model, and fails only if
-  // there's no forecast. It exits with 0 just if that plan's pause fits the budget.
+  // there's no forecast. It exits with 0 just if that plan's pause fits the budget, and its
+  // total time meets any deadline.
   spec asked = options.migration()
   spec their_fit = fit.fit(measured)
   claim if their_fit.model.forecast(asked) returns rates {
     quickest = plan.quickest(asked, rates)
+    gets_there =
+      asked.fits_budget(quickest.pages_left()) and asked.meets_deadline(quickest.total_pages())
     succeeds
       and result.text
         == report.describe(asked, their_fit, rates, quickest)
           + doubts.warnings(options.bandwidth, measured, their_fit, quickest, asked.cap)
           + doubts.contradiction(options.bandwidth, asked, measured, rates, quickest)
-      and result.exit_code == if asked.fits_budget(quickest.pages_left()) { 0 } else { 1 }
+      and result.exit_code == if gets_there { 0 } else { 1 }
   } else {
     fails
   }
@@ -43,18 +46,18 @@ pub fn Answer.new(options: Options, measured: Samples) -> Answer {
     text: report.describe(job, fitted, predicted, chosen)
       + doubts.warnings(options.bandwidth, measured, fitted, chosen, job.cap)
       + doubts.contradiction(options.bandwidth, job, measured, predicted, chosen),
-    exit_code: if chosen.is_reachable { 0 } else { exit_unreachable },
+    exit_code: if chosen.is_reachable() { 0 } else { exit_unreachable },
   }
 }
 
-// The operator is never told to give up on a budget that some plan within their limits would meet.
+// The operator is never told to give up if some plan within their limits would get there in time.
 pub proof fn never_gives_up_wrongly(options: Options, measured: Samples, rival: [Throttle]) {
   require plan.is_allowed(options.migration(), rival)
 
   spec job = options.migration()
   claim if Answer(options, measured) returns given
       and fit.fit(measured).model.forecast(job) returns predicted
-      and job.fits_budget(plan.rival_left(job, predicted, rival)) {
+      and plan.gets_there(job, predicted, rival) {
     given.text.starts_with("Reachable") and given.exit_code == 0
   }
 
@@ -110,7 +113,7 @@ pub proof fn never_promises_unwarned(options: Options, measured: Samples) {
       and fit.fit(measured).model.forecast(job) returns predicted {
     chosen = plan.quickest(job, predicted)
     prove if given.text.starts_with("Reachable") { given.text[0] == 'R' }
-    prove if given.text[0] == 'R' { chosen.is_reachable }
+    prove if given.text[0] == 'R' { chosen.is_reachable() }
     prove given.text.ends_with(
       doubts.contradiction(options.bandwidth, job, measured, predicted, chosen)
     )
@@ -136,7 +139,7 @@ pub proof fn never_denies_a_sample_unwarned(options: Options, measured: Samples,
     }
 
     prove if given.text[0] == 'U' and given.text[13] == 'a' {
-      not chosen.is_reachable and predicted.always_outruns(job)
+      chosen.verdict is :over_budget and predicted.always_outruns(job)
     }
 
     prove given.text.ends_with(

@@ -19,7 +19,7 @@ spec fn uses_unsampled_throttle(measured: Samples, chosen: Plan) -> Bool {
 }
 
 spec fn gives_up_short_of(measured: Samples, chosen: Plan, cap: Throttle) -> Bool {
-  not chosen.is_reachable and measured.all(sample => sample.throttle < F64(cap))
+  not chosen.is_reachable() and measured.all(sample => sample.throttle < F64(cap))
 }
 
 spec fn line_if(is_due: Bool, warning: [u8]) -> [u8] {
@@ -53,7 +53,7 @@ pub fn warnings(
   claim if uses_unsampled_throttle(measured, chosen) { result.contains("% throttle.\n") }
 
   // "Unreachable" always comes with the warning about throttles, unless the samples reach the cap.
-  claim if not chosen.is_reachable and measured.all(sample => sample.throttle < F64(cap)) {
+  claim if not chosen.is_reachable() and measured.all(sample => sample.throttle < F64(cap)) {
     result.contains("% throttle.\n")
   }
 
@@ -67,7 +67,7 @@ pub fn warnings(
   // short of it.
   throttles = samples.span(measured, sample => sample.throttle)
   is_sampled = chosen.rounds.all(round => throttles.covers(F64(round.throttle)))
-    and (chosen.is_reachable or throttles.high >= F64(cap))
+    and (chosen.is_reachable() or throttles.high >= F64(cap))
   if not is_sampled {
     text.add("Warning: this extrapolates from samples at {throttles}% throttle.\n")
   }
@@ -96,9 +96,8 @@ pub fn contradiction(
 ) -> Text {
   spec is_long = lines.pages_left(migration, measured, chosen.rounds) is some(left)
     and migration.is_over_twice_budget(left)
-  spec blames_link = every throttle in 0..=migration.cap {
-    predicted.rates[throttle] >= migration.bandwidth
-  }
+  spec blames_link = chosen.verdict is :over_budget
+    and every throttle in 0..=migration.cap { predicted.rates[throttle] >= migration.bandwidth }
 
   spec has_slow_sample = any sample in measured {
     sample.throttle <= F64(migration.cap)
@@ -106,7 +105,7 @@ pub fn contradiction(
   }
 
   claim result
-    == if chosen.is_reachable {
+    == if chosen.is_reachable() {
       line_if(is_long, "on straight lines between the samples, the pause is over twice the budget")
     } else {
       line_if(
@@ -115,12 +114,12 @@ pub fn contradiction(
       )
     }
 
-  if chosen.is_reachable {
+  if chosen.is_reachable() {
     if lines.pages_left(migration, measured, chosen.rounds) is some(left)
         and migration.micros_to_send(left) > 2 * i128(migration.downtime.micros()) {
       return "Warning: on straight lines between the samples, the pause is over twice the budget.\n"
     }
-  } else if predicted.always_outruns(migration) {
+  } else if chosen.verdict is :over_budget and predicted.always_outruns(migration) {
     usable = measured.filter(sample => sample.throttle <= F64(migration.cap))
     if usable.any(sample => is_slower_than_link(sample, megabits, migration.page_bytes)) {
       return "Warning: a sample dirties memory more slowly than the link copies it.\n"

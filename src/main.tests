@@ -800,6 +800,7 @@ test "a warning of the samples against the verdict comes after all the others" w
 
 // These lie on a line that meets the link's speed just above 32%.
 const rows_to_60 = "0,32.768,1417\n30,32.768,1027\n60,32.768,637\n"
+const rows_to_99 = rows_to_60 + "99,32.768,130\n"
 const steep_job = "{job} --downtime 300ms --max-step 20"
 
 test "a plan holds at the cap" with scenarios {
@@ -901,6 +902,64 @@ test "a slow sample counts only at or below the cap" with scenarios {
   with_tool(() => {
     expect warnings_for("--max-throttle 40", rows) == [slow_sample]
     expect warnings_for("--max-throttle 39", rows) == []
+  })
+}
+
+test "if no plan is in time, the quickest that fits is shown" with scenarios {
+  expected = """
+    Unreachable: no plan that fits the budget meets the deadline.
+    The closest plan has 10 rounds.
+
+    round  throttle  dirty pages/s  pages sent  pages left          time  pause if last
+        1       20%          1,157       8,192       8,192  8,192.000 ms   8,192.000 ms
+        2       40%            897       8,192       7,349  8,192.000 ms   7,349.000 ms
+        3       60%            637       7,349       4,682  7,349.000 ms   4,682.000 ms
+        4       60%            637       4,682       2,983  4,682.000 ms   2,983.000 ms
+        5       60%            637       2,983       1,901  2,983.000 ms   1,901.000 ms
+        6       60%            637       1,901       1,211  1,901.000 ms   1,211.000 ms
+        7       60%            637       1,211         772  1,211.000 ms     772.000 ms
+        8       60%            637         772         492    772.000 ms     492.000 ms
+        9       60%            637         492         314    492.000 ms     314.000 ms
+       10       60%            637         314         201    314.000 ms     201.000 ms
+
+    Final pause: 201.000 ms, for a budget of 300.000 ms
+    Total time:  36,289.000 ms, with the pause, for a deadline of 32,000.000 ms
+    Guest loses: 16,938.600 ms per vCPU, with the pause
+    Link speed:  1,000 pages/s
+    Fit error:   0.0% typical, 0.0% at worst
+
+    """
+  with_tool(() => {
+    expect run_command("- {steep_job} --max-throttle 60 --deadline 32s", input: header + rows_to_99)
+      == CommandResult { exit_code: 1, stdout: expected }
+  })
+}
+
+test "if no plan fits the budget, a deadline changes only the total time's line" with scenarios {
+  command = "line {job} {each("--max-rounds 2", "--max-step 0", "--bandwidth 0.1")}"
+  with_tool(() => {
+    without = run_command(command).stdout
+    expected = without.replace("pause\nGuest", "pause, for a deadline of 1,000.000 ms\nGuest")
+    expect run_command("{command} --deadline 1s")
+      == CommandResult { exit_code: 1, stdout: expected }
+  })
+}
+
+// The model never gains on the link, but all of the memory fits the budget.
+test "a late plan doesn't blame the link, so a slow sample earns no warning" with scenarios {
+  rows = "0,32.768,1040\n50,32.768,1050\n99,32.768,1040\n40,32.768,999\n"
+  with_tool(() => {
+    printed = run_command("- {job} --downtime 9s --deadline 16s", input: header + rows).stdout
+    expect printed.starts_with("Unreachable: no plan that fits") and not printed.contains("Warning")
+  })
+}
+
+test "a late plan is warned of unsampled throttles, but not of straight lines" with scenarios {
+  rows = "0,10000,400000\n50,10000,20000\n90,10000,20000\n"
+  with_tool(() => {
+    expect warnings_for(large_job, rows) == [long_pause]
+    expect warnings_for("{large_job} --deadline 1s", rows)
+      == ["this extrapolates from samples at 0 to 90% throttle."]
   })
 }
 
@@ -1100,6 +1159,10 @@ test "a bad option is refused by name" with scenarios {
     ("--max-throttle", "-1"),
     ("--max-throttle", "2.5"),
     ("--max-throttle", "50%"),
+    ("--deadline", "-1ms"),
+    ("--deadline", "60"),
+    ("--deadline", "soon"),
+    ("--deadline", ""),
   )
   with_tool(() => {
     result = run_command("line {job} {name}={value}")

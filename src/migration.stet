@@ -25,6 +25,7 @@ pub data Migration {
   max_step: Step,  // percentage points
   max_rounds: Positive,
   cap: Throttle = max_throttle,  // the highest throttle that a plan may use
+  deadline: Budget? = none,      // the longest total time, with the pause
 }
 
 // Returns the bandwidth in the samples' unit.
@@ -83,6 +84,28 @@ pub fn Migration.micros_to_send_hundredths(self, hundredths: i128) -> i128 {
 pub fn Migration.pages_in_budget(self) -> i128 {
   claim every pages: Int { (pages <= result) == @fits_budget(pages) }
 
-  bits = i128(@downtime.micros()) * @bandwidth / micros_per_second
+  @pages_sent_in(@downtime)
+}
+
+fn Migration.pages_sent_in(self, time: Budget) -> i128 {
+  claim every pages: Int {
+    (pages <= result) == (pages * @page_bytes * 8 * 1_000_000 <= time.micros() * @bandwidth)
+  }
+
+  bits = i128(time.micros()) * @bandwidth / micros_per_second
   bits / (i128(@page_bytes) * bits_per_byte)
+}
+
+// Sending the pages takes no longer than the deadline, if there is one.
+pub spec fn Migration.meets_deadline(self, pages: Int) -> Bool {
+  deadline = @deadline else return true
+  pages * @page_bytes * 8 * 1_000_000 <= deadline.micros() * @bandwidth
+}
+
+pub fn Migration.is_in_time(self, pages: i128) -> Bool {
+  claim never panics
+  claim result == @meets_deadline(pages)
+
+  deadline = @deadline else return true
+  pages <= @pages_sent_in(deadline)
 }

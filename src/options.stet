@@ -37,12 +37,14 @@ MemorySize is FromText {
 type LinkMegabits = F64 where 1e-6 <= it <= 9e12, "has to be from 0.000001 to 9e12"
 
 // Plans a vCPU throttle for each copy round of a live migration, for the shortest total time.
-// Exits with 0 if the downtime budget is reachable, and with 1 if it isn't.
+// Exits with 0 if the downtime budget and the deadline can be met, and with 1 if they can't.
 pub data Options {
   samples: cli.FileOrDash,  // CSV with throttle_percent, bandwidth_mbps and dirty_pages_per_sec
   memory: MemorySize,       // the machine's memory, with a unit, such as 16GiB
   bandwidth: LinkMegabits,  // the link's speed, in megabits per second
   downtime: Budget,         // the longest final pause, such as 300ms
+  // the longest total time, with the pause, which the plan meets with as low a throttle as it can
+  deadline: Budget?,
   // the most that the throttle may rise in a round, in percentage points
   max_step: Step = 10,
   max_rounds: Positive = 30,  // the most copy rounds
@@ -55,6 +57,7 @@ pub Options is cli.Cli {
   memory as "--memory SIZE",
   bandwidth as "--bandwidth MBPS",
   downtime as "--downtime TIME",
+  deadline as "--deadline TIME",
   page_size as "--page-size SIZE"
 }
 
@@ -68,6 +71,7 @@ pub spec fn Options.describes(self, job: Migration) -> Bool {
     and job.max_step == @max_step
     and job.max_rounds == @max_rounds
     and job.cap == @max_throttle
+    and job.deadline == @deadline
 }
 
 pub fn Options.migration(self) -> Migration {
@@ -82,5 +86,6 @@ pub fn Options.migration(self) -> Migration {
     max_step: @max_step,
     max_rounds: @max_rounds,
     cap: @max_throttle,
+    deadline: @deadline,
   }
 }

@@ -23,6 +23,7 @@ test "the defaults are those in README.md" {
     max_step: 10,
     max_rounds: 30,
     cap: 99,
+    deadline: none,
   }
 }
 
@@ -64,13 +65,15 @@ test "a bandwidth with up to six decimals is exact" (megabits: u32, bits: u32) {
     == Int(megabits / 8) * 1_000_000 + fraction
 }
 
-test "a downtime is read in its own unit" (count: u16) {
+test "a downtime or a deadline is read in its own unit" (count: u16) {
   (unit, micros) = each(("us", 1), ("ms", 1_000), ("s", 1_000_000), ("m", 60_000_000))
   expect migration_for("--downtime {count}{unit}").downtime.micros() == Int(count) * micros
+  expect migration_for("--deadline {count}{unit}").deadline?.micros() == Int(count) * micros
 }
 
-test "a downtime isn't guessed at, or rounded to a longer one" {
-  expect migration_for("--downtime {each("300", "0.5us", "1.9999us")}") fails cli.Error { .. }
+test "neither is guessed at, or rounded to a longer one" {
+  name = each("--downtime", "--deadline")
+  expect migration_for("{name} {each("300", "0.5us", "1.9999us")}") fails cli.Error { .. }
 }
 
 test "the limits are kept as they're given" (step: Step, rounds: Positive, cap: Throttle) {

@@ -10,8 +10,13 @@ import ./migration { Migration, Pages, Throttle }
 
 pub data Round { throttle: Throttle, sent: Pages, left: Pages }
 
+// A late plan fits the budget, but misses the deadline.
+pub type Verdict = reachable | late | over_budget
+
 // A plan that isn't reachable is the closest one.
-pub data Plan { rounds: List<Round>, is_reachable: Bool } where rounds.size > 0
+pub data Plan { rounds: List<Round>, verdict: Verdict } where rounds.size > 0
+
+pub fn Plan.is_reachable(self) -> Bool { @verdict is :reachable }
 
 // Returns the pages that are sent while the machine is paused.
 pub fn Plan.pages_left(self) -> Pages { @rounds[@rounds.size - 1].left }
@@ -45,9 +50,15 @@ pub fn quickest(migration: Migration, forecast: Forecast) -> Plan {
   claim follows_on(migration, forecast, result.rounds)
   claim 1 <= result.rounds.size <= migration.max_rounds
 
-  // The plan ends with the first round that fits, and is reachable only if there is one.
+  // The plan ends with the first round that fits, and is over budget only if there isn't one.
   claim every i, round in result.rounds {
-    migration.fits_budget(round.left) == (result.is_reachable and i == result.rounds.size - 1)
+    migration.fits_budget(round.left)
+      == (result.verdict is not :over_budget and i == result.rounds.size - 1)
+  }
+
+  // If it fits, it's reachable just if it meets the deadline.
+  claim if result.verdict is not :over_budget {
+    result.is_reachable() == migration.meets_deadline(result.total_pages())
   }
 
   // The workload is never slowed by more than the cap, or than lowers the dirty rate.
@@ -56,7 +67,7 @@ pub fn quickest(migration: Migration, forecast: Forecast) -> Plan {
 
   // These say which plan it is, for the proof that no other is better.
   claim is_steepest(migration, forecast, result.rounds)
-  claim if not result.is_reachable {
+  claim if result.verdict is :over_budget {
     is_soonest_closest(migration, forecast, result.rounds.size, migration.max_rounds)
   }
 
@@ -82,7 +93,11 @@ pub fn quickest(migration: Migration, forecast: Forecast) -> Plan {
     proof steepest_never_grows(migration, forecast, rounds.size, rounds.size + 1)
     round = next_round(migration, forecast, best, previous)
     rounds.push(round)
-    if round.left <= budget { return Plan { rounds, is_reachable: true } }
+    if round.left <= budget {
+      var plan = Plan { rounds, verdict: :reachable }
+      if not migration.is_in_time(plan.total_pages()) { plan.verdict = :late }
+      return plan
+    }
 
     if round.left < round.sent {
       useful_rounds = rounds.size
@@ -95,7 +110,7 @@ pub fn quickest(migration: Migration, forecast: Forecast) -> Plan {
   }
 
   rounds.truncate(useful_rounds)
-  Plan { rounds, is_reachable: false }
+  Plan { rounds, verdict: :over_budget }
 }
 
 // A rival is any list of throttles within the limits, which needn't stop once it fits the budget.
@@ -128,6 +143,12 @@ spec fn rival_total(migration: Migration, forecast: Forecast, rival: [Throttle])
   rival_total(migration, forecast, rival[..rival.size - 1]) + rival_left(migration, forecast, rival)
 }
 
+// The rival fits the budget and meets any deadline.
+pub spec fn gets_there(migration: Migration, forecast: Forecast, rival: [Throttle]) -> Bool {
+  migration.fits_budget(rival_left(migration, forecast, rival))
+    and migration.meets_deadline(rival_total(migration, forecast, rival))
+}
+
 pub proof fn no_rival_is_better(migration: Migration, forecast: Forecast, rival: [Throttle]) {
   require is_allowed(migration, rival)
 
@@ -135,11 +156,11 @@ pub proof fn no_rival_is_better(migration: Migration, forecast: Forecast, rival:
   spec left = rival_left(migration, forecast, rival)
   spec is_as_quick = plan.total_pages() <= rival_total(migration, forecast, rival)
 
-  // If any plan gets there, ours does, and no later.
-  claim if migration.fits_budget(left) { plan.is_reachable and is_as_quick }
+  // If any plan fits the budget, ours does, and no later.
+  claim if migration.fits_budget(left) { plan.verdict is not :over_budget and is_as_quick }
 
   // Otherwise none comes closer than ours, or as close in less time.
-  claim if not plan.is_reachable {
+  claim if plan.verdict is :over_budget {
     plan.pages_left() < left or (plan.pages_left() == left and is_as_quick)
   }
 

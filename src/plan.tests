@@ -28,7 +28,7 @@ fn Plan.steps(self) -> List<(Int, Int)> { @rounds.map(round => (round.throttle, 
 test "a plan climbs by whole steps, and ends with the first round that fits" {
   plan = quickest(small, proportional(1_000))
   expect plan.steps() == [(25, 6_000), (50, 3_000), (75, 750), (99, 8)]
-  expect plan.is_reachable and plan.total_pages() == 17_758
+  expect plan.is_reachable() and plan.total_pages() == 17_758
 }
 
 test "a pause of exactly the budget fits" {
@@ -49,22 +49,22 @@ test "a plan stops climbing where more throttle would dirty more" {
 
 test "memory that already fits the budget gets one round" {
   plan = quickest(Migration { ..small, pages: 100 }, proportional(8_000))
-  expect plan.is_reachable and plan.steps() == [(25, 100)]
+  expect plan.is_reachable() and plan.steps() == [(25, 100)]
 }
 
 test "the last round that's allowed can be the one that fits" {
-  expect quickest(Migration { ..small, max_rounds: 4 }, proportional(1_000)).is_reachable
+  expect quickest(Migration { ..small, max_rounds: 4 }, proportional(1_000)).is_reachable()
   closest = quickest(Migration { ..small, max_rounds: 3 }, proportional(1_000))
-  expect not closest.is_reachable and closest.steps() == [(25, 6_000), (50, 3_000), (75, 750)]
+  expect not closest.is_reachable() and closest.steps() == [(25, 6_000), (50, 3_000), (75, 750)]
 }
 
 test "the closest plan has no rounds that gain nothing at its end" {
   endless = Migration { ..small, max_rounds: Int.max_value(), max_step: Int.max_value() }
   hopeless = quickest(endless, proportional(100_000))
-  expect not hopeless.is_reachable and hopeless.steps() == [(99, 8_000)]
+  expect not hopeless.is_reachable() and hopeless.steps() == [(99, 8_000)]
 
   no_pause = quickest(Migration { ..endless, downtime: 0s }, proportional(1_000))
-  expect not no_pause.is_reachable and no_pause.steps() == [(99, 80), (99, 1)]
+  expect not no_pause.is_reachable() and no_pause.steps() == [(99, 80), (99, 1)]
 }
 
 test "a step of 0 never throttles" {
@@ -83,6 +83,19 @@ test "a plan doesn't throttle for a gain that's beyond its cap" {
   expect quickest(Migration { ..small, cap: 50 }, cliff).steps() == [(0, 800), (0, 80)]
 }
 
+test "a total time of exactly the deadline is in time" {
+  (deadline, verdict) =
+    each((17_758ms, Verdict.reachable), (17_758ms - 1us, Verdict.late), (0s, Verdict.late))
+  plan = quickest(Migration { ..small, deadline }, proportional(1_000))
+  expect plan.verdict == verdict and plan.rounds == quickest(small, proportional(1_000)).rounds
+}
+
+test "a deadline changes nothing if no plan fits the budget" {
+  short = Migration { ..small, max_rounds: 3 }
+  expect quickest(Migration { ..short, deadline: each(0s, 1h) }, proportional(1_000))
+    == quickest(short, proportional(1_000))
+}
+
 test "the guest loses each round's throttled share, and all of the pause" {
   expect quickest(small, proportional(1_000)).lost_micros(small) == 8_000_500
   expect quickest(Migration { ..small, max_step: 0 }, proportional(100)).lost_micros(small)
@@ -97,7 +110,7 @@ test "the loss is rounded up once" {
     Round { throttle: 50, sent: 2, left: 2 },
     Round { throttle: second_throttle, sent: 2, left: 1 },
   ]
-  expect Plan { rounds, is_reachable: true }.lost_micros(fast) == micros
+  expect Plan { rounds, verdict: :reachable }.lost_micros(fast) == micros
 }
 
 // Outcomes sort from best to worst: the pages over the budget, and then all the pages sent.
@@ -152,7 +165,7 @@ test "no plan is better, of all that the limits allow" (
 
   plan = quickest(migration, valley(throttle => world.rates[throttle]))
   best = world.best_outcome(0, world.pages, limits.rounds)
-  expect plan.is_reachable == (best.excess == 0)
+  expect plan.is_reachable() == (best.excess == 0)
   expect max(plan.pages_left() - budget, 0) == best.excess and plan.total_pages() == best.total
   expect plan.rounds.all(round => round.throttle <= cap)
 }

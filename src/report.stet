@@ -37,7 +37,9 @@ spec fn rounds_text(count: Int) -> [u8] {
   decimal_with_commas(count) + if count == 1 { " round" } else { " rounds" }
 }
 
-spec fn reason_text(migration: Migration, predicted: Forecast) -> [u8] {
+spec fn reason_text(migration: Migration, predicted: Forecast, chosen: Plan) -> [u8] {
+  if chosen.verdict is :late { return "no plan that fits the budget meets the deadline" }
+
   cap = signed_decimal(migration.cap) + "%"
   if every throttle in 0..=migration.cap { predicted.rates[throttle] >= migration.bandwidth } {
     "at every throttle"
@@ -52,9 +54,11 @@ spec fn reason_text(migration: Migration, predicted: Forecast) -> [u8] {
   }
 }
 
-// Says why no plan fits the budget.
-fn reason(migration: Migration, predicted: Forecast) -> Text {
-  claim result == reason_text(migration, predicted)
+// Says why a plan is unreachable.
+fn reason(migration: Migration, predicted: Forecast, chosen: Plan) -> Text {
+  claim result == reason_text(migration, predicted, chosen)
+
+  if chosen.verdict is :late { return "no plan that fits the budget meets the deadline" }
 
   is_capped = migration.cap < max_throttle
   if predicted.always_outruns(migration) {
@@ -69,18 +73,22 @@ fn reason(migration: Migration, predicted: Forecast) -> Text {
 
 spec fn verdict_text(migration: Migration, predicted: Forecast, chosen: Plan) -> [u8] {
   rounds = rounds_text(chosen.rounds.size)
-  if chosen.is_reachable { return "Reachable in " + rounds + "." }
+  if chosen.is_reachable() { return "Reachable in " + rounds + "." }
 
-  "Unreachable: " + reason_text(migration, predicted) + ".\nThe closest plan has " + rounds + "."
+  "Unreachable: "
+    + reason_text(migration, predicted, chosen)
+    + ".\nThe closest plan has "
+    + rounds
+    + "."
 }
 
 fn verdict(migration: Migration, predicted: Forecast, chosen: Plan) -> Text {
   claim result == verdict_text(migration, predicted, chosen)
 
   rounds = chosen.rounds.size.with_noun("round", "rounds")
-  if chosen.is_reachable { return "Reachable in {rounds}." }
+  if chosen.is_reachable() { return "Reachable in {rounds}." }
 
-  "Unreachable: {reason(migration, predicted)}.\nThe closest plan has {rounds}."
+  "Unreachable: {reason(migration, predicted, chosen)}.\nThe closest plan has {rounds}."
 }
 
 // The cells of a round's row, in the order of the headings.
@@ -140,6 +148,18 @@ fn round_table(migration: Migration, predicted: Forecast, chosen: Plan) -> Text 
   )
 }
 
+spec fn deadline_text(migration: Migration) -> [u8] {
+  deadline = migration.deadline else return []
+  ", for a deadline of " + time_text(deadline.micros())
+}
+
+fn for_deadline(migration: Migration) -> Text {
+  claim result == deadline_text(migration)
+
+  deadline = migration.deadline else return ""
+  ", for a deadline of {milliseconds(deadline.micros())}"
+}
+
 fn summary(migration: Migration, fitted: Fit, chosen: Plan) -> Text {
   spec left = chosen.rounds[chosen.rounds.size - 1].left
   spec sent = chosen.rounds.sum(round => i128(round.sent))
@@ -151,7 +171,9 @@ fn summary(migration: Migration, fitted: Fit, chosen: Plan) -> Text {
       + time_text(migration.downtime.micros())
       + "\nTotal time:  "
       + time_text(migration.sending_micros(sent + left))
-      + ", with the pause\nGuest loses: "
+      + ", with the pause"
+      + deadline_text(migration)
+      + "\nGuest loses: "
       + time_text(migration.hundredths_micros(throttled + 100 * i128(left)))
       + " per vCPU, with the pause\nLink speed:  "
       + rate_text(migration, migration.bandwidth)
@@ -162,9 +184,10 @@ fn summary(migration: Migration, fitted: Fit, chosen: Plan) -> Text {
       + " at worst\n"
 
   pause = milliseconds(migration.micros_to_send(chosen.pages_left()))
+  total = milliseconds(migration.micros_to_send(chosen.total_pages()))
   """
     Final pause: {pause}, for a budget of {milliseconds(migration.downtime.micros())}
-    Total time:  {milliseconds(migration.micros_to_send(chosen.total_pages()))}, with the pause
+    Total time:  {total}, with the pause{for_deadline(migration)}
     Guest loses: {milliseconds(chosen.lost_micros(migration))} per vCPU, with the pause
     Link speed:  {pages_per_second(migration, migration.bandwidth).with_commas()} pages/s
     Fit error:   {percent(fitted.typical_error)} typical, {percent(fitted.worst_error)} at worst

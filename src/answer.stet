@@ -13,20 +13,19 @@ const exit_unreachable: u8 = 1
 pub data Answer { text: Text, exit_code: u8 }
 
 pub fn Answer.new(options: Options, measured: Samples) -> Answer {
-  // It reports the quickest plan for these options and these samples' model, and fails only if
+  // It reports the plan that's chosen for these options and these samples' model, and fails only if
   // there's no forecast. It exits with 0 just if that plan's pause fits the budget, and its
   // total time meets any deadline.
   spec asked = options.migration()
   spec their_fit = fit.fit(measured)
   claim if their_fit.model.forecast(asked) returns rates {
-    quickest = plan.quickest(asked, rates)
-    gets_there =
-      asked.fits_budget(quickest.pages_left()) and asked.meets_deadline(quickest.total_pages())
+    shown = plan.choose(asked, rates)
+    gets_there = asked.fits_budget(shown.pages_left()) and asked.meets_deadline(shown.total_pages())
     succeeds
       and result.text
-        == report.describe(asked, their_fit, rates, quickest)
-          + doubts.warnings(options.bandwidth, measured, their_fit, quickest, asked.cap)
-          + doubts.contradiction(options.bandwidth, asked, measured, rates, quickest)
+        == report.describe(asked, their_fit, rates, shown)
+          + doubts.warnings(options.bandwidth, measured, their_fit, shown, asked.cap)
+          + doubts.contradiction(options.bandwidth, asked, measured, rates, shown)
       and result.exit_code == if gets_there { 0 } else { 1 }
   } else {
     fails
@@ -41,7 +40,7 @@ pub fn Answer.new(options: Options, measured: Samples) -> Answer {
   job = options.migration()
   fitted = fit.fit(measured)
   predicted = fitted.model.forecast(job)
-  chosen = plan.quickest(job, predicted)
+  chosen = plan.choose(job, predicted)
   Answer {
     text: report.describe(job, fitted, predicted, chosen)
       + doubts.warnings(options.bandwidth, measured, fitted, chosen, job.cap)
@@ -102,7 +101,7 @@ pub proof fn never_promises_unwarned(options: Options, measured: Samples) {
   claim if Answer(options, measured) returns given
       and given.text.starts_with("Reachable")
       and fit.fit(measured).model.forecast(job) returns predicted
-      and lines.pages_left(job, measured, plan.quickest(job, predicted).rounds) returns some(left)
+      and lines.pages_left(job, measured, plan.choose(job, predicted).rounds) returns some(left)
       and job.is_over_twice_budget(left) {
     given.text.ends_with(
       "Warning: on straight lines between the samples, the pause is over twice the budget.\n"
@@ -111,7 +110,7 @@ pub proof fn never_promises_unwarned(options: Options, measured: Samples) {
 
   if Answer(options, measured) returns given
       and fit.fit(measured).model.forecast(job) returns predicted {
-    chosen = plan.quickest(job, predicted)
+    chosen = plan.choose(job, predicted)
     prove if given.text.starts_with("Reachable") { given.text[0] == 'R' }
     prove if given.text[0] == 'R' { chosen.is_reachable() }
     prove given.text.ends_with(
@@ -133,7 +132,7 @@ pub proof fn never_denies_a_sample_unwarned(options: Options, measured: Samples,
 
   if Answer(options, measured) returns given
       and fit.fit(measured).model.forecast(job) returns predicted {
-    chosen = plan.quickest(job, predicted)
+    chosen = plan.choose(job, predicted)
     prove if given.text.starts_with("Unreachable: at every throttle") {
       given.text[0] == 'U' and given.text[13] == 'a'
     }

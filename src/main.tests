@@ -905,6 +905,111 @@ test "a slow sample counts only at or below the cap" with scenarios {
   })
 }
 
+test "a deadline gets the gentlest plan, which may take exactly that long" with scenarios {
+  expected = """
+    Reachable in 11 rounds.
+
+    round  throttle  dirty pages/s  pages sent  pages left          time  pause if last
+        1       20%          1,157       8,192       8,192  8,192.000 ms   8,192.000 ms
+        2       40%            897       8,192       7,349  8,192.000 ms   7,349.000 ms
+        3       57%            676       7,349       4,968  7,349.000 ms   4,968.000 ms
+        4       57%            676       4,968       3,359  4,968.000 ms   3,359.000 ms
+        5       57%            676       3,359       2,271  3,359.000 ms   2,271.000 ms
+        6       57%            676       2,271       1,536  2,271.000 ms   1,536.000 ms
+        7       57%            676       1,536       1,039  1,536.000 ms   1,039.000 ms
+        8       57%            676       1,039         703  1,039.000 ms     703.000 ms
+        9       57%            676         703         476    703.000 ms     476.000 ms
+       10       57%            676         476         322    476.000 ms     322.000 ms
+       11       57%            676         322         218    322.000 ms     218.000 ms
+
+    Final pause: 218.000 ms, for a budget of 300.000 ms
+    Total time:  38,625.000 ms, with the pause, for a deadline of 38,625.000 ms
+    Guest loses: 17,686.310 ms per vCPU, with the pause
+    Link speed:  1,000 pages/s
+    Fit error:   0.0% typical, 0.0% at worst
+
+    """
+  with_tool(() => {
+    expect run_command("- {steep_job} --deadline 38625ms", input: header + rows_to_99)
+      == CommandResult { stdout: expected }
+  })
+}
+
+test "a microsecond less takes a harder throttle" with scenarios {
+  expected = """
+    Reachable in 10 rounds.
+
+    round  throttle  dirty pages/s  pages sent  pages left          time  pause if last
+        1       20%          1,157       8,192       8,192  8,192.000 ms   8,192.000 ms
+        2       40%            897       8,192       7,349  8,192.000 ms   7,349.000 ms
+        3       58%            663       7,349       4,873  7,349.000 ms   4,873.000 ms
+        4       58%            663       4,873       3,231  4,873.000 ms   3,231.000 ms
+        5       58%            663       3,231       2,143  3,231.000 ms   2,143.000 ms
+        6       58%            663       2,143       1,421  2,143.000 ms   1,421.000 ms
+        7       58%            663       1,421         943  1,421.000 ms     943.000 ms
+        8       58%            663         943         626    943.000 ms     626.000 ms
+        9       58%            663         626         416    626.000 ms     416.000 ms
+       10       58%            663         416         276    416.000 ms     276.000 ms
+
+    Final pause: 276.000 ms, for a budget of 300.000 ms
+    Total time:  37,662.000 ms, with the pause, for a deadline of 38,624.999 ms
+    Guest loses: 17,372.360 ms per vCPU, with the pause
+    Link speed:  1,000 pages/s
+    Fit error:   0.0% typical, 0.0% at worst
+
+    """
+  with_tool(() => {
+    expect run_command(
+      "- {steep_job} --deadline 38624999us --max-throttle 90",
+      input: header + rows_to_99,
+    ) == CommandResult { stdout: expected }
+  })
+}
+
+test "a machine that's in time without a throttle gets none" with scenarios {
+  rows = "0,32.768,613\n50,32.768,363\n99,32.768,118\n"
+  expected = """
+    Reachable in 7 rounds.
+
+    round  throttle  dirty pages/s  pages sent  pages left          time  pause if last
+        1        0%            613       8,192       5,022  8,192.000 ms   5,022.000 ms
+        2        0%            613       5,022       3,079  5,022.000 ms   3,079.000 ms
+        3        0%            613       3,079       1,888  3,079.000 ms   1,888.000 ms
+        4        0%            613       1,888       1,158  1,888.000 ms   1,158.000 ms
+        5        0%            613       1,158         710  1,158.000 ms     710.000 ms
+        6        0%            613         710         436    710.000 ms     436.000 ms
+        7        0%            613         436         268    436.000 ms     268.000 ms
+
+    Final pause: 268.000 ms, for a budget of 300.000 ms
+    Total time:  20,753.000 ms, with the pause, for a deadline of 60,000.000 ms
+    Guest loses: 268.000 ms per vCPU, with the pause
+    Link speed:  1,000 pages/s
+    Fit error:   0.0% typical, 0.0% at worst
+
+    """
+  with_tool(() => {
+    expect run_command("- {steep_job} --deadline 1m", input: header + rows)
+      == CommandResult { stdout: expected }
+  })
+}
+
+// At 0% the model is right, and it's only on the way down that it falls too soon.
+test "the straight lines check the gentle plan, and not the quickest" with scenarios {
+  rows = "0,10000,200000\n50,10000,10000\n99,10000,10000\n"
+  with_tool(() => {
+    expect warnings_for(large_job, rows) == [long_pause]
+    expect warnings_for("{large_job} --deadline 1h", rows) == []
+  })
+}
+
+test "a gentle plan is warned of just if its own throttles weren't sampled" with scenarios {
+  with_tool(() => {
+    expect warnings_for("--max-step 20 --deadline 40s", rows_to_60) == []
+    expect warnings_for("--deadline 1m", "10,32.768,600\n99,32.768,66\n")
+      == ["this extrapolates from samples at 10 to 99% throttle."]
+  })
+}
+
 test "if no plan is in time, the quickest that fits is shown" with scenarios {
   expected = """
     Unreachable: no plan that fits the budget meets the deadline.
@@ -1184,9 +1289,10 @@ test "the ends of every option's range give a verdict" with scenarios {
   page_size = each(1, 1 << 40)
   bandwidth = each("1e-6", "9e12")
   downtime = each("0s", "300000000h")
+  limits = each("", "--max-throttle 0", "--deadline 0s", "--deadline 300000000h")
   with_tool(() => {
     sizes = "--memory {memory}B --page-size {page_size}"
-    result = run_command("line {sizes} --bandwidth {bandwidth} --downtime {downtime}")
+    result = run_command("line {sizes} --bandwidth {bandwidth} --downtime {downtime} {limits}")
     expect result.stderr == "" and result.stdout.contains("Total time")
     expect result.exit_code == if result.stdout.starts_with("Reachable") { 0 } else { 1 }
   })

@@ -28,6 +28,8 @@ pub data Migration {
   deadline: Budget? = none,      // the longest total time, with the pause
 }
 
+pub fn Migration.with_cap(self, cap: Throttle) -> Migration { Migration { ..self, cap } }
+
 // Returns the bandwidth in the samples' unit.
 pub fn Migration.megabits(self) -> F64 { F64(@bandwidth) / bits_per_megabit }
 

@@ -6,7 +6,7 @@
 part proofs/plan
 
 import ./forecast { Forecast }
-import ./migration { Migration, Pages, Throttle }
+import ./migration { Migration, Pages, Throttle, max_throttle }
 
 pub data Round { throttle: Throttle, sent: Pages, left: Pages }
 
@@ -111,6 +111,52 @@ pub fn quickest(migration: Migration, forecast: Forecast) -> Plan {
 
   rounds.truncate(useful_rounds)
   Plan { rounds, verdict: :over_budget }
+}
+
+// Returns whether the quickest plan is reachable. Under a low cap it can be far longer than the
+// plan that's shown, so this keeps none of its rounds, and stops at the deadline.
+fn is_within_reach(migration: Migration, forecast: Forecast) -> Bool {
+  best = forecast.best_up_to(migration.cap)
+  budget = migration.pages_in_budget()
+  var previous = Round { throttle: 0, sent: 0, left: migration.pages }
+  var total = i128(migration.pages)
+  for _ in 0..migration.max_rounds {
+    round = next_round(migration, forecast, best, previous)
+    total += round.left
+    if not migration.is_in_time(total) { return false }
+    if round.left <= budget { return true }
+    if round.left == round.sent and round.throttle == previous.throttle { return false }
+    previous = round
+  }
+
+  false
+}
+
+// Returns the lowest cap under which the migration is reachable, whatever its own cap is. A higher
+// cap allows every plan that a lower one does, so it's found by halving.
+fn lowest_cap(migration: Migration, forecast: Forecast) -> Throttle? {
+  var low = 0, high = max_throttle + 1
+  while low < high {
+    middle = (low + high) / 2
+    if is_within_reach(migration.with_cap(middle), forecast) {
+      high = middle
+    } else {
+      low = middle + 1
+    }
+  }
+
+  Throttle.of(low)
+}
+
+// Returns the plan to show. That's the quickest, unless a lower cap would still meet a deadline.
+pub fn choose(migration: Migration, forecast: Forecast) -> Plan {
+  if migration.deadline is not none
+      and lowest_cap(migration, forecast) is some(cap)
+      and cap < migration.cap {
+    quickest(migration.with_cap(cap), forecast)
+  } else {
+    quickest(migration, forecast)
+  }
 }
 
 // A rival is any list of throttles within the limits, which needn't stop once it fits the budget.

@@ -1,3 +1,4 @@
+import random
 import ./forecast { Rates }
 import ./helpers { rates_by }
 
@@ -96,6 +97,19 @@ test "a deadline changes nothing if no plan fits the budget" {
     == quickest(short, proportional(1_000))
 }
 
+test "a deadline gets the lowest cap that meets it" {
+  (deadline, cap) = each((17_758ms, 99), (17_765ms, 98), (18_872ms, 60), (18_872ms - 1us, 61))
+  plan = choose(Migration { ..small, deadline }, proportional(1_000))
+  expect plan == quickest(Migration { ..small, cap }, proportional(1_000))
+}
+
+// At 0%, a round gains only 30 billionths, so that plan has hundreds of millions of rounds.
+test "a cap whose plan is very long isn't followed past the deadline" {
+  huge = Migration { ..small, pages: 1 << 40, max_rounds: Int.max_value(), deadline: 1_000_000h }
+  cliff = Forecast(rates_by(throttle => if throttle == 0 { huge.bandwidth - 1 } else { 0 }))
+  expect choose(huge, cliff).steps() == [(1, 0)]
+}
+
 test "the guest loses each round's throttled share, and all of the pause" {
   expect quickest(small, proportional(1_000)).lost_micros(small) == 8_000_500
   expect quickest(Migration { ..small, max_step: 0 }, proportional(100)).lost_micros(small)
@@ -168,4 +182,79 @@ test "no plan is better, of all that the limits allow" (
   expect plan.is_reachable() == (best.excess == 0)
   expect max(plan.pages_left() - budget, 0) == best.excess and plan.total_pages() == best.total
   expect plan.rounds.all(round => round.throttle <= cap)
+}
+
+// How a plan that fits the budget turns out. These sort from gentlest to hardest, and then by time.
+data Success { highest: Int, total: Int }
+Success is Ordered
+
+// Returns every plan that fits the budget, of those that begin as `so_far` does.
+fn World.successes(
+  self,
+  so_far: Success,
+  throttle_before: Int,
+  sent: Int,
+  rounds: Int,
+) -> List<Success> {
+  var found = List<Success>()
+  for throttle in 0..=min(throttle_before + @step, @cap) {
+    left = min((sent * @rates[throttle]).ceil_div(1_000), @pages)
+    next = Success { highest: max(so_far.highest, throttle), total: so_far.total + left }
+    if left <= @budget {
+      found.push(next)
+    } else if rounds > 1 {
+      found.append(@successes(next, throttle, left, rounds - 1))
+    }
+  }
+
+  found
+}
+
+test "no plan meets a deadline more gently, of all that the limits allow" (
+  limits: Limits,
+  seed: u64,
+) {
+  var rng = random.new(seed)
+  (bottom, lowest, slope, terrace) =
+    (rng.below(100), rng.below(300), rng.below(40), 1 + rng.below(4))
+  rates = rates_by(throttle => lowest + (throttle - bottom).abs() / terrace * slope)
+  world = World {
+    pages: 1 + rng.below(1_000),
+    budget: rng.below(300),
+    step: limits.step,
+    cap: 99,
+    rates,
+  }
+
+  successes =
+    world.successes(Success { highest: 0, total: world.pages }, 0, world.pages, limits.rounds)
+
+  // The deadline and the cap are just what some plan needs, or just short of it.
+  model = rng.choice(successes) else Success { highest: 50, total: 1_000 }
+  deadline_ms = model.total - each(0, 1)
+  cap = each(99, model.highest, max(model.highest - 1, 0))
+  migration = Migration {
+    ..small,
+    pages: world.pages,
+    downtime: Duration.from_ms(world.budget),
+    max_step: limits.step,
+    max_rounds: limits.rounds,
+    cap,
+    deadline: Duration.from_ms(deadline_ms),
+  }
+
+  forecast = valley(throttle => rates[throttle])
+  plan = choose(migration, forecast)
+  highest = plan.rounds.map(round => round.throttle).max() else panic("a plan has a round")
+  allowed = successes.filter(success => success.highest <= cap)
+  if allowed.filter(success => success.total <= deadline_ms).min() is some(gentlest) {
+    expect plan.is_reachable()
+      and highest == gentlest.highest
+      and plan.total_pages() == gentlest.total
+  } else if allowed.map(success => success.total).min() is some(total) {
+    expect plan.verdict == :late and highest <= cap and plan.total_pages() == total
+  } else {
+    expect plan.verdict == :over_budget
+      and plan == choose(Migration { ..migration, deadline: none }, forecast)
+  }
 }

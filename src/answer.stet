@@ -20,11 +20,18 @@ pub fn Answer.new(options: Options, measured: Samples) -> Answer {
   spec their_fit = fit.fit(measured)
   claim if their_fit.model.forecast(asked) returns rates {
     shown = plan.choose(asked, rates)
+    needed = plan.suggested_cap(asked, rates)
     gets_there = asked.fits_budget(shown.pages_left()) and asked.meets_deadline(shown.total_pages())
     succeeds
       and result.text
-        == report.describe(asked, their_fit, rates, shown)
-          + doubts.warnings(options.bandwidth, measured, their_fit, shown, asked.cap)
+        == report.describe(asked, their_fit, rates, shown, needed)
+          + doubts.warnings(
+            options.bandwidth,
+            measured,
+            their_fit,
+            shown,
+            max(asked.cap, needed else 0),
+          )
           + doubts.contradiction(options.bandwidth, asked, measured, rates, shown)
       and result.exit_code == if gets_there { 0 } else { 1 }
   } else {
@@ -41,9 +48,10 @@ pub fn Answer.new(options: Options, measured: Samples) -> Answer {
   fitted = fit.fit(measured)
   predicted = fitted.model.forecast(job)
   chosen = plan.choose(job, predicted)
+  suggested_cap = plan.suggested_cap(job, predicted)
   Answer {
-    text: report.describe(job, fitted, predicted, chosen)
-      + doubts.warnings(options.bandwidth, measured, fitted, chosen, job.cap)
+    text: report.describe(job, fitted, predicted, chosen, suggested_cap)
+      + doubts.warnings(options.bandwidth, measured, fitted, chosen, suggested_cap else job.cap)
       + doubts.contradiction(options.bandwidth, job, measured, predicted, chosen),
     exit_code: if chosen.is_reachable() { 0 } else { exit_unreachable },
   }

@@ -27,7 +27,8 @@ spec fn line_if(is_due: Bool, warning: [u8]) -> [u8] {
 }
 
 // Returns a line for each reason. The link's speed is in `megabits` as the operator gave it, since
-// rounding could take it into the sampled range, or out of it.
+// rounding could take it into the sampled range, or out of it. `cap` is the highest throttle that
+// the verdict speaks of, which is the suggested cap if there is one, and otherwise the operator's.
 pub fn warnings(
   megabits: Megabits,
   measured: Samples,

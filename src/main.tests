@@ -836,6 +836,7 @@ test "\"at every throttle\" goes by the throttles up to the cap, and names it" w
   expected = """
     Unreachable: at every throttle up to 30%, memory is dirtied at least as fast as the link copies it.
     The closest plan has 1 round.
+    It would be reachable with --max-throttle 41.
 
     round  throttle  dirty pages/s  pages sent  pages left          time  pause if last
         1       20%          1,157       8,192       8,192  8,192.000 ms   8,192.000 ms
@@ -857,6 +858,7 @@ test "too few rounds under a cap are unreachable, and the reason names the cap" 
   expected = """
     Unreachable: no plan fits the budget within 8 rounds, with a step of 20 and a cap of 50%.
     The closest plan has 8 rounds.
+    It would be reachable with --max-throttle 65.
 
     round  throttle  dirty pages/s  pages sent  pages left          time  pause if last
         1       20%          1,157       8,192       8,192  8,192.000 ms   8,192.000 ms
@@ -873,6 +875,7 @@ test "too few rounds under a cap are unreachable, and the reason names the cap" 
     Guest loses: 18,975.700 ms per vCPU, with the pause
     Link speed:  1,000 pages/s
     Fit error:   0.0% typical, 0.0% at worst
+    Warning: this extrapolates from samples at 0 to 60% throttle.
 
     """
   with_tool(() => {
@@ -1014,6 +1017,7 @@ test "if no plan is in time, the quickest that fits is shown" with scenarios {
   expected = """
     Unreachable: no plan that fits the budget meets the deadline.
     The closest plan has 10 rounds.
+    It would be reachable with --max-throttle 75.
 
     round  throttle  dirty pages/s  pages sent  pages left          time  pause if last
         1       20%          1,157       8,192       8,192  8,192.000 ms   8,192.000 ms
@@ -1065,6 +1069,28 @@ test "a late plan is warned of unsampled throttles, but not of straight lines" w
     expect warnings_for(large_job, rows) == [long_pause]
     expect warnings_for("{large_job} --deadline 1s", rows)
       == ["this extrapolates from samples at 0 to 90% throttle."]
+  })
+}
+
+fn suggested_cap(printed: Str) -> Int? {
+  rest = try printed.lines()[2].strip_prefix("It would be reachable with --max-throttle ")
+  rest.trim_suffix(".").to_int()
+}
+
+test "a cap is suggested only if it would meet the deadline too" with scenarios {
+  command = "line {job} --max-step 99 --max-throttle 50"
+  with_tool(() => {
+    expect suggested_cap(run_command("{command} --deadline 8365ms").stdout) == 99
+    expect suggested_cap(run_command("{command} --deadline 8364ms").stdout) is none
+  })
+}
+
+test "a suggested cap earns the warning about throttles just if it wasn't sampled" with scenarios {
+  options = "--downtime 300ms --max-step 20 --max-throttle 30 --deadline"
+  with_tool(() => {
+    expect warnings_for("{options} 36289ms", rows_to_60) == []
+    expect warnings_for("{options} 36288ms", rows_to_60)
+      == ["this extrapolates from samples at 0 to 60% throttle."]
   })
 }
 
@@ -1134,7 +1160,7 @@ test "what's printed for any straight line adds up, and keeps the limits" (case:
     [verdict, rows, summary] = parts else panic("the report has three parts")
     lefts = case.check_table(rows)
     expect 1 <= lefts.size <= case.max_rounds
-    expect numbers_in(verdict[verdict.size - 1]) == [lefts.size]
+    expect numbers_in(verdict[min(verdict.size - 1, 1)]) == [lefts.size]
 
     budget = case.budget_ms * 1_000
     pause = case.micros(lefts[lefts.size - 1])
@@ -1205,8 +1231,7 @@ test "any reachable plan is warned of just when straight lines double its budget
   options = "--downtime {budget_ms}ms --max-step {10 + rng.below(40)}"
   with_tool(() => {
     result = run_on(readings, options)
-    [_, rows, _] = result.stdout.split_text("\n\n").list() else panic("the report has three parts")
-    throttles = rows.lines()[1..].map(text => numbers_in(text)[1])
+    throttles = throttles_in(result.stdout)
 
     // A page takes a millisecond.
     is_due = result.exit_code == 0
@@ -1233,6 +1258,46 @@ test "any \"at every throttle\" is warned of just when a sample denies it" (seed
       and readings.any(reading => reading.throttle <= cap and reading.rate < 1_000)
     expect printed.count(slow_sample) == if is_due { 1 } else { 0 }
     if is_due { expect printed.ends_with("\nWarning: {slow_sample}\n") }
+  })
+}
+
+fn throttles_in(printed: Str) -> List<Int> {
+  [_, rows, _] = printed.split_text("\n\n").list() else panic("the report has three parts")
+  rows.lines()[1..].map(text => numbers_in(text)[1])
+}
+
+// As an operator could, this runs the command again with the caps that its answer speaks of.
+test "any suggested cap, and any deadline's throttle, is the lowest that does" (seed: u64)
+    with scenarios {
+  set_time_limit(120s)
+  var rng = random.new(seed)
+  rate = 500 + rng.below(2_500)
+  readings = [0, 50, 99].map(throttle => Reading {
+    throttle,
+    megabits: "32.768",
+    rate: rate * (110 - throttle) / 110,
+  })
+
+  limits = "--max-step {5 + rng.below(60)} --max-rounds {3 + rng.below(30)}"
+  deadline = each("", "--deadline {10 + rng.below(80)}s")
+  cap = rng.below(100)
+  with_tool(() => {
+    result = run_on(readings, "{limits} {deadline} --max-throttle {cap}")
+    highest = throttles_in(result.stdout).max() else panic("a plan has a round")
+    expect highest <= cap
+    if suggested_cap(result.stdout) is some(higher) {
+      expect result.exit_code == 1 and higher > cap
+      expect run_on(readings, "{limits} {deadline} --max-throttle {higher}").exit_code == 0
+      expect run_on(readings, "{limits} {deadline} --max-throttle {higher - 1}").exit_code == 1
+    } else if result.exit_code == 1 {
+      expect run_on(readings, "{limits} {deadline}").exit_code == 1
+    } else if deadline != "" {
+      capped = run_on(readings, "{limits} --max-throttle {highest}")
+      expect throttles_in(capped.stdout) == throttles_in(result.stdout)
+      if highest > 0 {
+        expect run_on(readings, "{limits} {deadline} --max-throttle {highest - 1}").exit_code == 1
+      }
+    }
   })
 }
 

@@ -159,6 +159,14 @@ pub fn choose(migration: Migration, forecast: Forecast) -> Plan {
   }
 }
 
+// Returns the lowest cap that would do, if the migration's own is all that makes it unreachable.
+pub fn suggested_cap(migration: Migration, forecast: Forecast) -> Throttle? {
+  if migration.cap == max_throttle { return none }
+
+  cap = try lowest_cap(migration, forecast)
+  if cap > migration.cap { cap } else { none }
+}
+
 // A rival is any list of throttles within the limits, which needn't stop once it fits the budget.
 pub spec fn is_allowed(migration: Migration, rival: [Throttle]) -> Bool {
   1 <= rival.size <= migration.max_rounds and keeps_step_and_cap(migration, rival)

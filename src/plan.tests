@@ -210,7 +210,7 @@ fn World.successes(
   found
 }
 
-test "no plan meets a deadline more gently, of all that the limits allow" (
+test "a deadline's plan and a suggested cap are the gentlest, of all plans" (
   limits: Limits,
   seed: u64,
 ) {
@@ -247,6 +247,9 @@ test "no plan meets a deadline more gently, of all that the limits allow" (
   plan = choose(migration, forecast)
   highest = plan.rounds.map(round => round.throttle).max() else panic("a plan has a round")
   allowed = successes.filter(success => success.highest <= cap)
+  needed = successes.filter(success => success.total <= deadline_ms).min()?.highest
+  expect suggested_cap(migration, forecast)
+    == if needed is some(higher) and higher > cap { needed } else { none }
   if allowed.filter(success => success.total <= deadline_ms).min() is some(gentlest) {
     expect plan.is_reachable()
       and highest == gentlest.highest

@@ -2,7 +2,7 @@
 import unicode
 import ./fit { Fit }
 import ./forecast { Forecast }
-import ./migration { DirtyRate, Migration, bits_per_byte, max_throttle }
+import ./migration { DirtyRate, Migration, Throttle, bits_per_byte, max_throttle }
 import ./plan { Plan, Round }
 
 spec fn time_text(micros: Int) -> [u8] {
@@ -89,6 +89,18 @@ fn verdict(migration: Migration, predicted: Forecast, chosen: Plan) -> Text {
   if chosen.is_reachable() { return "Reachable in {rounds}." }
 
   "Unreachable: {reason(migration, predicted, chosen)}.\nThe closest plan has {rounds}."
+}
+
+spec fn suggestion_text(suggested_cap: Throttle?) -> [u8] {
+  cap = suggested_cap else return []
+  "\nIt would be reachable with --max-throttle " + signed_decimal(cap) + "."
+}
+
+fn suggestion(suggested_cap: Throttle?) -> Text {
+  claim result == suggestion_text(suggested_cap)
+
+  cap = suggested_cap else return ""
+  "\nIt would be reachable with --max-throttle {cap}."
 }
 
 // The cells of a round's row, in the order of the headings.
@@ -195,9 +207,16 @@ fn summary(migration: Migration, fitted: Fit, chosen: Plan) -> Text {
     """
 }
 
-pub fn describe(migration: Migration, fitted: Fit, predicted: Forecast, chosen: Plan) -> Text {
+pub fn describe(
+  migration: Migration,
+  fitted: Fit,
+  predicted: Forecast,
+  chosen: Plan,
+  suggested_cap: Throttle?,
+) -> Text {
   claim result
     == verdict_text(migration, predicted, chosen)
+      + suggestion_text(suggested_cap)
       + "\n\n"
       + unicode.format_table(
         table_rows(migration, predicted, chosen),
@@ -207,7 +226,7 @@ pub fn describe(migration: Migration, fitted: Fit, predicted: Forecast, chosen: 
       + summary(migration, fitted, chosen)
 
   """
-    {verdict(migration, predicted, chosen)}
+    {verdict(migration, predicted, chosen)}{suggestion(suggested_cap)}
 
     {round_table(migration, predicted, chosen)}
     {summary(migration, fitted, chosen)}

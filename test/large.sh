@@ -27,3 +27,15 @@ printf '%s\n0,32768,1000001\n99,32768,999997\n' $header > stalled.csv
 "$PROGRAM" stalled.csv --memory 1TiB --bandwidth 32768 --downtime 100s --max-rounds 1000000 > out
 grep -qx 'Reachable in 99.,... rounds.' out
 tail -n 1 out | grep -q '^Warning: on straight lines between the samples'
+
+# The search for a cap goes through plans that are as long, for a deadline and for a suggestion.
+"$PROGRAM" stalled.csv --memory 1TiB --bandwidth 32768 --downtime 100s --max-rounds 1000000 \
+  --deadline 100000h > out
+grep -qx 'Reachable in 99.,... rounds.' out
+
+printf '%s\n0,32768,999999\n99,32768,10000\n' $header > sloping.csv
+code=0
+"$PROGRAM" sloping.csv --memory 1TiB --bandwidth 32768 --downtime 100s --max-rounds 900000 \
+  --max-throttle 0 > out || code=$?
+test $code = 1
+grep -qx 'It would be reachable with --max-throttle 1.' out

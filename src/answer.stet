@@ -69,7 +69,9 @@ pub proof fn never_gives_up_wrongly(options: Options, measured: Samples, rival: 
   }
 
   if fit.fit(measured).model.forecast(job) returns predicted {
-    plan.no_rival_is_better(job, predicted, rival)
+    if plan.gets_there(job, predicted, rival) {
+      plan.no_rival_is_gentler(job, predicted, rival, 99)
+    }
   }
 }
 
@@ -100,6 +102,27 @@ pub proof fn never_blames_the_link_wrongly(
     }
 
     prove if given.text[0] == 'U' and given.text[13] == 'a' { predicted.always_outruns(job) }
+  }
+}
+
+// Running the command again with the suggested cap gives "Reachable", and with a lower one doesn't.
+pub proof fn suggested_cap_is_lowest(options: Options, measured: Samples, cap: Throttle) {
+  spec job = options.migration()
+  spec again = Options { ..options, max_throttle: cap }
+  claim if fit.fit(measured).model.forecast(job) returns predicted
+      and plan.suggested_cap(job, predicted) returns some(suggested)
+      and Answer(again, measured) returns given {
+    given.text.starts_with("Reachable") == (cap >= suggested)
+  }
+
+  prove identical(again.migration(), job.with_cap(cap))
+  if fit.fit(measured).model.forecast(job) returns predicted
+      and Answer(again, measured) returns given
+      and fit.fit(measured).model.forecast(again.migration()) returns repeated {
+    prove identical(repeated, predicted)
+    plan.suggestion_is_lowest(job, predicted, cap)
+    prove given.text.starts_with("Reachable") == (given.text[0] == 'R')
+    prove (given.text[0] == 'R') == plan.choose(job.with_cap(cap), predicted).is_reachable()
   }
 }
 

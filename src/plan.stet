@@ -116,16 +116,37 @@ pub fn quickest(migration: Migration, forecast: Forecast) -> Plan {
 // Returns whether the quickest plan is reachable. Under a low cap it can be far longer than the
 // plan that's shown, so this keeps none of its rounds, and stops at the deadline.
 fn is_within_reach(migration: Migration, forecast: Forecast) -> Bool {
+  claim result == steepest_ever_gets_there(migration, forecast)
+
   best = forecast.best_up_to(migration.cap)
   budget = migration.pages_in_budget()
   var previous = Round { throttle: 0, sent: 0, left: migration.pages }
   var total = i128(migration.pages)
-  for _ in 0..migration.max_rounds {
+  for done in 0..migration.max_rounds {
+    invariant previous.throttle == steepest_throttle(migration, forecast, done)
+    invariant previous.left == steepest_left(migration, forecast, done)
+    invariant total == steepest_total(migration, forecast, done)
+    invariant every rounds in 1..=done { not steepest_gets_there(migration, forecast, rounds) }
+
     round = next_round(migration, forecast, best, previous)
     total += round.left
-    if not migration.is_in_time(total) { return false }
-    if round.left <= budget { return true }
-    if round.left == round.sent and round.throttle == previous.throttle { return false }
+    prove round.left == steepest_left(migration, forecast, done + 1)
+    prove total == steepest_total(migration, forecast, done + 1)
+    if not migration.is_in_time(total) {
+      proof late_stays_late(migration, forecast, done + 1)
+      return false
+    }
+
+    if round.left <= budget {
+      prove steepest_gets_there(migration, forecast, done + 1)
+      return true
+    }
+
+    if round.left == round.sent and round.throttle == previous.throttle {
+      proof stalled_stays_over_budget(migration, forecast, done + 1)
+      return false
+    }
+
     previous = round
   }
 
@@ -135,9 +156,24 @@ fn is_within_reach(migration: Migration, forecast: Forecast) -> Bool {
 // Returns the lowest cap under which the migration is reachable, whatever its own cap is. A higher
 // cap allows every plan that a lower one does, so it's found by halving.
 fn lowest_cap(migration: Migration, forecast: Forecast) -> Throttle? {
+  claim every cap: Throttle {
+    steepest_ever_gets_there(migration.with_cap(cap), forecast)
+      == (result is some(lowest) and lowest <= cap)
+  }
+
   var low = 0, high = max_throttle + 1
   while low < high {
+    invariant 0 <= low <= high <= 100
+    invariant every cap: Throttle {
+      if steepest_ever_gets_there(migration.with_cap(cap), forecast) {
+        cap >= low
+      } else {
+        cap < high
+      }
+    }
+
     middle = (low + high) / 2
+    proof higher_caps_get_there(migration, forecast, middle)
     if is_within_reach(migration.with_cap(middle), forecast) {
       high = middle
     } else {
@@ -150,9 +186,37 @@ fn lowest_cap(migration: Migration, forecast: Forecast) -> Throttle? {
 
 // Returns the plan to show. That's the quickest, unless a lower cap would still meet a deadline.
 pub fn choose(migration: Migration, forecast: Forecast) -> Plan {
+  claim follows_on(migration, forecast, result.rounds)
+  claim 1 <= result.rounds.size <= migration.max_rounds
+
+  // It ends with the first round that fits, and is reachable just if there's one and it's in time.
+  claim every i, round in result.rounds {
+    migration.fits_budget(round.left)
+      == (result.verdict is not :over_budget and i == result.rounds.size - 1)
+  }
+
+  claim result.is_reachable()
+    == (migration.fits_budget(result.pages_left())
+      and migration.meets_deadline(result.total_pages()))
+
+  // Not even the closest plan goes above the cap, or harder than lowers the dirty rate.
+  claim every round in result.rounds { round.throttle <= migration.cap }
+  claim every round in result.rounds { round.throttle <= forecast.best_up_to(migration.cap) }
+
+  // Only a deadline that's met makes it any other plan than the quickest.
+  claim if migration.deadline is none or not result.is_reachable() {
+    result == quickest(migration, forecast)
+  }
+
+  // This is for the proofs about rivals and caps.
+  claim result.is_reachable() == steepest_ever_gets_there(migration, forecast)
+
+  proof quickest_gets_there(migration, forecast)
+  prove identical(migration.with_cap(migration.cap), migration)
   if migration.deadline is not none
       and lowest_cap(migration, forecast) is some(cap)
       and cap < migration.cap {
+    proof quickest_gets_there(migration.with_cap(cap), forecast)
     quickest(migration.with_cap(cap), forecast)
   } else {
     quickest(migration, forecast)
@@ -229,4 +293,55 @@ pub proof fn no_rival_is_better(migration: Migration, forecast: Forecast, rival:
     // A shorter rival leaves at least what ours did at that point, when ours still had to go on.
     prove plan.rounds[rival.size - 1].left <= left
   }
+}
+
+// No plan meets a deadline with a lower highest throttle than ours, or sooner with the same one.
+pub proof fn no_rival_is_gentler(
+  migration: Migration,
+  forecast: Forecast,
+  rival: [Throttle],
+  highest: Throttle,
+) {
+  require is_allowed(migration, rival) and gets_there(migration, forecast, rival)
+  require every throttle in rival { throttle <= highest }
+
+  spec plan = choose(migration, forecast)
+  claim plan.is_reachable()
+  claim if migration.deadline is not none {
+    every round in plan.rounds { round.throttle <= highest }
+  }
+
+  claim if any round in plan.rounds { round.throttle >= highest } {
+    plan.total_pages() <= rival_total(migration, forecast, rival)
+  }
+
+  capped = migration.with_cap(min(highest, migration.cap))
+  rival_ignores_cap(migration, forecast, rival, capped.cap)
+  no_rival_is_better(migration, forecast, rival)
+  no_rival_is_better(capped, forecast, rival)
+  quickest_gets_there(migration, forecast)
+  steepest_beats(capped, forecast, rival)
+  prove steepest_gets_there(capped, forecast, rival.size)
+  prove steepest_ever_gets_there(capped, forecast)
+  if migration.deadline is not none {
+    lowest = lowest_cap(migration, forecast) else 99
+    prove lowest <= capped.cap
+    prove identical(migration.with_cap(migration.cap), migration)
+    prove plan == quickest(migration.with_cap(lowest), forecast)
+    prove every round in plan.rounds { round.throttle <= lowest }
+  }
+}
+
+// A suggested cap is reachable, and no lower one is. If there's none, raising the cap doesn't help.
+pub proof fn suggestion_is_lowest(migration: Migration, forecast: Forecast, cap: Throttle) {
+  spec is_reachable = choose(migration, forecast).is_reachable()
+  spec would_be = choose(migration.with_cap(cap), forecast).is_reachable()
+  claim if suggested_cap(migration, forecast) is some(suggested) {
+    not is_reachable and suggested > migration.cap and would_be == (cap >= suggested)
+  } else {
+    is_reachable or not would_be
+  }
+
+  prove identical(migration.with_cap(migration.cap), migration)
+  higher_caps_get_there(migration, forecast, migration.cap)
 }

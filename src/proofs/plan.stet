@@ -115,3 +115,134 @@ proof fn steepest_beats(migration: Migration, forecast: Forecast, rival: [Thrott
     )
   }
 }
+
+spec fn steepest_gets_there(migration: Migration, forecast: Forecast, rounds: Int) -> Bool {
+  migration.fits_budget(steepest_left(migration, forecast, rounds))
+    and migration.meets_deadline(steepest_total(migration, forecast, rounds))
+}
+
+spec fn steepest_ever_gets_there(migration: Migration, forecast: Forecast) -> Bool {
+  any rounds in 1..=migration.max_rounds { steepest_gets_there(migration, forecast, rounds) }
+}
+
+proof fn late_stays_late(migration: Migration, forecast: Forecast, late: Int) {
+  require late >= 0 and not migration.meets_deadline(steepest_total(migration, forecast, late))
+  claim every later in late..=migration.max_rounds {
+    not steepest_gets_there(migration, forecast, later)
+  } by {
+    total_never_shrinks(migration, forecast, late, later)
+  }
+}
+
+proof fn stalled_stays_over_budget(migration: Migration, forecast: Forecast, stalled: Int) {
+  require stalled >= 1 and not migration.fits_budget(steepest_left(migration, forecast, stalled))
+  require steepest_throttle(migration, forecast, stalled)
+    == steepest_throttle(migration, forecast, stalled - 1)
+  require steepest_left(migration, forecast, stalled)
+    == steepest_left(migration, forecast, stalled - 1)
+  claim every later in stalled..=migration.max_rounds {
+    not steepest_gets_there(migration, forecast, later)
+  } by {
+    stall_lasts(migration, forecast, stalled, later)
+  }
+}
+
+proof fn quickest_gets_there(migration: Migration, forecast: Forecast) {
+  spec plan = quickest(migration, forecast)
+  claim plan.is_reachable() == steepest_ever_gets_there(migration, forecast)
+
+  size = plan.rounds.size
+  total_is_steepest(migration, forecast, plan.rounds)
+  prove every rounds in 1..size { not steepest_gets_there(migration, forecast, rounds) } by {
+    prove plan.rounds[rounds - 1].left == steepest_left(migration, forecast, rounds)
+  }
+
+  match plan.verdict {
+    :reachable => { prove steepest_gets_there(migration, forecast, size) }
+    :late => late_stays_late(migration, forecast, size)
+    :over_budget => {
+      prove every rounds in 1..=migration.max_rounds {
+        not steepest_gets_there(migration, forecast, rounds)
+      } by {
+        steepest_never_grows(migration, forecast, rounds, migration.max_rounds)
+      }
+    }
+  }
+}
+
+proof fn higher_cap_is_no_worse(
+  migration: Migration,
+  forecast: Forecast,
+  low: Throttle,
+  high: Throttle,
+  rounds: Int,
+) {
+  require low <= high and rounds >= 0
+
+  spec gentle = migration.with_cap(low)
+  spec hard = migration.with_cap(high)
+  claim steepest_throttle(gentle, forecast, rounds) <= steepest_throttle(hard, forecast, rounds)
+  claim steepest_left(hard, forecast, rounds) <= steepest_left(gentle, forecast, rounds)
+  claim steepest_total(hard, forecast, rounds) <= steepest_total(gentle, forecast, rounds)
+
+  decreases rounds
+
+  if rounds > 0 {
+    higher_cap_is_no_worse(migration, forecast, low, high, rounds - 1)
+    prove forecast.best_up_to(low) <= forecast.best_up_to(high)
+    less_leaves_less(
+      migration,
+      steepest_left(hard, forecast, rounds - 1),
+      forecast.rates[steepest_throttle(hard, forecast, rounds)],
+      steepest_left(gentle, forecast, rounds - 1),
+      forecast.rates[steepest_throttle(gentle, forecast, rounds)],
+    )
+  }
+}
+
+proof fn higher_cap_gets_there(
+  migration: Migration,
+  forecast: Forecast,
+  low: Throttle,
+  high: Throttle,
+) {
+  require low <= high
+  claim if steepest_ever_gets_there(migration.with_cap(low), forecast) {
+    steepest_ever_gets_there(migration.with_cap(high), forecast)
+  }
+
+  prove every rounds in 1..=migration.max_rounds {
+    if steepest_gets_there(migration.with_cap(low), forecast, rounds) {
+      steepest_gets_there(migration.with_cap(high), forecast, rounds)
+    }
+  } by {
+    higher_cap_is_no_worse(migration, forecast, low, high, rounds)
+  }
+}
+
+// What one cap shows about all the others.
+proof fn higher_caps_get_there(migration: Migration, forecast: Forecast, tried: Throttle) {
+  claim every cap: Throttle {
+    if steepest_ever_gets_there(migration.with_cap(min(cap, tried)), forecast) {
+      steepest_ever_gets_there(migration.with_cap(max(cap, tried)), forecast)
+    }
+  } by {
+    higher_cap_gets_there(migration, forecast, min(cap, tried), max(cap, tried))
+  }
+}
+
+proof fn rival_ignores_cap(
+  migration: Migration,
+  forecast: Forecast,
+  rival: [Throttle],
+  cap: Throttle,
+) {
+  claim rival_left(migration.with_cap(cap), forecast, rival)
+    == rival_left(migration, forecast, rival)
+  claim rival_total(migration.with_cap(cap), forecast, rival)
+    == rival_total(migration, forecast, rival)
+
+  if rival.size > 0 {
+    rival_ignores_cap(migration, forecast, rival[..rival.size - 1], cap)
+  }
+}

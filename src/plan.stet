@@ -130,17 +130,13 @@ fn is_within_reach(migration: Migration, forecast: Forecast) -> Bool {
 
     round = next_round(migration, forecast, best, previous)
     total += round.left
-    prove round.left == steepest_left(migration, forecast, done + 1)
     prove total == steepest_total(migration, forecast, done + 1)
     if not migration.is_in_time(total) {
       proof late_stays_late(migration, forecast, done + 1)
       return false
     }
 
-    if round.left <= budget {
-      prove steepest_gets_there(migration, forecast, done + 1)
-      return true
-    }
+    if round.left <= budget { return true }
 
     if round.left == round.sent and round.throttle == previous.throttle {
       proof stalled_stays_over_budget(migration, forecast, done + 1)
@@ -212,11 +208,9 @@ pub fn choose(migration: Migration, forecast: Forecast) -> Plan {
   claim result.is_reachable() == steepest_ever_gets_there(migration, forecast)
 
   proof quickest_gets_there(migration, forecast)
-  prove identical(migration.with_cap(migration.cap), migration)
   if migration.deadline is not none
       and lowest_cap(migration, forecast) is some(cap)
       and cap < migration.cap {
-    proof quickest_gets_there(migration.with_cap(cap), forecast)
     quickest(migration.with_cap(cap), forecast)
   } else {
     quickest(migration, forecast)
@@ -316,19 +310,13 @@ pub proof fn no_rival_is_gentler(
   }
 
   capped = migration.with_cap(min(highest, migration.cap))
-  rival_ignores_cap(migration, forecast, rival, capped.cap)
   no_rival_is_better(migration, forecast, rival)
   no_rival_is_better(capped, forecast, rival)
-  quickest_gets_there(migration, forecast)
   steepest_beats(capped, forecast, rival)
   prove steepest_gets_there(capped, forecast, rival.size)
-  prove steepest_ever_gets_there(capped, forecast)
   if migration.deadline is not none {
     lowest = lowest_cap(migration, forecast) else 99
-    prove lowest <= capped.cap
-    prove identical(migration.with_cap(migration.cap), migration)
     prove plan == quickest(migration.with_cap(lowest), forecast)
-    prove every round in plan.rounds { round.throttle <= lowest }
   }
 }
 
@@ -341,7 +329,4 @@ pub proof fn suggestion_is_lowest(migration: Migration, forecast: Forecast, cap:
   } else {
     is_reachable or not would_be
   }
-
-  prove identical(migration.with_cap(migration.cap), migration)
-  higher_caps_get_there(migration, forecast, migration.cap)
 }

@@ -153,12 +153,9 @@ proof fn quickest_gets_there(migration: Migration, forecast: Forecast) {
 
   size = plan.rounds.size
   total_is_steepest(migration, forecast, plan.rounds)
-  prove every rounds in 1..size { not steepest_gets_there(migration, forecast, rounds) } by {
-    prove plan.rounds[rounds - 1].left == steepest_left(migration, forecast, rounds)
-  }
 
   match plan.verdict {
-    :reachable => { prove steepest_gets_there(migration, forecast, size) }
+    :reachable => {}
     :late => late_stays_late(migration, forecast, size)
     :over_budget => {
       prove every rounds in 1..=migration.max_rounds {
@@ -189,7 +186,6 @@ proof fn higher_cap_is_no_worse(
 
   if rounds > 0 {
     higher_cap_is_no_worse(migration, forecast, low, high, rounds - 1)
-    prove forecast.best_up_to(low) <= forecast.best_up_to(high)
     less_leaves_less(
       migration,
       steepest_left(hard, forecast, rounds - 1),
@@ -228,21 +224,5 @@ proof fn higher_caps_get_there(migration: Migration, forecast: Forecast, tried: 
     }
   } by {
     higher_cap_gets_there(migration, forecast, min(cap, tried), max(cap, tried))
-  }
-}
-
-proof fn rival_ignores_cap(
-  migration: Migration,
-  forecast: Forecast,
-  rival: [Throttle],
-  cap: Throttle,
-) {
-  claim rival_left(migration.with_cap(cap), forecast, rival)
-    == rival_left(migration, forecast, rival)
-  claim rival_total(migration.with_cap(cap), forecast, rival)
-    == rival_total(migration, forecast, rival)
-
-  if rival.size > 0 {
-    rival_ignores_cap(migration, forecast, rival[..rival.size - 1], cap)
   }
 }

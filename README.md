@@ -1,6 +1,6 @@
 # Throttle Schedule Planner
 
-Plans the live migration of a busy virtual machine. It fits a model of the dirty page rate to your samples, and picks a vCPU throttle for each copy round so that the predicted total time is as short as it can be.
+Plans the live migration of a busy virtual machine. It fits a model of the dirty page rate to your samples, and picks a vCPU throttle for each copy round so that the predicted total time is as short as it can be, or so that it meets your deadline with the lowest throttle.
 
 ## Running it
 Build it with `stet build`, which writes tmp/main. Then, with the made-up samples in examples/:
@@ -17,10 +17,13 @@ Build it with `stet build`, which writes tmp/main. Then, with the made-up sample
 
     Final pause: 44.880 ms, for a budget of 300.000 ms
     Total time:  43,555.223 ms, with the pause
+    Guest loses: 19,243.255 ms per vCPU, with the pause
     Link speed:  305,176 pages/s
     Fit error:   1.5% typical, 2.8% at worst
 
-The samples are a CSV file, or `-` for standard input, with the columns `throttle_percent`, `bandwidth_mbps` and `dirty_pages_per_sec`. They need at least two different throttles. Sample up to the highest throttle that you can, since the plan will use it if it helps. Sample each bandwidth at both a low and a high throttle, since a bandwidth counts as sampled at whatever throttle, and the model may be far off at the others. A warning follows a plan that goes beyond the sampled throttles or bandwidths, or whose model fits poorly. "Unreachable" is a verdict on every throttle, so it's also followed by a warning whenever the samples stop short of 99%.
+"Guest loses" is the sum of each round's time × its throttle ÷ 100, plus the whole pause.
+
+The samples are a CSV file, or `-` for standard input, with the columns `throttle_percent`, `bandwidth_mbps` and `dirty_pages_per_sec`. They need at least two different throttles. Sample up to the highest throttle that you allow, since the plan will use it if it helps. Sample each bandwidth at both a low and a high throttle, since a bandwidth counts as sampled at whatever throttle, and the model may be far off at the others. A warning follows a plan that goes beyond the sampled throttles or bandwidths, or whose model fits poorly. "Unreachable" is a verdict on every throttle up to your cap, so it's also followed by a warning whenever the samples stop short of that cap, or of one that's suggested.
 
 | Option | Meaning | Default |
 |-|-|-|
@@ -29,9 +32,47 @@ The samples are a CSV file, or `-` for standard input, with the columns `throttl
 | `--downtime TIME` | the longest final pause | required |
 | `--max-step N` | the most that the throttle may rise in a round, starting from 0 | 10 |
 | `--max-rounds N` | the most copy rounds, not counting the pause | 30 |
+| `--max-throttle N` | your cap: the highest throttle that any plan may use, from 0 to 99 | 99 |
+| `--deadline TIME` | the longest total time, with the pause | none |
 | `--page-size SIZE` | the size of the pages that the samples count. A bare number is bytes | 4KiB |
 
-It exits with 0 if the budget is reachable, 1 if it's unreachable (and shows the closest plan), 2 for bad input, and 3 if the output couldn't be written, or 141 if its reader went away.
+It exits with 0 if the budget and any deadline can be met, 1 if that's unreachable (and shows the closest plan), 2 for bad input, and 3 if the output couldn't be written, or 141 if its reader went away.
+
+### Sparing the workload
+Without a deadline, a plan goes as far as your cap for any predicted gain. With one, you get the plan whose highest throttle is lowest, of those that fit the budget and are in time. Its rounds are just those that a cap at that throttle gives. Here a minute is enough to hold at 44%, in place of 99%:
+
+    $ tmp/main examples/database.csv --memory 16GiB --bandwidth 10000 --downtime 300ms --max-step 20 --deadline 1m
+    Reachable in 12 rounds.
+
+    round  throttle  dirty pages/s  pages sent  pages left           time  pause if last
+        1       20%        325,413   4,194,304   4,194,304  13,743.896 ms  13,743.896 ms
+        2       40%        228,370   4,194,304   3,138,688  13,743.896 ms  10,284.853 ms
+        3       44%        209,981   3,138,688   2,159,626  10,284.853 ms   7,076.663 ms
+        4       44%        209,981   2,159,626   1,485,966   7,076.663 ms   4,869.214 ms
+        5       44%        209,981   1,485,966   1,022,443   4,869.214 ms   3,350.342 ms
+        6       44%        209,981   1,022,443     703,509   3,350.342 ms   2,305.259 ms
+        7       44%        209,981     703,509     484,061   2,305.259 ms   1,586.172 ms
+        8       44%        209,981     484,061     333,067   1,586.172 ms   1,091.394 ms
+        9       44%        209,981     333,067     229,173   1,091.394 ms     750.955 ms
+       10       44%        209,981     229,173     157,687     750.955 ms     516.709 ms
+       11       44%        209,981     157,687     108,500     516.709 ms     355.533 ms
+       12       44%        209,981     108,500      74,656     355.533 ms     244.633 ms
+
+    Final pause: 244.633 ms, for a budget of 300.000 ms
+    Total time:  59,919.513 ms, with the pause, for a deadline of 60,000.000 ms
+    Guest loses: 22,653.290 ms per vCPU, with the pause
+    Link speed:  305,176 pages/s
+    Fit error:   1.5% typical, 2.8% at worst
+
+If some plan fits the budget but none is in time, the closest plan is the quickest that fits. And whenever a higher cap is all that's needed, the verdict names the lowest. Adding `--max-throttle 40` to that command gives:
+
+    Unreachable: no plan that fits the budget meets the deadline.
+    The closest plan has 15 rounds.
+    It would be reachable with --max-throttle 44.
+
+The cap and the deadline don't change the fit, which always uses every sample. They have two limits:
+- **A lower cap can cost the guest more time in all,** since it's throttled for longer. Above, it loses 22.7 s at 44%, and 19.2 s at 99%. Neither option looks for the smallest loss, so compare the "Guest loses" lines.
+- **A gentle plan has less room for error in the model.** Its dirty rate is closer to the link's speed, so an error in that rate adds up over more rounds, and it may use nearly all of the deadline, as above. No warning checks the total time against the samples, so give a deadline that leaves some time to spare.
 
 ### When the samples don't bear the verdict out
 Each of these two warnings comes after any others, and neither changes the fit, the plan, the verdict or the exit code.
@@ -46,10 +87,10 @@ The check takes the lowest rate at each sampled throttle, whatever its bandwidth
 
     Warning: a sample dirties memory more slowly than the link copies it.
 
-The model says "Unreachable: at every throttle", but a sample at 99% or less, at any bandwidth, has a rate below the link's speed. **Don't call the migration off yet.** Sample that throttle and those near it again on your link. If the low rate holds, plan again from just the samples around it, since the fit gives little weight to rates that are far under the highest.
+The model says "Unreachable: at every throttle", with or without "up to", but a sample at or below your cap, at any bandwidth, has a rate below the link's speed. **Don't call the migration off yet.** Sample that throttle and those near it again on your link. If the low rate holds, plan again from just the samples around it, since the fit gives little weight to rates that are far under the highest.
 
 ## How it works
-The model (src/model.stet) is a smooth curve with a single valley: the dirty rate may fall with throttle, rise, or fall and then rise. The fit (src/fit.stet) gives it only the terms that the samples call for, and passes over a curve that dips between two samples to under half of its lowest rate at a sampled throttle. The forecast (src/forecast.stet) is the model's rate at each whole throttle on your link. The planner (src/plan.stet) climbs to the bottom of the valley as fast as the step allows, and stays there.
+The model (src/model.stet) is a smooth curve with a single valley: the dirty rate may fall with throttle, rise, or fall and then rise. The fit (src/fit.stet) gives it only the terms that the samples call for, and passes over a curve that dips between two samples to under half of its lowest rate at a sampled throttle. The forecast (src/forecast.stet) is the model's rate at each whole throttle on your link. The planner (src/plan.stet) climbs as fast as the step allows to the lowest rate that's within the cap, and stays there. For a deadline or a suggested cap, it searches for the lowest cap whose plan gets there.
 
 Speeds that are measured on one link never quite agree. So with any number of samples, if the highest sampled bandwidth is **less than 1.25 times** the lowest, the samples count as taken at one bandwidth. The dirty rate is then taken to be the same at any other, and the plan and fit error are those that identical bandwidths would get. The warning about bandwidth still goes by the true sampled range. A real effect within so narrow a range is missed, so to learn what bandwidth does, sample at clearly different speeds, such as 8000 and 10000.
 
@@ -65,29 +106,33 @@ So a gentle real curve is missed with so few samples. And beyond the samples, an
 The proofs run from the values of your options and the fitted model to the printed text and the exit code. They're about runs that finish, and don't rule out a crash. They don't say that the model is right, and nothing here has been compared with a real migration.
 
 ### Proved
-**Your options** (src/options.stet). The plan is for the fewest pages of your size that hold your memory, for your bandwidth to the nearest bit per second, and for exactly your downtime, step and limit on rounds.
+**Your options** (src/options.stet). The plan is for the fewest pages of your size that hold your memory, for your bandwidth to the nearest bit per second, and for exactly your downtime, deadline, step, cap and limit on rounds.
 
 **The forecast** (src/model.stet). It's never below the model's own rate, taken to the nearest bit per second, and is just that rate unless there's a dent in the curve's way down. Its lowest rate, and the gentlest throttle that has it, are always the model's own. It's refused only if a rate can't be counted.
 
 **The plan** (src/plan.stet), going by that forecast:
-- Every throttle is a whole percent from 0 to 99, and rises by no more than the step.
+- Every throttle is a whole percent from 0 to your cap, even in the closest plan, and rises by no more than the step.
 - It has at least one round, and no more than the limit.
 - Each round sends what the one before left, and leaves what's dirtied meanwhile.
-- It ends with the first round that fits the budget, and is called reachable only if one does.
-- If any plan within the limits fits the budget, this one does, and none takes less total time.
-- If none does, no plan leaves fewer pages than this one, or as few in less time.
-- It never throttles harder than the gentlest throttle that has the lowest dirty rate.
+- It ends with the first round that fits the budget, and is called reachable just if one does and it meets any deadline.
+- If any plan within the limits fits the budget and meets any deadline, this one does.
+- With a deadline, no such plan has a lower highest throttle, or takes less total time with the same one.
+- With no deadline, or one that can't be met, it fits the budget if any plan within the limits does, and none that fits takes less total time.
+- If none fits, no plan leaves fewer pages than this one, or as few in less time.
+- It never throttles harder than the gentlest throttle that has the lowest dirty rate up to your cap.
 
-**The report** (src/report.stet, src/answer.stet). The verdict, its reason, every cell of the table, the final pause, the budget, the total time and the link's speed are those of that plan. Times are rounded up to a microsecond, and rates to the nearest page. It never says "Unreachable" if a plan within your limits fits the budget, nor "at every throttle" if the model has a throttle that the link outruns.
+**The suggested cap** (src/plan.stet, src/answer.stet). One is named just when your cap is unreachable and a higher one is reachable. Running the command again with it gives "Reachable", and with any lower cap doesn't.
+
+**The report** (src/report.stet, src/answer.stet). The verdict, its reason, every cell of the table, the final pause, the budget, the total time, the deadline, the guest's loss and the link's speed are those of that plan. Times are rounded up to a microsecond, and rates to the nearest page. It never says "Unreachable" if a plan within your limits fits the budget and meets any deadline, nor "at every throttle" if the model has a throttle up to your cap that the link outruns. If your cap is short of the valley's bottom, that last holds to within the forecast's rounding error, below.
 
 **The warnings** (src/doubts.stet). Each is given once in these cases, and never otherwise:
 - The fit's typical error is above 10%.
-- The plan uses a throttle that's above every sample or below every sample, or it's unreachable and no sample reaches 99%.
+- The plan uses a throttle that's above every sample or below every sample, or it's unreachable and no sample reaches your cap, or none reaches a suggested cap.
 - The link is faster than every sample, or slower than every sample.
 - The verdict is "Reachable", every round is within the sampled throttles, and the pages that were counted on straight lines take over twice the budget. The samples that are picked for a line's ends are the slowest at the nearest throttle on each side (src/lines.stet). Joining them and counting the pages are only tested.
-- The reason is "at every throttle", and a sample at 99% or less was found to be slower than the link. Comparing a sample's rate with the link's is only tested.
+- The reason is "at every throttle", and a sample at or below your cap was found to be slower than the link. Comparing a sample's rate with the link's is only tested.
 
-**The command** (src/main.stet). Once its options and input are read, it prints that report and those warnings, and nothing else. It exits with 0 if the pause fits the budget, when the first word is "Reachable", and otherwise with 1, when that's "Unreachable". If the output couldn't be written, it gives neither code. If the samples or the forecast are refused, it prints no plan and exits with 2.
+**The command** (src/main.stet). Once its options and input are read, it prints that report and those warnings, and nothing else. It exits with 0 if the pause fits the budget and the total time meets any deadline, when the first word is "Reachable", and otherwise with 1, when that's "Unreachable". If the output couldn't be written, it gives neither code. If the samples or the forecast are refused, it prints no plan and exits with 2.
 
 **Of the fit** (src/fit.stet), just one thing: samples that count as one bandwidth get the same fit, whatever those bandwidths are.
 
@@ -98,7 +143,8 @@ A dent in the curve's way down is filled in, so the forecast may be above the mo
 - **The rest of the fit:** its model and its errors against made-up machines with and without noise, the rule for a few samples against a slow search for their best line, that the rows' order makes no difference, the limit on a dip between samples, and which bandwidths count as one, on both sides of 1.25 times.
 - **The model's formula,** and its single valley on generated coefficients, including saturated ones.
 - **The exact arithmetic behind the last two warnings** (src/fraction.stet): the rates on the straight lines, the pages that they leave, and whether a sample is slower than the link. They're tested at their ties, and on generated samples against a count in whole numbers.
+- **That a deadline's rounds are just those of a cap** at its highest throttle.
 - **Reading:** turning words such as `16GiB` and `300ms` into values, the defaults, refusing bad options and a `--memory` with no unit, opening the right file, and the CSV.
 - **The last of the printing:** lining the table's cells up into text, and writing the fit's errors and the warnings' ranges.
 
-One more test runs the whole command on generated straight-line machines and options, and checks the printed numbers as you would by hand.
+One more test runs the whole command on generated straight-line machines and options, and checks the printed numbers as you would by hand. Others compare a deadline's plan and a suggested cap with every possible plan of a small machine.

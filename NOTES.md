@@ -1,7 +1,7 @@
 # Notes
 
 ## Open questions about the spec
-None.
+- **Should `--brief` give warnings?** Its ticket doesn't mention them, and allows only one line on standard output, but rules 8 and 10 to 12 forbid a verdict without its warning. So they go to standard error. If one can't be written there, the tool prints no line and exits with 3, which is the one exception to rule 15.
 
 ## Rules that must always hold
 1. Every throttle is a whole percent from 0 to 99, and no plan that I'm shown, even the closest, throttles above my cap. The cap is one of "my limits" below, with the step and the rounds.
@@ -18,8 +18,10 @@ None.
 12. I'm never told "at every throttle" without a warning, if a sample at or below my cap is slower than my link.
 13. A plan that I'm told is reachable meets my deadline, and no plan within my limits meets it and the budget with a lower highest throttle.
 14. A suggested cap gives "Reachable", and no lower one does.
+15. With `--brief`, standard output is one line. Its verdict and throttles, and the exit code, are those that the same command gives without `--brief`, unless output can't be written.
 
 ## Other rules
+- `--brief` gives just the report's warnings, so one about throttles may be there for a suggested cap that the line doesn't show.
 - A round leaves its dirty rate times its length, rounded up to a whole page, and never more than the whole memory. So a budget that's too short for one page is unreachable unless nothing is dirtied.
 - The pause is just the time to send the pages that are left. Nothing is allowed for device state or protocol overhead.
 - Memory that isn't a whole number of pages is rounded up, and printed times are rounded up to a microsecond. The total time is rounded once, so it can be a little under the sum of the table's times and the pause.

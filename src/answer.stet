@@ -10,7 +10,8 @@ import ./samples { Samples }
 
 const exit_unreachable: u8 = 1
 
-pub data Answer { text: Text, exit_code: u8 }
+// `text` is for standard output, and `aside` is for standard error.
+pub data Answer { text: Text, aside: Text, exit_code: u8 }
 
 pub fn Answer.new(options: Options, measured: Samples) -> Answer {
   // It reports the plan that's chosen for these options and these samples' model, and fails only if
@@ -49,12 +50,20 @@ pub fn Answer.new(options: Options, measured: Samples) -> Answer {
   predicted = fitted.model.forecast(job)
   chosen = plan.choose(job, predicted)
   suggested_cap = plan.suggested_cap(job, predicted)
-  Answer {
-    text: report.describe(job, fitted, predicted, chosen, suggested_cap)
-      + doubts.warnings(options.bandwidth, measured, fitted, chosen, suggested_cap else job.cap)
-      + doubts.contradiction(options.bandwidth, job, measured, predicted, chosen),
-    exit_code: if chosen.is_reachable() { 0 } else { exit_unreachable },
+  warnings = doubts.warnings(
+    options.bandwidth,
+    measured,
+    fitted,
+    chosen,
+    suggested_cap else job.cap,
+  ) + doubts.contradiction(options.bandwidth, job, measured, predicted, chosen)
+  exit_code = if chosen.is_reachable() { 0 } else { exit_unreachable }
+  if options.brief {
+    return Answer { text: report.brief(chosen), aside: warnings, exit_code }
   }
+
+  text = report.describe(job, fitted, predicted, chosen, suggested_cap) + warnings
+  Answer { text, aside: "", exit_code }
 }
 
 // The operator is never told to give up if some plan within their limits would get there in time.

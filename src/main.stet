@@ -47,6 +47,12 @@ fn main() -> u8 {
   text = bytes.utf8() else return complain(exit_bad_input, "the samples aren't UTF-8 text")
   measured = samples.parse(text) catch e { return complain(exit_bad_input, "{e}") }
   answer = Answer(options, measured) catch e { return complain(exit_bad_input, "{e}") }
+
+  // These come first, so that a script never gets a verdict whose warnings were lost.
+  if not answer.aside.is_empty() and Stderr.write(answer.aside) is :failed(_) {
+    return complain(exit_output_lost, "the output is incomplete: a warning couldn't be written")
+  }
+
   io.with_stdout(add => add(answer.text)) catch e {
     return complain(exit_output_lost, "the output is incomplete: {e}")
   }

@@ -50,6 +50,8 @@ pub data Options {
   max_rounds: Positive = 30,  // the most copy rounds
   max_throttle: Throttle = 99,  // the highest throttle that a plan may use, in percent
   page_size: ByteCount = ByteCount { bytes: 4096 },  // the size of the pages that the samples count
+  // print one line, of the verdict and each round's throttle, with any warnings on standard error
+  brief: Bool,
 }
 
 pub Options is cli.Cli {

@@ -1,4 +1,4 @@
-// Words a plan for the operator.
+// Words a plan for the operator, or for their script.
 import unicode
 import ./fit { Fit }
 import ./forecast { Forecast }
@@ -231,4 +231,11 @@ pub fn describe(
     {round_table(migration, predicted, chosen)}
     {summary(migration, fitted, chosen)}
     """
+}
+
+// Returns the verdict and each round's throttle, on one line that a script can split at its spaces.
+pub fn brief(chosen: Plan) -> Text {
+  var line = if chosen.is_reachable() { "reachable" } else { "unreachable" }
+  for round in chosen.rounds { line.add(" {round.throttle}") }
+  line + "\n"
 }

@@ -28,6 +28,13 @@ printf '%s\n0,32768,1000001\n99,32768,999997\n' $header > stalled.csv
 grep -qx 'Reachable in 99.,... rounds.' out
 tail -n 1 out | grep -q '^Warning: on straight lines between the samples'
 
+# All of those rounds go on one line with --brief, and the warning is kept.
+"$PROGRAM" stalled.csv --memory 1TiB --bandwidth 32768 --downtime 100s --max-rounds 1000000 \
+  --brief > line 2> err
+awk 'BEGIN { printf "reachable" } $2 ~ /^[0-9]+%$/ { printf " %d", $2 } END { print "" }' out \
+  | cmp - line
+grep '^Warning: ' out | cmp - err
+
 # The search for a cap goes through plans that are as long, for a deadline and for a suggestion.
 "$PROGRAM" stalled.csv --memory 1TiB --bandwidth 32768 --downtime 100s --max-rounds 1000000 \
   --deadline 100000h > out

@@ -44,7 +44,17 @@ if [ -w /dev/full ]; then
   for rounds in 8 30; do
     expect_exit 3 sh -c '"$@" > /dev/full' sh "$PROGRAM" samples.csv $job --max-rounds $rounds
     expect_text err 'the output is incomplete'
+    expect_exit 3 sh -c '"$@" > /dev/full' sh "$PROGRAM" samples.csv $job --max-rounds $rounds --brief
+    expect_text err 'the output is incomplete'
   done
+
+  # Nor may a line go out without its warning, which here is about the bandwidth.
+  expect_exit 3 sh -c '"$@" 2> /dev/full' sh "$PROGRAM" samples.csv $job --bandwidth 20000 --brief
+  test ! -s out
+
+  # With no warning to give, standard error isn't needed.
+  expect_exit 0 sh -c '"$@" 2> /dev/full' sh "$PROGRAM" samples.csv $job --brief
+  expect_text out 'reachable 10 20 30 40 50 60 70 80 90'
 fi
 
 expect_exit 0 "$PROGRAM" --help

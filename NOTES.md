@@ -1,7 +1,7 @@
 # Notes
 
 ## Open questions about the spec
-- **Should `--brief` give warnings?** Its ticket doesn't mention them, and allows only one line on standard output, but rules 8 and 10 to 12 forbid a verdict without its warning. So they go to standard error. If one can't be written there, the tool prints no line and exits with 3, which is the one exception to rule 15.
+- **Should `--brief` give warnings?** Its ticket doesn't mention them, and allows only one line on standard output, but rules 8 and 10 to 12 forbid a verdict without its warning. So they go to standard error. If one can't be written there, the tool prints no line and exits with 3, or 141 if the reader went away. That is the one exception to rule 15.
 
 ## Rules that must always hold
 1. Every throttle is a whole percent from 0 to 99, and no plan that I'm shown, even the closest, throttles above my cap. The cap is one of "my limits" below, with the step and the rounds.

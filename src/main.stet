@@ -10,6 +10,7 @@ import ./samples
 
 const exit_bad_input: u8 = 2
 const exit_output_lost: u8 = 3
+const exit_reader_gone: u8 = 141  // A closed pipe on standard output gives this by itself.
 
 fn complain(exit_code: u8, message: Str) -> u8 {
   io.report(exit_code, "throttle-plan: {system.unquoted_line(message)}")
@@ -49,7 +50,8 @@ fn main() -> u8 {
   answer = Answer(options, measured) catch e { return complain(exit_bad_input, "{e}") }
 
   // These come first, so that a script never gets a verdict whose warnings were lost.
-  if not answer.aside.is_empty() and Stderr.write(answer.aside) is :failed(_) {
+  if not answer.aside.is_empty() and Stderr.write(answer.aside) is :failed(reason) {
+    if reason is :closed { return exit_reader_gone }
     return complain(exit_output_lost, "the output is incomplete: a warning couldn't be written")
   }
 

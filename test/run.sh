@@ -57,5 +57,12 @@ if [ -w /dev/full ]; then
   expect_text out 'reachable 10 20 30 40 50 60 70 80 90'
 fi
 
+# A pipe that nobody reads gives the same code, whether the warning or the line meets it first.
+mkfifo pipe
+exec 3<> pipe 4> pipe 3<&-
+for brief in "" --brief; do
+  expect_exit 141 sh -c '"$@" >&4 2>&4' sh "$PROGRAM" samples.csv $job --bandwidth 20000 $brief
+done
+
 expect_exit 0 "$PROGRAM" --help
 expect_text out usage

@@ -23,26 +23,30 @@ pub fn Answer.new(options: Options, measured: Samples) -> Answer {
     shown = plan.choose(asked, rates)
     needed = plan.suggested_cap(asked, rates)
     gets_there = asked.fits_budget(shown.pages_left()) and asked.meets_deadline(shown.total_pages())
+    highest = max(asked.cap, needed else 0)
+    due = doubts.warnings(options.bandwidth, measured, their_fit, shown, highest)
+      + doubts.contradiction(options.bandwidth, asked, measured, rates, shown)
     succeeds
-      and result.text
-        == report.describe(asked, their_fit, rates, shown, needed)
-          + doubts.warnings(
-            options.bandwidth,
-            measured,
-            their_fit,
-            shown,
-            max(asked.cap, needed else 0),
-          )
-          + doubts.contradiction(options.bandwidth, asked, measured, rates, shown)
-      and result.exit_code == if gets_there { 0 } else { 1 }
+      and result.exit_code == (if gets_there { 0 } else { 1 })
+      and if options.brief {
+        result.text == report.brief(shown) and result.aside == due
+      } else {
+        result.text == report.describe(asked, their_fit, rates, shown, needed) + due
+          and result.aside == ""
+      }
   } else {
     fails
   }
 
   // A script that goes by the exit code and an operator who reads the first word never disagree.
-  claim if succeeds {
+  claim if succeeds and not options.brief {
     (result.exit_code == 0 and result.text.starts_with("Reachable"))
       or (result.exit_code == 1 and result.text.starts_with("Unreachable"))
+  }
+
+  claim if succeeds and options.brief {
+    (result.exit_code == 0 and result.text.starts_with("reachable"))
+      or (result.exit_code == 1 and result.text.starts_with("unreachable"))
   }
 
   job = options.migration()
@@ -50,13 +54,9 @@ pub fn Answer.new(options: Options, measured: Samples) -> Answer {
   predicted = fitted.model.forecast(job)
   chosen = plan.choose(job, predicted)
   suggested_cap = plan.suggested_cap(job, predicted)
-  warnings = doubts.warnings(
-    options.bandwidth,
-    measured,
-    fitted,
-    chosen,
-    suggested_cap else job.cap,
-  ) + doubts.contradiction(options.bandwidth, job, measured, predicted, chosen)
+  highest_cap = suggested_cap else job.cap
+  warnings = doubts.warnings(options.bandwidth, measured, fitted, chosen, highest_cap)
+    + doubts.contradiction(options.bandwidth, job, measured, predicted, chosen)
   exit_code = if chosen.is_reachable() { 0 } else { exit_unreachable }
   if options.brief {
     return Answer { text: report.brief(chosen), aside: warnings, exit_code }
@@ -64,6 +64,36 @@ pub fn Answer.new(options: Options, measured: Samples) -> Answer {
 
   text = report.describe(job, fitted, predicted, chosen, suggested_cap) + warnings
   Answer { text, aside: "", exit_code }
+}
+
+// --brief changes neither the verdict, the throttles nor the exit code, and loses no warning. So
+// what is proved of the report below holds for a script that reads the line.
+pub proof fn brief_agrees_with_report(options: Options, measured: Samples) {
+  require not options.brief
+
+  spec job = options.migration()
+  spec fitted = fit.fit(measured)
+  spec briefly = Options { ..options, brief: true }
+  claim if Answer(options, measured) returns full
+      and Answer(briefly, measured) returns line
+      and fitted.model.forecast(job) returns predicted {
+    shown = plan.choose(job, predicted)
+    needed = plan.suggested_cap(job, predicted)
+    word = if full.text.starts_with("Reachable") { "reachable" } else { "unreachable" }
+    full.text == report.describe(job, fitted, predicted, shown, needed) + line.aside
+      and line.text == word + report.throttles_text(shown.rounds) + "\n"
+      and line.exit_code == full.exit_code
+  }
+
+  prove identical(briefly.migration(), job)
+  if Answer(options, measured) returns full
+      and Answer(briefly, measured) returns line
+      and fitted.model.forecast(job) returns predicted {
+    shown = plan.choose(job, predicted)
+    prove line.text == report.brief(shown)
+    prove full.text.starts_with("Reachable") == (full.text[0] == 'R')
+    prove (full.text[0] == 'R') == shown.is_reachable()
+  }
 }
 
 // The operator is never told to give up if some plan within their limits would get there in time.
@@ -74,7 +104,8 @@ pub proof fn never_gives_up_wrongly(options: Options, measured: Samples, rival: 
   claim if Answer(options, measured) returns given
       and fit.fit(measured).model.forecast(job) returns predicted
       and plan.gets_there(job, predicted, rival) {
-    given.text.starts_with("Reachable") and given.exit_code == 0
+    given.text.starts_with(if options.brief { "reachable" } else { "Reachable" })
+      and given.exit_code == 0
   }
 
   if fit.fit(measured).model.forecast(job) returns predicted {
@@ -92,7 +123,7 @@ pub proof fn never_blames_the_link_wrongly(
   measured: Samples,
   throttle: Throttle,
 ) {
-  require throttle <= options.max_throttle
+  require not options.brief and throttle <= options.max_throttle
 
   spec job = options.migration()
   claim if Answer(options, measured) returns given
@@ -116,6 +147,8 @@ pub proof fn never_blames_the_link_wrongly(
 
 // Running the command again with the suggested cap gives "Reachable", and with a lower one doesn't.
 pub proof fn suggested_cap_is_lowest(options: Options, measured: Samples, cap: Throttle) {
+  require not options.brief
+
   spec job = options.migration()
   spec again = Options { ..options, max_throttle: cap }
   claim if fit.fit(measured).model.forecast(job) returns predicted
@@ -137,6 +170,8 @@ pub proof fn suggested_cap_is_lowest(options: Options, measured: Samples, cap: T
 
 // "Reachable" never goes unwarned if straight lines between the samples double the budget.
 pub proof fn never_promises_unwarned(options: Options, measured: Samples) {
+  require not options.brief
+
   spec job = options.migration()
   claim if Answer(options, measured) returns given
       and given.text.starts_with("Reachable")
@@ -161,6 +196,7 @@ pub proof fn never_promises_unwarned(options: Options, measured: Samples) {
 
 // Nor does "at every throttle", if a sample at or below the cap is slower than the link.
 pub proof fn never_denies_a_sample_unwarned(options: Options, measured: Samples, at: Int) {
+  require not options.brief
   require 0 <= at < measured.size and measured[at].throttle <= F64(options.max_throttle)
 
   spec job = options.migration()

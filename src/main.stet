@@ -23,8 +23,20 @@ fn main() -> u8 {
   // Output that was lost is never passed off as a verdict.
   claim if result <= 1 { io.with_stdout never failed }
 
+  // The line of --brief is never printed until its warnings have been written.
+  claim before io.with_stdout(_) {
+    any Answer.new(_, _) returned found {
+      if found.aside.is_empty() {
+        Stderr.write never called
+      } else {
+        Stderr.write(found.aside.bytes) returned :done
+      }
+    }
+  }
+
   // Unless the options or the samples can't be read, it prints their answer and nothing else, and
-  // exits with its code, or with 3 if that couldn't be written. It exits with 2 if they have none.
+  // exits with its code, or with 3 or 141 if that couldn't be written. It exits with 2 if they have
+  // none.
   claim cli.read<Options> failed _
     or (result == 2 and (io.reader_or_stdin failed _ or io.Reader.read_all failed _))
     or any cli.read<Options>(_, _, _, _, _) returned given {
@@ -34,6 +46,7 @@ fn main() -> u8 {
             and Answer(given, parsed) returns expected {
           (io.printed() == expected.text.bytes and result == expected.exit_code)
             or (io.with_stdout failed _ and result == 3)
+            or (Stderr.write(expected.aside.bytes) returned :failed(_) and result is 3 | 141)
         } else {
           result == 2 and io.with_stdout never called
         }

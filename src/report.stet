@@ -233,8 +233,15 @@ pub fn describe(
     """
 }
 
+pub spec fn throttles_text(rounds: [Round]) -> [u8] {
+  rounds.flat_map(round => " " + signed_decimal(round.throttle))
+}
+
 // Returns the verdict and each round's throttle, on one line that a script can split at its spaces.
 pub fn brief(chosen: Plan) -> Text {
+  spec word = if chosen.verdict is :reachable { "reachable" } else { "unreachable" }
+  claim result == word + throttles_text(chosen.rounds) + "\n"
+
   var line = if chosen.is_reachable() { "reachable" } else { "unreachable" }
   for round in chosen.rounds { line.add(" {round.throttle}") }
   line + "\n"

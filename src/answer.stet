@@ -161,8 +161,10 @@ pub proof fn suggested_cap_is_lowest(options: Options, measured: Samples, cap: T
   if fit.fit(measured).model.forecast(job) returns predicted
       and Answer(again, measured) returns given
       and fit.fit(measured).model.forecast(again.migration()) returns repeated {
-    // The cap doesn't change the forecast, so the planner's own proof carries over.
+    // The cap doesn't change the forecast.
     prove identical(repeated, predicted)
+
+    // So the planner's own proof carries over.
     plan.suggestion_is_lowest(job, predicted, cap)
     prove given.text.starts_with("Reachable") == (given.text[0] == 'R')
   }

@@ -35,8 +35,19 @@ The samples are a CSV file, or `-` for standard input, with the columns `throttl
 | `--max-throttle N` | your cap: the highest throttle that any plan may use, from 0 to 99 | 99 |
 | `--deadline TIME` | the longest total time, with the pause | none |
 | `--page-size SIZE` | the size of the pages that the samples count. A bare number is bytes | 4KiB |
+| `--brief` | print just the verdict and the throttles, on one line | off |
 
 It exits with 0 if the budget and any deadline can be met, 1 if that's unreachable (and shows the closest plan), 2 for bad input, and 3 if the output couldn't be written, or 141 if its reader went away.
+
+### The plan on one line, for a script
+With `--brief`, standard output is exactly one line. It has `reachable` or `unreachable`, and then each round's throttle in order, separated by single spaces. The final pause has no number.
+
+    $ tmp/main examples/database.csv --memory 16GiB --bandwidth 10000 --downtime 300ms --max-step 20 --brief
+    reachable 20 40 60 80 99
+
+After `unreachable` come the closest plan's throttles, with no reason or suggested cap. The fit, the plan and the exit codes are the same as without `--brief`.
+
+**Warnings go to standard error,** in the same words, before the line is printed. They don't change the exit code, so have your script show them, or stop if there are any, and don't mix them into the line with `2>&1`. If a warning can't be written, no line is printed, and the exit code is that of lost output.
 
 ### Sparing the workload
 Without a deadline, a plan goes as far as your cap for any predicted gain. With one, you get the plan whose highest throttle is lowest, of those that fit the budget and are in time. Its rounds are just those that a cap at that throttle gives. Here a minute is enough to hold at 44%, in place of 99%:
@@ -125,6 +136,8 @@ The proofs run from the values of your options and the fitted model to the print
 
 **The report** (src/report.stet, src/answer.stet). The verdict, its reason, every cell of the table, the final pause, the budget, the total time, the deadline, the guest's loss and the link's speed are those of that plan. Times are rounded up to a microsecond, and rates to the nearest page. It never says "Unreachable" if a plan within your limits fits the budget and meets any deadline, nor "at every throttle" if the model has a throttle up to your cap that the link outruns. If your cap is short of the valley's bottom, that last holds to within the forecast's rounding error, below.
 
+**The line of `--brief`** (src/report.stet, src/answer.stet). It's exactly the verdict and the throttles of the plan that the same options get without `--brief`, and it comes with the same warnings and exit code.
+
 **The warnings** (src/doubts.stet). Each is given once in these cases, and never otherwise:
 - The fit's typical error is above 10%.
 - The plan uses a throttle that's above every sample or below every sample, or it's unreachable and no sample reaches your cap, or none reaches a suggested cap.
@@ -132,7 +145,7 @@ The proofs run from the values of your options and the fitted model to the print
 - The verdict is "Reachable", every round is within the sampled throttles, and the pages that were counted on straight lines take over twice the budget. The samples that are picked for a line's ends are the slowest at the nearest throttle on each side (src/lines.stet). Joining them and counting the pages are only tested.
 - The reason is "at every throttle", and a sample at or below your cap was found to be slower than the link. Comparing a sample's rate with the link's is only tested.
 
-**The command** (src/main.stet). Once its options and input are read, it prints that report and those warnings, and nothing else. It exits with 0 if the pause fits the budget and the total time meets any deadline, when the first word is "Reachable", and otherwise with 1, when that's "Unreachable". If the output couldn't be written, it gives neither code. If the samples or the forecast are refused, it prints no plan and exits with 2.
+**The command** (src/main.stet). Once its options and input are read, it prints that report and those warnings, and nothing else. It exits with 0 if the pause fits the budget and the total time meets any deadline, when the first word is "Reachable", and otherwise with 1, when that's "Unreachable". If the output couldn't be written, it gives neither code. If the samples or the forecast are refused, it prints no plan and exits with 2. With `--brief`, the line takes the report's place, and is printed only once any warnings have been written to standard error.
 
 **Of the fit** (src/fit.stet), just one thing: samples that count as one bandwidth get the same fit, whatever those bandwidths are.
 
@@ -147,4 +160,4 @@ A dent in the curve's way down is filled in, so the forecast may be above the mo
 - **Reading:** turning words such as `16GiB` and `300ms` into values, the defaults, refusing bad options and a `--memory` with no unit, opening the right file, and the CSV.
 - **The last of the printing:** lining the table's cells up into text, and writing the fit's errors and the warnings' ranges.
 
-One more test runs the whole command on generated straight-line machines and options, and checks the printed numbers as you would by hand. Others compare a deadline's plan and a suggested cap with every possible plan of a small machine.
+A test on generated samples and options cuts the `--brief` line out of the printed report, and compares the two. One more runs the whole command on generated straight-line machines and options, and checks the printed numbers as you would by hand. Others compare a deadline's plan and a suggested cap with every possible plan of a small machine.

@@ -114,12 +114,15 @@ A few samples can't settle what's noise and what's a curve, so with **fewer than
 So a gentle real curve is missed with so few samples. And beyond the samples, any model is a guess. So is a curve between samples that are far apart, and that only gets a warning if straight lines put the pause at over twice the budget, so sample at the throttle where the plan ends before you rely on it.
 
 ## What's proved, and what's only tested
-The proofs run from the values of your options and the fitted model to the printed text and the exit code. They're about runs that finish, and don't rule out a crash. They don't say that the model is right, and nothing here has been compared with a real migration.
+The proofs run from the values of your options and the fitted model to the printed text and the exit code. They leave three gaps:
+- **They go by the model's rates, and don't say that those are right.** So either verdict can be at odds with your own samples, and not always with a warning. Nothing here has been compared with a real migration.
+- **They don't say that good samples get a plan.** A few ordinary sets are refused with exit code 2, because their model's rate is "too large to count" (see REVIEWS.md).
+- **They don't rule out a crash,** since they're about runs that finish.
 
 ### Proved
 **Your options** (src/options.stet). The plan is for the fewest pages of your size that hold your memory, for your bandwidth to the nearest bit per second, and for exactly your downtime, deadline, step, cap and limit on rounds.
 
-**The forecast** (src/model.stet). It's never below the model's own rate, taken to the nearest bit per second, and is just that rate unless there's a dent in the curve's way down. Its lowest rate, and the gentlest throttle that has it, are always the model's own. It's refused only if a rate can't be counted.
+**The forecast** (src/model.stet). The dirty rate that a plan uses for a throttle is never below the model's, taken to the nearest bit per second. It's exactly the model's, unless that rises somewhere on its way down to its lowest (see "Checked on every run"). The lowest rate, and the gentlest throttle that has it, are always the model's. The forecast is refused just if the model's rate can't be counted at some throttle from 0 to 99, even one that your plan wouldn't use.
 
 **The plan** (src/plan.stet), going by that forecast:
 - Every throttle is a whole percent from 0 to your cap, even in the closest plan, and rises by no more than the step.
@@ -132,25 +135,25 @@ The proofs run from the values of your options and the fitted model to the print
 - If none fits, no plan leaves fewer pages than this one, or as few in less time.
 - It never throttles harder than the gentlest throttle that has the lowest dirty rate up to your cap.
 
-**The suggested cap** (src/plan.stet, src/answer.stet). One is named just when your cap is unreachable and a higher one is reachable. Running the command again with it gives "Reachable", and with any lower cap doesn't.
+**The suggested cap** (src/plan.stet, src/answer.stet). One is named just when your cap is unreachable and a higher one is reachable. Running the command again with it gives "Reachable", though perhaps with a new warning, and with any lower cap doesn't.
 
-**The report** (src/report.stet, src/answer.stet). The verdict, its reason, every cell of the table, the final pause, the budget, the total time, the deadline, the guest's loss and the link's speed are those of that plan. Times are rounded up to a microsecond, and rates to the nearest page. It never says "Unreachable" if a plan within your limits fits the budget and meets any deadline, nor "at every throttle" if the model has a throttle up to your cap that the link outruns. If your cap is short of the valley's bottom, that last holds to within the forecast's rounding error, below.
+**The report** (src/report.stet, src/answer.stet). The verdict, its reason, every cell of the table, the final pause, the budget, the total time, the deadline, the guest's loss and the link's speed are those of that plan. Times are rounded up to a microsecond, and rates to the nearest page. It never says "Unreachable" if a plan within your limits fits the budget and meets any deadline, nor "at every throttle" if the model's rate at some throttle up to your cap is below the link's speed by more than a rounding error.
 
 **The line of `--brief`** (src/report.stet, src/answer.stet). It's exactly the verdict and the throttles of the plan that the same options get without `--brief`, and it comes with the same warnings and exit code.
 
 **The warnings** (src/doubts.stet). Each is given once in these cases, and never otherwise:
 - The fit's typical error is above 10%.
-- The plan uses a throttle that's above every sample or below every sample, or it's unreachable and no sample reaches your cap, or none reaches a suggested cap.
+- The plan uses a throttle outside the sampled range, or it's unreachable and the samples stop short of your cap or a suggested one.
 - The link is faster than every sample, or slower than every sample.
-- The verdict is "Reachable", every round is within the sampled throttles, and the pages that were counted on straight lines take over twice the budget. The samples that are picked for a line's ends are the slowest at the nearest throttle on each side (src/lines.stet). Joining them and counting the pages are only tested.
+- The verdict is "Reachable", every round is within the sampled throttles, and the pause that was worked out on straight lines is over twice the budget. Working it out is only tested, apart from picking the samples for a line's ends (src/lines.stet).
 - The reason is "at every throttle", and a sample at or below your cap was found to be slower than the link. Comparing a sample's rate with the link's is only tested.
 
-**The command** (src/main.stet). Once its options and input are read, it prints that report and those warnings, and nothing else. It exits with 0 if the pause fits the budget and the total time meets any deadline, when the first word is "Reachable", and otherwise with 1, when that's "Unreachable". If the output couldn't be written, it gives neither code. If the samples or the forecast are refused, it prints no plan and exits with 2. With `--brief`, the line takes the report's place, and is printed only once any warnings have been written to standard error.
+**The command** (src/main.stet). Once its options and input are read, it prints that report and those warnings, and nothing else. If the pause fits the budget and the total time meets any deadline, it says "Reachable" and exits with 0. Otherwise it says "Unreachable" and exits with 1. If the output couldn't be written, it gives neither code. If the samples or the forecast are refused, it prints no plan and exits with 2. With `--brief`, the line takes the report's place, and is printed only once any warnings have been written to standard error.
 
 **Of the fit** (src/fit.stet), just one thing: samples that count as one bandwidth get the same fit, whatever those bandwidths are.
 
 ### Checked on every run
-A dent in the curve's way down is filled in, so the forecast may be above the model's rate there. That it's by no more than a rounding error, of one bit per second plus a billionth of the rate, is checked and not proved. A deeper dent would be a bug in the model, and stops the tool with 101.
+Rounding can make the model's rate rise a little on its way down to its lowest. The forecast levels that out by raising the rates before it. That it raises none by more than a rounding error, of one bit per second plus a billionth of the rate, is checked and not proved. More would be a bug in the model, and stops the tool with 101.
 
 ### Only tested
 - **The rest of the fit:** its model and its errors against made-up machines with and without noise, the rule for a few samples against a slow search for their best line, that the rows' order makes no difference, the limit on a dip between samples, and which bandwidths count as one, on both sides of 1.25 times.

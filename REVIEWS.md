@@ -39,3 +39,34 @@ README.md or NOTES.md names the gaps in 1 to 6, so they aren't counted as bugs, 
 5. **Between two sampled bandwidths, the rate can be absurd with no warning.** Take 952,900, 399,000, 294,900, 247,600 and 187,600 at 0, 20, 40, 60 and 80% on 1000 Mbit/s, and 248,900 at 99% on 10000. At 2000, the table shows 12,650,612,031,954 pages/s. README.md's advice to sample both ends doesn't always prevent a bad rate. Take 808,200, 750,600 and 749,900 at 0, 50 and 99% on 1000, and 930,500, 948,300 and 659,500 on 25000. At 10000 they give 279,431 at 99%, under half of any sample.
 6. **Repeated rows count as new samples,** so pasting six rows twice ends the rule for fewer than twelve. With `--deadline 80s`, that changed the verdict for 30 of 600 noisy lines.
 7. **Many samples are slow.** A day of them at one a second, 86,400 rows, took 16 to 23 s on a smooth curve, and 103 s when the rate drops in one step. No page gives a limit on their number.
+
+## 2027-01-07, a second review, of 5f3e251
+One small bug was found. The examples use `--memory 16GiB --downtime 300ms --bandwidth 10000`, and their rates are in pages/s. The samples are at 10000 Mbit/s unless it says otherwise.
+
+### What was tried
+- 30,000 machines with a known curve, sampled on the plan's link at 5 to 100 throttles, with up to 3% noise. The plan was replayed at the true rates. With no warning, 29 were wrongly unreachable, and each of those that was looked at needed over 20 rounds. Ten paused for over 700 ms, and none for over 1 s.
+- 60,000 more with awkward samples: a bandwidth that drifts or jitters, a stray row from another link, one glitched rate, a row at 100%, clustered throttles, and a nearly idle machine. None panicked. Eight of the idle ones met the bug above, which is still there.
+- 12,000 pairs of runs for each small change: another page size, everything ten times larger, and one sample larger by 1.
+- Samples that arrive over five minutes, from a pipe or a FIFO, a terminal as input, non-blocking pipes, a reader that stalls for two minutes, and signals while it reads, fits and writes. A 300 MB file, 50,000 columns, throttles such as 49.99999999999999, and more spellings of CSV, sizes and times.
+
+### Bug: a file is refused if two columns that aren't used have the same name
+    time,throttle_percent,bandwidth_mbps,time,dirty_pages_per_sec
+    09:00,0,10000,09:01,400000
+    09:05,50,10000,09:06,200000
+    09:10,99,10000,09:11,4000
+
+That's what pasting two logs side by side gives.
+
+**The right answer** is "Reachable in 9 rounds" and exit code 0, which the tool gives if the second `time` is renamed. NOTES.md says "Columns are found by name, and others are ignored", and each of the three columns that it needs is there once.
+
+**The program** prints no plan and exits with 2. It's a small bug, since the message says what to change:
+
+    throttle-plan: two columns have the same name, on line 1
+
+### For the owner to decide
+These follow on from the list above. README.md or NOTES.md names each gap, so they aren't counted as bugs. None of these runs gives a warning.
+
+8. **A bandwidth that drifts as the throttle rises can take all of the throttle's credit.** Take 880,000, 420,000, 200,000 and 96,000 at 0, 33, 66 and 99%, measured at 11500, 10500, 9500 and 8600 Mbit/s. The rate falls ninefold, but the answer is "Unreachable", and the closest plan stays at 0% for 30 rounds. It uses 297,736 there, where 880,000 was measured. With 10000 in every row, it's reachable in 11 rounds. Should there be a warning when no bandwidth was sampled at two throttles?
+9. **One glitched rate hides all the others, and the fit error then looks better.** In examples/database.csv, change the first rate to 4294967295, as a wrapped counter would. The error falls from 1.5% to "0.1% typical, 0.1% at worst", though the model has 59,351 at 99%, where 13,600 was measured. With `--max-step 20 --deadline 45s`, it promises 44.9 s at 44%. The true file needs 68% for that, and takes 59.9 s at 44%. Should there be a warning when nearly all of the samples are under 1% of the highest?
+10. **A sample at 100% ends the warning about throttles, but may do nothing for 99%.** Take 400,000 at 0, 25, 50 and 75%, and 0 at 100%. With `--max-step 99`, the model has 399,102 at 99%, and the verdict is "Unreachable: at every throttle". Straight lines give 16,000 there. The sample at 100% is above any cap, so it can't earn the warning about a slow sample either. Of about 6,700 generated machines whose last sample was at 100%, 139 were called unreachable with no warning, though they fit in under 20 rounds. Should such a sample count as reaching the cap?
+11. **With few throttles, one page per second can turn the verdict.** Take 512,000, 426,100 and 16,800 at 0, 50 and 99%, with `--max-step 99 --max-throttle 80`. They're reachable in 17 rounds, at a rate of 242,861. With 512,001 as the first, they're unreachable, at 273,941. Both show a fit error of 0.0%. Adding 1 to a sample turned 8 of 12,000 verdicts. Should there be a warning when curves that fit equally well disagree on the verdict?

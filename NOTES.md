@@ -1,7 +1,7 @@
 # Notes
 
 ## Open questions about the spec
-- **Should `--brief` give warnings?** Its ticket doesn't mention them, and allows only one line on standard output, but rules 8 and 10 to 12 forbid a verdict without its warning. So they go to standard error. If one can't be written there, the tool prints no line and exits with 3, or 141 if the reader went away. That is the one exception to rule 15.
+There are none.
 
 ## Rules that must always hold
 1. Every throttle is a whole percent from 0 to 99, and no plan that I'm shown, even the closest, throttles above my cap. The cap is one of "my limits" below, with the step and the rounds.
@@ -18,7 +18,7 @@
 12. I'm never told "at every throttle" without a warning, if a sample at or below my cap is slower than my link.
 13. A plan that I'm told is reachable meets my deadline, and no plan within my limits meets it and the budget with a lower highest throttle.
 14. A suggested cap gives "Reachable", and no lower one does.
-15. With `--brief`, standard output is one line. Its verdict and throttles, and the exit code, are those that the same command gives without `--brief`, unless output can't be written.
+15. With `--brief`, standard output is one line. Its verdict and throttles, and the exit code, are those that the same command gives without `--brief`, unless output can't be written. Every warning goes to standard error, and changes neither the line nor the exit code, unless it can't be written.
 
 ## Other rules
 - `--brief` gives just the report's warnings, so one about throttles may be there for a suggested cap that the line doesn't show.

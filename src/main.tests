@@ -1410,6 +1410,42 @@ test "bad samples are refused" with scenarios {
   })
 }
 
+test "unused columns may share a name, as in logs that are pasted side by side" with scenarios {
+  pasted = """
+    time,throttle_percent,bandwidth_mbps,time,dirty_pages_per_sec
+    09:00,0,10000,09:01,400000
+    09:05,50,10000,09:06,200000
+    09:10,99,10000,09:11,4000
+    09:15,99,10000,09:16,4000
+    09:20,99,10000,09:21,4000
+
+    """
+  expected = """
+    Reachable in 9 rounds.
+
+    round  throttle  dirty pages/s  pages sent  pages left           time  pause if last
+        1       10%        360,000   4,194,304   4,194,304  13,743.896 ms  13,743.896 ms
+        2       20%        320,000   4,194,304   4,194,304  13,743.896 ms  13,743.896 ms
+        3       30%        280,000   4,194,304   3,848,291  13,743.896 ms  12,610.080 ms
+        4       40%        240,000   3,848,291   3,026,420  12,610.080 ms   9,916.974 ms
+        5       50%        200,000   3,026,420   1,983,395   9,916.974 ms   6,499.189 ms
+        6       60%        160,000   1,983,395   1,039,871   6,499.189 ms   3,407.450 ms
+        7       70%        120,000   1,039,871     408,894   3,407.450 ms   1,339.864 ms
+        8       80%         80,000     408,894     107,190   1,339.864 ms     351.241 ms
+        9       90%         40,000     107,190      14,050     351.241 ms      46.040 ms
+
+    Final pause: 46.040 ms, for a budget of 300.000 ms
+    Total time:  75,402.521 ms, with the pause
+    Guest loses: 25,967.630 ms per vCPU, with the pause
+    Link speed:  305,176 pages/s
+    Fit error:   0.0% typical, 0.0% at worst
+
+    """
+  with_tool(() => {
+    expect run_command("- {large_job}", input: pasted) == CommandResult { stdout: expected }
+  })
+}
+
 test "a bad option is refused by name" with scenarios {
   (name, value) = each(
     ("--memory", "0"),

@@ -30,7 +30,7 @@ There are none.
 - A suggested cap goes by my deadline as well as my budget. So none is suggested if a higher cap would fit the budget but still be late.
 - The plan takes the link's speed to the nearest bit per second, but the warnings about bandwidth and about a slow sample go by the number as it's given.
 - The straight lines' rates are exact, going by the samples' decimal numbers as they're written, to 15 significant digits. Unlike the model's, they aren't taken to the nearest bit per second. Their link is the plan's.
-- A sample's throttle may be any number from 0 to 100. Columns are found by name, and others are ignored. The order of the rows makes no difference.
+- A sample's throttle may be any number from 0 to 100. Columns are found by name, and others are ignored, whatever their names. A needed column that's repeated is bad input. The order of the rows makes no difference.
 - The fit's errors are the logarithm of the model's rate over each sample's. That's close to a percentage when it's small, and double or half is 69%. But a rate under about 1% of the highest counts for less. A typical error above 10% is a poor fit.
 - A slope or a curve that can't be told from the samples' noise is left out of the model. If throttling has no clear effect, the plan doesn't throttle. But a curve with a term for every sample can follow their noise exactly, so an error of 0.0% from a few samples says little.
 - A few samples' line that's within 5% is only compared with a constant rate, and never with a power of the bandwidth. So a small real effect of the bandwidth is missed, or taken for a slope if the harder throttles were sampled at other bandwidths.

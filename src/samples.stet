@@ -1,5 +1,6 @@
 // The operator's measurements, which are read from CSV.
 import csv
+import system
 
 pub type Percent = F64 where 0.0 <= it <= 100.0, "has to be from 0 to 100"
 pub type Megabits = F64 where it > 0.0 and it.is_finite(), "has to be a finite number above 0"
@@ -61,8 +62,25 @@ pub fn span(samples: Samples, measure: fn(Sample) -> F64) -> Span {
   Span { low, high }
 }
 
+// The decoder can only allow repeated names in every column or in none. It still finds those that
+// differ by the spaces around them.
+fn check_needed_columns(text: Str) {
+  var header = csv.reader(text, ',')
+  if not header.next() { return }
+
+  if csv.column_names<Sample>().any(needed => header.row.count(name => name == needed) > 1) {
+    fail csv.ParseError { line: header.line, kind: :duplicate_column }
+  }
+}
+
 pub fn parse(text: Str) -> Samples {
-  samples = csv.decode<Sample>(text, ',', csv.RecordOptions { trim_cells: true })
+  check_needed_columns(text)
+  options = csv.Options {
+    header_rules: csv.HeaderRules { duplicate_names: :first },
+    max_row_bytes: system.no_limit,
+  }
+
+  samples = csv.decode_with<Sample>(text, options, records: csv.RecordOptions { trim_cells: true })
   if samples.all(sample => sample.throttle == samples[0].throttle) { fail TooFewThrottles {} }
   samples
 }

@@ -1398,6 +1398,36 @@ test "--brief takes no value, and is listed by --help" with scenarios {
   })
 }
 
+test "a rate that's too large to count at a gentle throttle doesn't refuse the rest"
+    with scenarios {
+  rows = "60,1000,22500\n60,10000,22400\n80,1000,12100\n80,10000,14000\n"
+    + "99,1000,7800\n99,10000,8600\n"
+  command = "- {large_job} --bandwidth 1000 --brief"
+  with_tool(() => {
+    expect run_command("{command} --max-step 99", input: header + rows)
+      == CommandResult { stdout: "reachable 99 99 99 99 99\n" }
+    expect run_command(
+      "{command} --downtime 35s --max-step 80 --max-throttle 80",
+      input: header + rows,
+    ) == CommandResult { stdout: "reachable 80 80\n" }
+  })
+}
+
+test "a round at such a rate leaves the whole memory" with scenarios {
+  input = "{header}70,10000,7400000\n80,10000,0\n"
+  command = "- {large_job} --max-step 20 --max-throttle 70"
+  with_tool(() => {
+    expect run_command("{command} --brief", input: input) == CommandResult {
+      exit_code: 1,
+      stdout: "unreachable 20\n",
+      stderr: "Warning: this extrapolates from samples at 70 to 80% throttle.\n",
+    }
+
+    printed = run_command("{command} --max-step 0", input: input).stdout
+    expect printed.contains(" 0%  281,474,976,710,656   4,194,304   4,194,304 ")
+  })
+}
+
 test "bad samples are refused" with scenarios {
   with_tool(() => {
     expect run_command("missing {job}") == refusal("\"missing\": no such file or folder")

@@ -38,6 +38,9 @@ pub fn Answer.new(options: Options, measured: Samples) -> Answer {
     fails
   }
 
+  // Valid samples always get a plan, or the closest one, if any throttle's rate can be counted.
+  claim fails == every throttle in 0..100 { their_fit.model.own_rate(asked, throttle) is none }
+
   // A script that goes by the exit code and an operator who reads the first word never disagree.
   claim if succeeds and not options.brief {
     (result.exit_code == 0 and result.text.starts_with("Reachable"))

@@ -19,6 +19,7 @@ There are none.
 13. A plan that I'm told is reachable meets my deadline, and no plan within my limits meets it and the budget with a lower highest throttle.
 14. A suggested cap gives "Reachable", and no lower one does.
 15. With `--brief`, standard output is one line. Its verdict and throttles, and the exit code, are those that the same command gives without `--brief`, unless output can't be written. Every warning goes to standard error, and changes neither the line nor the exit code, unless it can't be written.
+16. Valid samples always get a plan, or the closest one, if the rate at any throttle from 0 to 99 can be counted, even above my cap. A round at a rate that can't be leaves the whole memory.
 
 ## Other rules
 - `--brief` gives just the report's warnings, so one about throttles may be there for a suggested cap that the line doesn't show.
@@ -38,4 +39,4 @@ There are none.
 - The 1.25 times between bandwidths goes by the decimal numbers as they're written, to 15 significant digits, so 0.28 and 0.35 count as different bandwidths.
 - The limit on a dip between samples is applied at the lowest and the highest sampled bandwidth, and at the samples' geometric mean. If no curve keeps it and fits well, the fit is a poor one, with its warning.
 - Samples that rise with throttle and then fall get the nearest curve that has a single valley.
-- A predicted dirty rate of 2⁶³ bits per second or more is refused as bad input, and so is a link so far from the sampled ones that the model's formula overflows.
+- A predicted dirty rate is too large to count from 2⁶³ bits per second, or if the model's formula overflows. The table then shows the largest that can be, which is 281,474,976,710,656 pages/s for pages of 4 KiB.

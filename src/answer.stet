@@ -132,9 +132,8 @@ pub proof fn never_blames_the_link_wrongly(
   claim if Answer(options, measured) returns given
       and given.text.starts_with("Unreachable: at every throttle")
       and fit.fit(measured).model.forecast(job) returns predicted {
-    fit.fit(measured).model.own_rate(job, throttle) is some(rate)
-      and rate + (if job.cap < predicted.best { 1 + rate / 1_000_000_000 } else { 0 })
-        >= job.bandwidth
+    rate = fit.fit(measured).model.counted_rate(job, throttle)
+    rate + (if job.cap < predicted.best { 1 + rate / 1_000_000_000 } else { 0 }) >= job.bandwidth
   }
 
   if Answer(options, measured) returns given

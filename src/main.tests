@@ -1420,7 +1420,8 @@ test "a round at such a rate leaves the whole memory" with scenarios {
     expect run_command("{command} --brief", input: input) == CommandResult {
       exit_code: 1,
       stdout: "unreachable 20\n",
-      stderr: "Warning: this extrapolates from samples at 70 to 80% throttle.\n",
+      stderr: "Warning: the model fits the samples poorly.\n"
+        + "Warning: this extrapolates from samples at 70 to 80% throttle.\n",
     }
 
     printed = run_command("{command} --max-step 0", input: input).stdout

@@ -83,22 +83,28 @@ pub spec fn Model.own_rate(self, migration: Migration, throttle: Throttle) -> In
   (pages * (F64(migration.page_bytes) * 8.0)).round().to_int(low: 0)
 }
 
+// A rate that's too large to count, or whose formula overflows, counts as the largest that can be.
+pub spec fn Model.counted_rate(self, migration: Migration, throttle: Throttle) -> Int {
+  @own_rate(migration, throttle) else Int.max_value()
+}
+
 // Tries every throttle, since the derivative can't find the valley's bottom: where the model is
 // saturated, it cancels to 0 long before the rate falls.
 pub fn Model.forecast(self, migration: Migration) -> Forecast {
-  claim fails == any throttle in 0..100 { @own_rate(migration, throttle) is none }
+  claim fails == every throttle in 0..100 { @own_rate(migration, throttle) is none }
 
   // The forecast is the model's own rate, or above it by no more than a rounding error.
   claim if succeeds {
     every throttle, rate in result.rates {
-      @own_rate(migration, throttle) is some(own) and own <= rate <= own + 1 + own / 1_000_000_000
+      own = @counted_rate(migration, throttle)
+      own <= rate <= own + 1 + own / 1_000_000_000
     }
   }
 
   // It's exactly the model's own if that never rises on the way to the best throttle.
   claim every own: Rates {
     if succeeds
-        and (every throttle, rate in own { @own_rate(migration, throttle) == rate })
+        and (every throttle, rate in own { @counted_rate(migration, throttle) == rate })
         and forecast.falls_over(own, 0, result.best) {
       every throttle, rate in own { result.rates[throttle] == rate }
     }
@@ -106,19 +112,22 @@ pub fn Model.forecast(self, migration: Migration) -> Forecast {
 
   // The best throttle is the gentlest of those at which the model's own rate is lowest.
   claim if succeeds {
-    @own_rate(migration, result.best) == result.rates[result.best] and every throttle in 0..100 {
-      @own_rate(migration, throttle) is some(own)
-        and own >= result.rates[result.best] + if throttle < result.best { 1 } else { 0 }
-    }
+    @counted_rate(migration, result.best) == result.rates[result.best]
+      and every throttle in 0..100 {
+        @counted_rate(migration, throttle)
+          >= result.rates[result.best] + if throttle < result.best { 1 } else { 0 }
+      }
   }
 
   megabits = migration.megabits()
   page_bits = F64(migration.page_bytes) * F64(bits_per_byte)
-  var rates: Rates = [0; throttle_count]
+  var rates: Rates = [Int.max_value(); throttle_count], is_any_counted = false
   for throttle in 0..throttle_count {
     bits = @dirty_rate(F64(throttle), megabits) * page_bits
-    rates[throttle] = bits.round().to_int(low: 0) else fail RateTooLarge {}
+    rates[throttle] = bits.round().to_int(low: 0) else continue
+    is_any_counted = true
   }
 
+  if not is_any_counted { fail RateTooLarge {} }
   Forecast(rates)
 }

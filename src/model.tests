@@ -49,12 +49,20 @@ test "a valley's bottom goes to the nearer whole percent" {
   expect model_of([(:guest, guest), (:rebound, 1.0)]).forecast(gigabit).best == best
 }
 
-test "a rate that can't be counted is refused" {
+test "a model is refused if no throttle's rate can be counted" {
   expect model_of([(:guest, 1e300)]).forecast(gigabit) fails RateTooLarge {}
 }
 
-test "so is one whose saturation overflows, which would come out as 0" {
-  expect model_of([(:guest, 1e308), (:saturation, 2.0)]).forecast(gigabit) fails RateTooLarge {}
+test "one throttle is enough, and the others count as the largest rate" {
+  (term, size, counted) = each((Term.guest, 2e13, 99), (Term.rebound, 1e300, 0))
+  predicted = model_of([(term, size)]).forecast(gigabit)
+  expect predicted.best == counted
+  for throttle, rate in predicted.rates { expect (rate < Int.max_value()) == (throttle == counted) }
+}
+
+test "a rate whose saturation overflows is too large, and doesn't come out as 0" {
+  predicted = model_of([(:guest, 1e308), (:saturation, 2.0)]).forecast(gigabit)
+  expect predicted.rates[0] == Int.max_value() and predicted.rates[99] == 500 * page_bits
 }
 
 fn expect_own_rates(model: Model, megabits: Int) {

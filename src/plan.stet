@@ -65,6 +65,12 @@ pub fn quickest(migration: Migration, forecast: Forecast) -> Plan {
   claim every round in result.rounds { round.throttle <= migration.cap }
   claim every round in result.rounds { round.throttle <= forecast.best_up_to(migration.cap) }
 
+  // A round whose rate is no slower than the link, such as one that's too large to count, leaves
+  // the whole memory.
+  claim every round in result.rounds {
+    if forecast.rates[round.throttle] >= migration.bandwidth { round.left == migration.pages }
+  }
+
   // These say which plan it is, for the proof that no other is better.
   claim is_steepest(migration, forecast, result.rounds)
   claim if result.verdict is :over_budget {
@@ -198,6 +204,12 @@ pub fn choose(migration: Migration, forecast: Forecast) -> Plan {
   // Not even the closest plan goes above the cap, or harder than lowers the dirty rate.
   claim every round in result.rounds { round.throttle <= migration.cap }
   claim every round in result.rounds { round.throttle <= forecast.best_up_to(migration.cap) }
+
+  // A round whose rate is no slower than the link, such as one that's too large to count, leaves
+  // the whole memory.
+  claim every round in result.rounds {
+    if forecast.rates[round.throttle] >= migration.bandwidth { round.left == migration.pages }
+  }
 
   // Only a deadline that's met makes it any other plan than the quickest.
   claim if migration.deadline is none or not result.is_reachable() {

@@ -439,6 +439,52 @@ test "a real effect of the bandwidth is followed at 1.25 times" with scenarios {
   })
 }
 
+test "a bandwidth that drifts as the throttle rises doesn't take all of the credit" with scenarios {
+  input = "{header}0,11500,880000\n33,10500,420000\n66,9500,200000\n99,8600,96000\n"
+  with_tool(() => {
+    expect run_command("- {large_job}", input: input).exit_code == 0
+    expect run_command(
+      "- {large_job} --downtime 11s --max-step 66 --max-throttle 66 --brief",
+      input: input,
+    ) == CommandResult { stdout: "reachable 66\n" }
+  })
+}
+
+test "a link between two sampled ones doesn't get a rate that's far above both" with scenarios {
+  rows = "70,9450,442\n70,12000,561\n49,12000,724\n30,9450,535\n20,9450,474\n9,9400,404\n"
+    + "70,12000,561\n90,9450,320\n"
+  with_tool(() => {
+    first_round = run_command("- {large_job}", input: header + rows).stdout.lines()[3]
+    expect 320 <= numbers_in(first_round)[2] <= 724
+  })
+}
+
+test "a few samples' line takes a power of the bandwidth that's at most 1" with scenarios {
+  rows =
+    "0,32.768,1417\n50,32.768,767\n99,32.768,130\n0,65.536,2990\n50,65.536,1620\n99,65.536,275\n"
+  expected = """
+    Reachable in 5 rounds.
+
+    round  throttle  dirty pages/s  pages sent  pages left          time  pause if last
+        1       20%          1,189       8,192       8,192  8,192.000 ms   8,192.000 ms
+        2       40%            922       8,192       7,553  8,192.000 ms   7,553.000 ms
+        3       60%            655       7,553       4,947  7,553.000 ms   4,947.000 ms
+        4       80%            388       4,947       1,919  4,947.000 ms   1,919.000 ms
+        5       99%            134       1,919         258  1,919.000 ms     258.000 ms
+
+    Final pause: 258.000 ms, for a budget of 300.000 ms
+    Total time:  31,061.000 ms, with the pause
+    Guest loses: 15,562.410 ms per vCPU, with the pause
+    Link speed:  1,000 pages/s
+    Fit error:   2.6% typical, 2.7% at worst
+
+    """
+  with_tool(() => {
+    expect run_command("- {job} --downtime 300ms --max-step 20", input: header + rows)
+      == CommandResult { stdout: expected }
+  })
+}
+
 fn warnings_for(options: Str, rows: Str) -> List<Text> {
   printed = run_command("- {job} {options}", input: "{header}{rows}").stdout
   printed.lines().filter_map(text => text.strip_prefix("Warning: ").map(rest => "{rest}"))

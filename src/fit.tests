@@ -299,6 +299,58 @@ test "it's the lowest and the highest bandwidth that are compared, in any order"
   expect not follows_bandwidth([F64.max_value(), 1.5e308])
 }
 
+// Returns 3 to 16 samples that tempt the fit to make much of the bandwidth. It may drift with the
+// throttle, and the baseline and the vCPUs may each follow it by a power of up to 4 either way.
+fn draw_tempting_samples(seed: u64) -> Samples {
+  var rng = random.new(seed)
+  spread = [1.4, 2.5, 10.0][rng.below(3)]
+  drift = [0.0, 0.0, 0.9, 1.0][rng.below(4)]
+  (idle_power, guest_power) = (8.0 * rng.float() - 4.0, 8.0 * rng.float() - 4.0)
+  idle = [0.0, 0.1, 1.0][rng.below(3)]
+  noise = [0.0, 0.05, 0.5][rng.below(3)]
+  List.filled_by(3 + rng.below(14), _ => {
+    t = rng.float()
+    link = spread.pow(drift * t + (1.0 - drift) * rng.float())
+    rate = idle * link.pow(idle_power) + (1.0 - t) * link.pow(guest_power)
+    Sample {
+      throttle: 100.0 * t,
+      bandwidth: 8_000.0 * link,
+      dirty_rate: 4e5 * rate * (1.0 + noise * (2.0 * rng.float() - 1.0)),
+    }
+  })
+}
+
+test "a link k times as fast changes no rate by more than k times" (seed: u64) {
+  set_time_limit(120s)
+  model = fit(draw_tempting_samples(seed)).model
+  for percent in 0..100 {
+    for megabits in [1e-6, 100.0, 8_000.0, 10_000.0, 25_000.0, 1e6, 1e11] {
+      for k in [1.01, 2.0, 90.0] {
+        slow = model.dirty_rate(F64(percent), megabits)
+        fast = model.dirty_rate(F64(percent), megabits * k)
+        expect max(slow, fast) <= k * min(slow, fast) * (1.0 + 1e-9)
+      }
+    }
+  }
+}
+
+test "a few samples' line takes the best power from -1 to 1, if theirs is steeper" (seed: u64) {
+  power = each(-1.2, 1.2)
+  measured = draw_few_samples(seed, [8_000.0, 9_000.0, 11_000.0]).map(sample => Sample {
+    ..sample,
+    dirty_rate: sample.dirty_rate * (sample.bandwidth / 10_000.0).pow(power),
+  })
+
+  if not has_one_bandwidth(measured) and best_line_error(measured, 0.0) > 0.05 {
+    scaled_error = least(-1.0, 1.0, link => best_line_error(measured, link))
+    if scaled_error <= 0.05 {
+      fitted = fit(measured)
+      expect_line(fitted, scaled_error)
+      expect fitted.typical_error >= scaled_error - 1e-4
+    }
+  }
+}
+
 // Returns 3 to 6 evenly spread throttles' samples at each bandwidth, with up to 5% noise. They come
 // from a valley whose two sides may each be gentle, steep or a cliff.
 fn draw_valley(seed: u64, bandwidths: [F64]) -> Samples {

@@ -20,6 +20,7 @@ There are none.
 14. A suggested cap gives "Reachable", and no lower one does.
 15. With `--brief`, standard output is one line. Its verdict and throttles, and the exit code, are those that the same command gives without `--brief`, unless output can't be written. Every warning goes to standard error, and changes neither the line nor the exit code, unless it can't be written.
 16. Valid samples always get a plan, or the closest one, if the rate at any throttle from 0 to 99 can be counted, even above my cap. A round at a rate that can't be leaves the whole memory.
+17. At any throttle, a link k times as fast never changes a predicted rate by more than k times, up or down, rounding aside.
 
 ## Other rules
 - `--brief` gives just the report's warnings, so one about throttles may be there for a suggested cap that the line doesn't show.

@@ -88,33 +88,53 @@ fn Equations.solve(self, free: [Int], damping: F64) -> Coefficients {
   step
 }
 
-// Stops each coefficient that mustn't be negative at 0.
+// Returns the equations for a step that takes from `coupling` whatever it adds to `link`.
+fn Equations.tied(self) -> Equations {
+  (link, coupling) = (Int(Term.link), Int(Term.coupling))
+  var rows = @rows, downhill = @downhill
+  rows[link] -= rows[coupling]
+  for edit row in rows { row.values[link] -= row.values[coupling] }
+  downhill.values[link] -= downhill.values[coupling]
+  Equations { rows, downhill }
+}
+
+// Stops each coefficient at its bounds. The link's power comes before the coupling, whose bounds
+// depend on it.
 fn within_bounds(take coefficients: Coefficients) -> Coefficients {
   for term in Term.all {
-    edit value = coefficients.values[Int(term)]
-    if value < 0.0 and not term.may_be_negative { value = 0.0 }
+    bounds = coefficients.bounds(term)
+    coefficients.values[Int(term)] = coefficients.of(term).clamp(bounds.low, bounds.high)
   }
 
   coefficients
 }
 
+// A coefficient that's pressing against its bound is held there, so that the others can move.
+fn Candidate.holds(self, term: Term, equations: Equations) -> Bool {
+  bounds = @coefficients.bounds(term)
+  (value, pull) = (@coefficients.of(term), equations.downhill.of(term))
+  (value == bounds.low and pull <= 0.0) or (value == bounds.high and pull >= 0.0)
+}
+
 // Returns a candidate that fits better, or none if no step finds one. The damping that worked is
 // eased, and carried on to the next step.
 fn Candidate.improved(self, points: [Point], edit damping: F64) -> Candidate? {
-  equations = linearize(points, @coefficients)
+  var equations = linearize(points, @coefficients)
 
-  // A coefficient that's pressing against its bound is held there, so that the others can move.
-  free = @terms.filter_map(term => {
-    i = Int(term)
-    is_held = not term.may_be_negative
-      and @coefficients.values[i] == 0.0
-      and equations.downhill.values[i] <= 0.0
-    if is_held { none } else { i }
-  })
+  // The coupling's bound moves with the link's power, so to stay on it, it has to move too.
+  is_tied = @terms.has(:coupling) and @holds(:coupling, equations)
+  if is_tied { equations = equations.tied() }
 
+  free = @terms.filter(term => not @holds(term, equations)).map(term => Int(term))
   while damping <= max_damping {
     step = equations.solve(free, damping * F64(points.size))
-    coefficients = within_bounds(@coefficients + step)
+    var coefficients = within_bounds(@coefficients + step)
+    if is_tied {
+      bounds = coefficients.bounds(:coupling)
+      is_high = @coefficients.of(:coupling) == @coefficients.bounds(:coupling).high
+      coefficients.values[Int(Term.coupling)] = if is_high { bounds.high } else { bounds.low }
+    }
+
     trial_misfit = misfit(points, coefficients)
     if trial_misfit < @misfit {  // This is false for a step that overflowed.
       damping = max(damping / 10.0, F64.epsilon())

@@ -351,6 +351,30 @@ test "a few samples' line takes the best power from -1 to 1, if theirs is steepe
   }
 }
 
+test "vCPUs that follow the bandwidth too steeply leave the baseline's power to be fitted" {
+  (idle_power, guest_power) = each((0.0, 1.5), (-0.5, 1.2), (0.5, -1.5), (0.3, -2.0))
+  points = measure(grid, (percent, megabits) => {
+    link = megabits / 10_000.0
+    link.pow(idle_power) + (1.0 - percent / 100.0) * link.pow(guest_power)
+  })
+    .map(sample => Point {
+      percent: sample.throttle,
+      log_bandwidth: (sample.bandwidth / 10_000.0).ln(),
+      log_rate: (sample.dirty_rate + quiet_rate).ln(),
+    })
+
+  best = fit_terms(points, [:baseline, :guest, :link, :coupling])
+  power = best.coefficients.of(:link) + best.coefficients.of(:coupling)
+  expect power.is_near(guest_power.clamp(-1.0, 1.0), 1e-12)
+
+  // No other power of the baseline does better, with the vCPUs' where it is.
+  var nudged = copy best.coefficients
+  nudge = each(-0.001, 0.001)
+  nudged.values[Int(Term.link)] += nudge
+  nudged.values[Int(Term.coupling)] -= nudge
+  expect misfit(points, nudged) > best.misfit
+}
+
 // Returns 3 to 6 evenly spread throttles' samples at each bandwidth, with up to 5% noise. They come
 // from a valley whose two sides may each be gentle, steep or a cliff.
 fn draw_valley(seed: u64, bandwidths: [F64]) -> Samples {

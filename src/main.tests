@@ -81,14 +81,25 @@ test "the throttle stops at 99, or where more would dirty more" with scenarios {
   })
 }
 
-// These fit a model that's saturated, and so flat to the last digit, until about 60% on this link.
+// These fit a model that's saturated, and so all but flat, until about 70%.
 test "a rate that only falls after a long plateau isn't called hopeless" with scenarios {
+  rows = "0,10000,650000\n40,10000,650000\n80,10000,650000\n90,10000,130000\n99,10000,130000\n"
+  options = "--memory 16GiB --bandwidth 16000 --downtime 300ms"
+  with_tool(() => {
+    result = run_command("- {options}", input: header + rows)
+    expect result.stdout.starts_with("Reachable in 11 rounds.") and result.exit_code == 0
+  })
+}
+
+// At 50%, a link that's 1.25 times as fast has five times the rate, which no model may follow.
+test "nor is one whose plateau ends later on a faster link, though it fits poorly" with scenarios {
   rows = "0,8000,651001\n25,8000,645682\n50,8000,127000\n74,8000,128189\n99,8000,123488\n"
     + "0,10000,648061\n25,10000,619285\n50,10000,642669\n74,10000,130533\n99,10000,127401\n"
   options = "--memory 16GiB --bandwidth 16000 --downtime 300ms"
   with_tool(() => {
     result = run_command("- {options}", input: header + rows)
-    expect result.stdout.starts_with("Reachable in 11 rounds.") and result.exit_code == 0
+    expect result.stdout.starts_with("Reachable in 9 rounds.") and result.exit_code == 0
+    expect result.stdout.contains("\nWarning: the model fits the samples poorly.\n")
   })
 }
 

@@ -660,6 +660,38 @@ test "samples with a hump, which the model can't follow, earn a warning" with sc
 const large_job = "--memory 16GiB --bandwidth 10000 --downtime 300ms"
 const long_pause = "on straight lines between the samples, the pause is over twice the budget."
 
+const little_weight =
+  "most samples are under 1% of the highest, so the fit gives them little weight."
+
+test "a glitched rate that hides the others earns a warning" with scenarios {
+  rows = "0,10000,4294967295\n20,10000,333500\n40,10000,225500\n60,10000,138000\n"
+    + "80,10000,66300\n99,10000,13600\n"
+  expected = """
+    Reachable in 7 rounds.
+
+    round  throttle  dirty pages/s  pages sent  pages left           time  pause if last
+        1       20%        344,308   4,194,304   4,194,304  13,743.896 ms  13,743.896 ms
+        2       40%        206,308   4,194,304   2,835,478  13,743.896 ms   9,291.295 ms
+        3       54%        144,150   2,835,478   1,339,342   9,291.295 ms   4,388.756 ms
+        4       54%        144,150   1,339,342     632,640   4,388.756 ms   2,073.035 ms
+        5       54%        144,150     632,640     298,829   2,073.035 ms     979.203 ms
+        6       54%        144,150     298,829     141,153     979.203 ms     462.531 ms
+        7       54%        144,150     141,153      66,674     462.531 ms     218.478 ms
+
+    Final pause: 218.478 ms, for a budget of 300.000 ms
+    Total time:  44,901.087 ms, with the pause, for a deadline of 45,000.000 ms
+    Guest loses: 17,750.017 ms per vCPU, with the pause
+    Link speed:  305,176 pages/s
+    Fit error:   0.0% typical, 0.1% at worst
+    Warning: {little_weight}
+
+    """
+  with_tool(() => {
+    expect run_command("- {large_job} --max-step 20 --deadline 45s", input: header + rows)
+      == CommandResult { stdout: expected }
+  })
+}
+
 test "a plan that counts on a dip under every sample earns a warning" with scenarios {
   rows = "0,10000,1600000\n33,10000,1600000\n66,10000,320000\n99,10000,320000\n"
   expected = """

@@ -692,6 +692,22 @@ test "a glitched rate that hides the others earns a warning" with scenarios {
   })
 }
 
+test "that takes more than half of the rows, strictly under 1% as they're written" with scenarios {
+  (rates, is_due) = each<(List<Text>, Bool)>(
+    (["57", "0.57", "0.57"], false),
+    (["57", "0.569999999999999", "0.569999999999999"], true),
+    (["7", "0.07", "0.07"], false),
+    (["1000", "1000", "0", "0"], false),
+    (["0", "1000", "0", "1000", "0"], true),
+    (["0", "0", "0"], false),
+    (["0", "0", "5e-324"], true),
+  )
+  rows = List.filled_by(rates.size, i => "{20 * i},32.768,{rates[i]}\n")
+  with_tool(() => {
+    expect warnings_for("", rows.join("")).has(little_weight) == is_due
+  })
+}
+
 test "a plan that counts on a dip under every sample earns a warning" with scenarios {
   rows = "0,10000,1600000\n33,10000,1600000\n66,10000,320000\n99,10000,320000\n"
   expected = """
@@ -1309,6 +1325,25 @@ fn left_by_hand(readings: [Reading], throttles: [Int]) -> Int? {
   }
 
   left
+}
+
+// The rates are hundredths of a page, and many that are exactly 1% of the highest come out under it
+// as floats.
+test "any samples are warned of first, just when most are under 1% of the highest" (seed: u64)
+    with scenarios {
+  set_time_limit(120s)
+  var rng = random.new(seed)
+  edge = 1 + rng.below(3_000)
+  highest = 100 * edge
+  var readings = draw_readings(edit rng, [0, edge - 1, edge - 1, edge - 1, edge, edge + 1])
+  readings.insert(rng.below(readings.size), Reading { ..readings[0], rate: highest })
+  is_due = 2 * readings.count(reading => 100 * reading.rate < highest) > readings.size
+  rows = readings.map(reading => "{reading.throttle},{reading.megabits},{reading.rate}e-2\n")
+  with_tool(() => {
+    printed = warnings_for("--bandwidth {each("32.768", "0.01")}", rows.join(""))
+    expect printed.count(warning => warning == little_weight) == if is_due { 1 } else { 0 }
+    if is_due { expect printed[0] == little_weight }
+  })
 }
 
 test "any reachable plan is warned of just when straight lines double its budget" (seed: u64)

@@ -21,6 +21,7 @@ There are none.
 15. With `--brief`, standard output is one line. Its verdict and throttles, and the exit code, are those that the same command gives without `--brief`, unless output can't be written. Every warning goes to standard error, and changes neither the line nor the exit code, unless it can't be written.
 16. Valid samples always get a plan, or the closest one, if the rate at any throttle from 0 to 99 can be counted, even above my cap. A round at a rate that can't be leaves the whole memory.
 17. At any throttle, a link k times as fast never changes a predicted rate by more than k times, up or down, rounding aside.
+18. I'm warned, before any other warning, exactly when more than half of the rows have a rate strictly under 1% of the highest. That never changes the plan or the verdict.
 
 ## Other rules
 - `--brief` gives just the report's warnings, so one about throttles may be there for a suggested cap that the line doesn't show.
@@ -37,7 +38,7 @@ There are none.
 - A slope or a curve that can't be told from the samples' noise is left out of the model. If throttling has no clear effect, the plan doesn't throttle. But a curve with a term for every sample can follow their noise exactly, so an error of 0.0% from a few samples says little.
 - A few samples' line that's within 5% is only compared with a constant rate, and never with a power of the bandwidth. So a small real effect of the bandwidth is missed, or taken for a slope if the harder throttles were sampled at other bandwidths.
 - The 5% for a few samples' line applies before rounding, so a line that's 5.04% off misses it. If its slope is then left out, the error that's printed is the flat model's, which may be above 5%.
-- The 1.25 times between bandwidths goes by the decimal numbers as they're written, to 15 significant digits, so 0.28 and 0.35 count as different bandwidths.
+- The 1.25 times between bandwidths goes by the decimal numbers as they're written, to 15 significant digits, so 0.28 and 0.35 count as different bandwidths. So does the 1% of the highest rate, so 0.57 isn't under 1% of 57.
 - The limit on a dip between samples is applied at the lowest and the highest sampled bandwidth, and at the samples' geometric mean. If no curve keeps it and fits well, the fit is a poor one, with its warning.
 - Samples that rise with throttle and then fall get the nearest curve that has a single valley.
 - A predicted dirty rate is too large to count from 2⁶³ bits per second, or if the model's formula overflows. The table then shows the largest that can be, which is 281,474,976,710,656 pages/s for pages of 4 KiB.

@@ -5,7 +5,7 @@ import ./fraction { Fraction }
 import ./lines
 import ./migration { Migration, Positive, Throttle, bits_per_byte, bits_per_megabit }
 import ./plan { Plan }
-import ./samples { Megabits, Sample, Samples, is_unsampled_throttle }
+import ./samples { Megabits, PageRate, Sample, Samples, Span, is_unsampled_throttle }
 
 const poor_fit = 0.1  // A typical error above this earns a warning.
 
@@ -26,6 +26,48 @@ spec fn line_if(is_due: Bool, warning: [u8]) -> [u8] {
   if is_due { "Warning: ".bytes + warning + ".\n".bytes } else { [] }
 }
 
+// This goes by the numbers as they're written, since as floats 0.57 is under 1% of 57.
+fn is_under_one_percent(rate: PageRate, highest: PageRate) -> Bool {
+  Fraction.as_written(rate).mul_int(100).is_below(Fraction.as_written(highest))
+}
+
+// The fit's error gives such samples as little weight as the fit does, so it can't reveal this.
+fn are_mostly_dwarfed(measured: Samples) -> Bool {
+  claim any top in measured {
+    measured.all(sample => sample.dirty_rate <= top.dirty_rate)
+      and result
+        == (2 * measured.count(sample => is_under_one_percent(sample.dirty_rate, top.dirty_rate))
+          > measured.size)
+  }
+
+  top = measured.max_by(sample => sample.dirty_rate) else panic("there are samples")
+  dwarfed = measured.count(sample => is_under_one_percent(sample.dirty_rate, top.dirty_rate))
+  dwarfed > measured.size / 2
+}
+
+// Returns a line for each reason to doubt the model, whatever the plan is.
+fn about_fit(measured: Samples, fitted: Fit) -> Text {
+  claim result
+    == line_if(
+      are_mostly_dwarfed(measured),
+      "most samples are under 1% of the highest, so the fit gives them little weight",
+    ) + line_if(fitted.typical_error > 0.1, "the model fits the samples poorly")
+
+  var text = ""
+  if are_mostly_dwarfed(measured) {
+    text.add(
+      "Warning: most samples are under 1% of the highest, so the fit gives them little weight.\n"
+    )
+  }
+
+  if fitted.typical_error > poor_fit { text.add("Warning: the model fits the samples poorly.\n") }
+  text
+}
+
+fn throttle_span(measured: Samples) -> Span { samples.span(measured, sample => sample.throttle) }
+
+fn bandwidth_span(measured: Samples) -> Span { samples.span(measured, sample => sample.bandwidth) }
+
 // Returns a line for each reason. The link's speed is in `megabits` as the operator gave it, since
 // rounding could take it into the sampled range, or out of it. `cap` is the highest throttle that
 // the verdict speaks of, which is the suggested cap if there is one, and otherwise the operator's.
@@ -36,14 +78,14 @@ pub fn warnings(
   chosen: Plan,
   cap: Throttle,
 ) -> Text {
-  spec sampled_throttles = samples.span(measured, sample => sample.throttle)
-  spec sampled_bandwidths = samples.span(measured, sample => sample.bandwidth)
+  spec sampled_throttles = throttle_span(measured)
+  spec sampled_bandwidths = bandwidth_span(measured)
   spec doubts_throttles =
     uses_unsampled_throttle(measured, chosen) or gives_up_short_of(measured, chosen, cap)
 
   // Each warning is given once if it's due, with the true sampled range, and otherwise not at all.
   claim result
-    == line_if(fitted.typical_error > 0.1, "the model fits the samples poorly")
+    == about_fit(measured, fitted)
       + line_if(doubts_throttles, "this extrapolates from samples at {sampled_throttles}% throttle")
       + line_if(
         is_unsampled_bandwidth(measured, megabits),
@@ -61,19 +103,20 @@ pub fn warnings(
   // A link that's faster or slower than every sample always gets the one about bandwidths.
   claim if is_unsampled_bandwidth(measured, megabits) { result.contains(" Mbit/s.\n") }
 
-  var text = ""
-  if fitted.typical_error > poor_fit { text.add("Warning: the model fits the samples poorly.\n") }
+  var text = about_fit(measured, fitted)
 
   // Calling the budget unreachable rules out every throttle up to the cap, even if the plan stops
   // short of it.
-  throttles = samples.span(measured, sample => sample.throttle)
+  throttles = throttle_span(measured)
   is_sampled = chosen.rounds.all(round => throttles.covers(F64(round.throttle)))
     and (chosen.is_reachable() or throttles.high >= F64(cap))
+  prove is_sampled == not doubts_throttles
   if not is_sampled {
     text.add("Warning: this extrapolates from samples at {throttles}% throttle.\n")
   }
 
-  bandwidths = samples.span(measured, sample => sample.bandwidth)
+  bandwidths = bandwidth_span(measured)
+  prove bandwidths.covers(megabits) == not is_unsampled_bandwidth(measured, megabits)
   if not bandwidths.covers(megabits) {
     text.add("Warning: this extrapolates from samples at {bandwidths} Mbit/s.\n")
   }

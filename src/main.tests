@@ -891,6 +891,72 @@ test "a slow sample counts at any bandwidth, but not above 99%" with scenarios {
   })
 }
 
+const lines_fit = "on straight lines between the samples, the pause fits the budget."
+const steep_end = "0,160,1000000\n50,160,500000\n90,160,95000\n99,160,3500\n"
+
+test "\"unreachable\" earns a warning if the measured rate gets there" with scenarios {
+  expected = """
+    Unreachable: no plan fits the budget within 30 rounds, with a step of 99.
+    The closest plan has 30 rounds.
+
+    round  throttle  dirty pages/s  pages sent  pages left            time   pause if last
+        1       99%          4,460   4,194,304   3,831,251  858,993.460 ms  784,640.205 ms
+        2       99%          4,460   3,831,251   3,499,623  784,640.205 ms  716,722.791 ms
+        3       99%          4,460   3,499,623   3,196,701  716,722.791 ms  654,684.365 ms
+        4       99%          4,460   3,196,701   2,919,999  654,684.365 ms  598,015.796 ms
+        5       99%          4,460   2,919,999   2,667,248  598,015.796 ms  546,252.391 ms
+        6       99%          4,460   2,667,248   2,436,375  546,252.391 ms  498,969.600 ms
+        7       99%          4,460   2,436,375   2,225,486  498,969.600 ms  455,779.533 ms
+        8       99%          4,460   2,225,486   2,032,851  455,779.533 ms  416,327.885 ms
+        9       99%          4,460   2,032,851   1,856,891  416,327.885 ms  380,291.277 ms
+       10       99%          4,460   1,856,891   1,696,161  380,291.277 ms  347,373.773 ms
+       11       99%          4,460   1,696,161   1,549,344  347,373.773 ms  317,305.652 ms
+       12       99%          4,460   1,549,344   1,415,235  317,305.652 ms  289,840.128 ms
+       13       99%          4,460   1,415,235   1,292,735  289,840.128 ms  264,752.128 ms
+       14       99%          4,460   1,292,735   1,180,838  264,752.128 ms  241,835.623 ms
+       15       99%          4,460   1,180,838   1,078,627  241,835.623 ms  220,902.810 ms
+       16       99%          4,460   1,078,627     985,263  220,902.810 ms  201,781.863 ms
+       17       99%          4,460     985,263     899,980  201,781.863 ms  184,315.904 ms
+       18       99%          4,460     899,980     822,079  184,315.904 ms  168,361.780 ms
+       19       99%          4,460     822,079     750,921  168,361.780 ms  153,788.621 ms
+       20       99%          4,460     750,921     685,923  153,788.621 ms  140,477.031 ms
+       21       99%          4,460     685,923     626,551  140,477.031 ms  128,317.645 ms
+       22       99%          4,460     626,551     572,318  128,317.645 ms  117,210.727 ms
+       23       99%          4,460     572,318     522,779  117,210.727 ms  107,065.140 ms
+       24       99%          4,460     522,779     477,528  107,065.140 ms   97,797.735 ms
+       25       99%          4,460     477,528     436,194   97,797.735 ms   89,332.532 ms
+       26       99%          4,460     436,194     398,438   89,332.532 ms   81,600.103 ms
+       27       99%          4,460     398,438     363,950   81,600.103 ms   74,536.960 ms
+       28       99%          4,460     363,950     332,447   74,536.960 ms   68,085.146 ms
+       29       99%          4,460     332,447     303,671   68,085.146 ms   62,191.821 ms
+       30       99%          4,460     303,671     277,386   62,191.821 ms   56,808.653 ms
+
+    Final pause: 56,808.653 ms, for a budget of 300.000 ms
+    Total time:  9,324,359.066 ms, with the pause
+    Guest loses: 9,231,683.562 ms per vCPU, with the pause
+    Link speed:  4,883 pages/s
+    Fit error:   6.9% typical, 8.7% at worst
+    Warning: on straight lines between the samples, the pause fits the budget.
+
+    """
+  with_tool(() => {
+    expect run_command("- {large_job} --bandwidth 160 --max-step 99", input: header + steep_end)
+      == CommandResult { exit_code: 1, stdout: expected }
+  })
+}
+
+test "so it does if a sample at 100% was ignored at 99%" with scenarios {
+  rows = "0,10000,400000\n25,10000,400000\n50,10000,400000\n75,10000,400000\n100,10000,0\n"
+  with_tool(() => {
+    expect run_command("- {large_job} --max-step 99 --brief", input: header + rows)
+      == CommandResult {
+        exit_code: 1,
+        stdout: "unreachable 99\n",
+        stderr: "Warning: {lines_fit}\n",
+      }
+  })
+}
+
 test "a warning of the samples against the verdict comes after all the others" with scenarios {
   poor_fit = "the model fits the samples poorly."
   throttles = "this extrapolates from samples at 0 to 90% throttle."

@@ -957,6 +957,14 @@ test "so it does if a sample at 100% was ignored at 99%" with scenarios {
   })
 }
 
+test "that goes by my limit on rounds, and not by my deadline" with scenarios {
+  options = "{large_job} --bandwidth 160 --max-step 99 {each("", "--deadline 1s")}"
+  with_tool(() => {
+    expect warnings_for("{options} --max-rounds 24", steep_end) == [lines_fit]
+    expect warnings_for("{options} --max-rounds 23", steep_end) == []
+  })
+}
+
 test "a warning of the samples against the verdict comes after all the others" with scenarios {
   poor_fit = "the model fits the samples poorly."
   throttles = "this extrapolates from samples at 0 to 90% throttle."
@@ -1375,16 +1383,16 @@ fn run_on(readings: [Reading], options: Str) -> CommandResult {
 }
 
 // Returns the pages that these rounds of `job` leave on straight lines between the readings, or
-// none if one of them is outside the readings.
-fn left_by_hand(readings: [Reading], throttles: [Int]) -> Int? {
+// none if one of them is outside the readings. `pick` chooses among the rates at one throttle.
+fn left_by_hand(readings: [Reading], throttles: [Int], pick: fn([Int]) -> Int?) -> Int? {
   sampled = readings.map(reading => reading.throttle)
   var left = 8_192
   for throttle in throttles {
     low = try sampled.filter(at => at <= throttle).min_by(at => throttle - at)
     high = try sampled.filter(at => at >= throttle).min_by(at => at - throttle)
-    low_rate = try readings.filter(reading => reading.throttle == low).map(each => each.rate).min()
+    low_rate = try pick(readings.filter(reading => reading.throttle == low).map(each => each.rate))
     high_rate =
-      try readings.filter(reading => reading.throttle == high).map(each => each.rate).min()
+      try pick(readings.filter(reading => reading.throttle == high).map(each => each.rate))
     width = max(high - low, 1)
     area = low_rate * width + (high_rate - low_rate) * (throttle - low)
     left = min((left * area).ceil_div(width * 1_000), 8_192)
@@ -1425,7 +1433,7 @@ test "any reachable plan is warned of just when straight lines double its budget
 
     // A page takes a millisecond.
     is_due = result.exit_code == 0
-      and left_by_hand(readings, throttles) is some(left)
+      and left_by_hand(readings, throttles, rates => rates.min()) is some(left)
       and left > 2 * budget_ms
     expect result.stdout.count(long_pause) == if is_due { 1 } else { 0 }
     if is_due { expect result.stdout.ends_with("\nWarning: {long_pause}\n") }
@@ -1448,6 +1456,45 @@ test "any \"at every throttle\" is warned of just when a sample denies it" (seed
       and readings.any(reading => reading.throttle <= cap and reading.rate < 1_000)
     expect printed.count(slow_sample) == if is_due { 1 } else { 0 }
     if is_due { expect printed.ends_with("\nWarning: {slow_sample}\n") }
+  })
+}
+
+// One reading makes a hump that the model can't follow, so it's often too high at the others.
+fn check_drawn_hump(edit rng: random.Rng) {
+  var readings = draw_readings(edit rng, [0, 100, 300, 700, 900])
+  readings.push(Reading { throttle: 50, megabits: "32.768", rate: [1_500, 5_000][rng.below(2)] })
+  budget_ms = [0, 10, 300, 2_000][rng.below(4)]
+  max_rounds = [1, 2, 3, 4, 8, 30][rng.below(6)]
+  options = [
+    "--downtime {budget_ms}ms --max-rounds {max_rounds}",
+    "--max-throttle {[99, 99, 50, 85][rng.below(4)]}",
+    "--max-step {[99, 99, 10, 33][rng.below(4)]}",
+    ["", "--deadline 1s"][rng.below(2)],
+  ]
+  printed = run_on(readings, options.join(" ")).stdout
+  var throttles = throttles_in(printed)
+  throttles.grow_to(max_rounds, throttles[throttles.size - 1])
+  lefts = List.filled_by(max_rounds, last => {
+    left_by_hand(readings, throttles[..last + 1], rates => rates.max())
+  })
+
+  // A page takes a millisecond.
+  pause_micros = numbers_in(printed.split_text("Final pause:").list()[1])[0]
+  is_due = pause_micros > budget_ms * 1_000
+    and lefts.all(left => left is not none)
+    and lefts.any(left => left is some(pages) and pages <= budget_ms)
+    and not printed.contains(slow_sample)
+  expect printed.count(lines_fit) == if is_due { 1 } else { 0 }
+  if is_due { expect printed.ends_with("\nWarning: {lines_fit}\n") }
+}
+
+// The warning is due for about one in ten, so each run draws many.
+test "any plan that's over budget is warned of just when straight lines get there" (seed: u64)
+    with scenarios {
+  set_time_limit(120s)
+  var rng = random.new(seed)
+  with_tool(() => {
+    for _ in 0..20 { check_drawn_hump(edit rng) }
   })
 }
 

@@ -22,6 +22,7 @@ There are none.
 16. Valid samples always get a plan, or the closest one, if the rate at any throttle from 0 to 99 can be counted, even above my cap. A round at a rate that can't be leaves the whole memory.
 17. At any throttle, a link k times as fast never changes a predicted rate by more than k times, up or down, rounding aside.
 18. I'm warned, before any other warning, exactly when more than half of the rows have a rate strictly under 1% of the highest. That never changes the plan or the verdict.
+19. I'm warned last that the pause fits on straight lines exactly when the closest plan misses the budget, stays within the sampled throttles, and has a round that fits on lines between the highest rates, with its last throttle kept going up to my limit on rounds. My deadline plays no part, the warning of rule 12 takes its place, and it never changes the plan or the verdict.
 
 ## Other rules
 - `--brief` gives just the report's warnings, so one about throttles may be there for a suggested cap that the line doesn't show.

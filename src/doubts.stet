@@ -151,10 +151,12 @@ pub fn contradiction(
   claim result
     == if chosen.is_reachable() {
       line_if(is_long, "on straight lines between the samples, the pause is over twice the budget")
+    } else if blames_link and has_slow_sample {
+      line_if(true, "a sample dirties memory more slowly than the link copies it")
     } else {
       line_if(
-        blames_link and has_slow_sample,
-        "a sample dirties memory more slowly than the link copies it",
+        chosen.verdict is :over_budget and lines.ever_fits(migration, measured, chosen),
+        "on straight lines between the samples, the pause fits the budget",
       )
     }
 
@@ -168,6 +170,10 @@ pub fn contradiction(
     if usable.any(sample => is_slower_than_link(sample, megabits, migration.page_bytes)) {
       return "Warning: a sample dirties memory more slowly than the link copies it.\n"
     }
+  }
+
+  if chosen.verdict is :over_budget and lines.ever_fits(migration, measured, chosen) {
+    return "Warning: on straight lines between the samples, the pause fits the budget.\n"
   }
 
   ""

@@ -2,45 +2,62 @@
 import ./forecast { throttle_count }
 import ./fraction { Fraction }
 import ./migration { Migration, Pages, Throttle, bits_per_byte }
-import ./plan { Round }
+import ./plan { Plan, Round }
 import ./samples { Percent, Sample, Samples }
 
-// Returns the slowest sample of the nearest throttle that isn't above `percent`.
-fn sample_below(measured: Samples, percent: Percent) -> Sample? {
+// Which of the rates at a sampled throttle the lines go through.
+type Edge = lowest | highest
+
+spec fn Edge.prefers(self, found: Sample, other: Sample) -> Bool {
+  match self {
+    :lowest => found.dirty_rate <= other.dirty_rate
+    :highest => found.dirty_rate >= other.dirty_rate
+  }
+}
+
+fn Edge.rank(self, sample: Sample) -> F64 {
+  match self {
+    :lowest => sample.dirty_rate
+    :highest => -sample.dirty_rate
+  }
+}
+
+// Returns the edge's sample of the nearest throttle that isn't above `percent`.
+fn sample_below(measured: Samples, edge: Edge, percent: Percent) -> Sample? {
   claim (result is none) == measured.all(sample => sample.throttle > percent)
   claim if result is some(found) {
     measured.has(found) and found.throttle <= percent and every sample in measured {
       not (found.throttle < sample.throttle <= percent)
-        and (sample.throttle != found.throttle or sample.dirty_rate >= found.dirty_rate)
+        and (sample.throttle != found.throttle or edge.prefers(found, sample))
     }
   }
 
   measured
     .filter(sample => sample.throttle <= percent)
-    .min_by(sample => (-sample.throttle, sample.dirty_rate))
+    .min_by(sample => (-sample.throttle, edge.rank(sample)))
 }
 
-// Returns the slowest sample of the nearest throttle that isn't below `percent`.
-fn sample_above(measured: Samples, percent: Percent) -> Sample? {
+// Returns the edge's sample of the nearest throttle that isn't below `percent`.
+fn sample_above(measured: Samples, edge: Edge, percent: Percent) -> Sample? {
   claim (result is none) == measured.all(sample => sample.throttle < percent)
   claim if result is some(found) {
     measured.has(found) and found.throttle >= percent and every sample in measured {
       not (percent <= sample.throttle < found.throttle)
-        and (sample.throttle != found.throttle or sample.dirty_rate >= found.dirty_rate)
+        and (sample.throttle != found.throttle or edge.prefers(found, sample))
     }
   }
 
   measured
     .filter(sample => sample.throttle >= percent)
-    .min_by(sample => (sample.throttle, sample.dirty_rate))
+    .min_by(sample => (sample.throttle, edge.rank(sample)))
 }
 
 // Returns pages per second, or none outside the sampled throttles.
-fn dirty_rate(measured: Samples, throttle: Throttle) -> Fraction? {
+fn dirty_rate(measured: Samples, edge: Edge, throttle: Throttle) -> Fraction? {
   claim (result is none) == samples.is_unsampled_throttle(measured, F64(throttle))
 
-  below = try sample_below(measured, F64(throttle))
-  above = try sample_above(measured, F64(throttle))
+  below = try sample_below(measured, edge, F64(throttle))
+  above = try sample_above(measured, edge, F64(throttle))
   first_rate = Fraction.as_written(below.dirty_rate)
   if below.throttle == above.throttle { return first_rate }
 
@@ -50,23 +67,57 @@ fn dirty_rate(measured: Samples, throttle: Throttle) -> Fraction? {
   first_rate.add(slope.mul(Fraction(throttle).sub(start)))
 }
 
-// Returns the pages that the last round leaves, or none if any round is outside the sampled
-// throttles. They're counted as in `Migration.pages_dirtied`, but at rates that aren't rounded.
+// Returns each throttle's pages dirtied per page sent, or none for one outside the sampled ones.
+fn shares(migration: Migration, measured: Samples, edge: Edge) -> List<Fraction?> {
+  link = Fraction(migration.bandwidth).div(Fraction(migration.page_bytes).mul_int(bits_per_byte))
+  List.filled_by(
+    throttle_count,
+    throttle => dirty_rate(measured, edge, throttle).map(rate => rate.div(link)),
+  )
+}
+
+// This counts as `Migration.pages_dirtied` does, but at a rate that isn't rounded.
+fn pages_dirtied(migration: Migration, sent: Pages, share: Fraction) -> Pages {
+  share.mul_int(sent).ceil_up_to(migration.pages)
+}
+
+// Returns the pages that the last round leaves at the lowest rates, or none if any round is outside
+// the sampled throttles.
 pub fn pages_left(migration: Migration, measured: Samples, rounds: [Round]) -> Pages? {
   claim (result is none)
     == rounds.any(round => samples.is_unsampled_throttle(measured, F64(round.throttle)))
 
-  link = Fraction(migration.bandwidth).div(Fraction(migration.page_bytes).mul_int(bits_per_byte))
-  dirtied_per_page_sent = List.filled_by(
-    throttle_count,
-    throttle => dirty_rate(measured, throttle).map(rate => rate.div(link)),
-  )
-
+  lowest = shares(migration, measured, :lowest)
   var left = migration.pages
   for round in rounds {
-    share = try dirtied_per_page_sent[round.throttle]
-    left = share.mul_int(left).ceil_up_to(migration.pages)
+    left = pages_dirtied(migration, left, try lowest[round.throttle])
   }
 
   left
+}
+
+// Returns whether a plan is within the sampled throttles, and any round fits the budget at the
+// highest rates, if its last throttle is kept going up to the limit on rounds.
+pub fn ever_fits(migration: Migration, measured: Samples, closest: Plan) -> Bool {
+  claim if result {
+    not closest.rounds.any(round => samples.is_unsampled_throttle(measured, F64(round.throttle)))
+  }
+
+  highest = shares(migration, measured, :highest)
+  if closest.rounds.any(round => highest[round.throttle] is none) { return false }
+
+  budget = migration.pages_in_budget()
+  last = closest.rounds.size - 1
+  var sent = migration.pages
+  for at in 0..migration.max_rounds {
+    share = highest[closest.rounds[min(at, last)].throttle] else panic("it's a sampled throttle")
+    left = pages_dirtied(migration, sent, share)
+    if left <= budget { return true }
+
+    // Once a round at the last throttle gains nothing, no later one does.
+    if at >= last and left >= sent { break }
+    sent = left
+  }
+
+  false
 }

@@ -8,11 +8,16 @@ const job = Migration {
   max_rounds: 30,
 }
 
-// Each point is a throttle and its rate. The rounds' own pages are the model's, and don't count.
+// Each point is a throttle and its rate.
+fn samples_at(points: [(F64, F64)]) -> Samples {
+  points.map(((throttle, dirty_rate)) => Sample { throttle, bandwidth: 32.768, dirty_rate })
+}
+
+// The rounds' own pages are the model's, and don't count.
 fn left_after(points: [(F64, F64)], throttles: [Throttle]) -> Pages? {
   pages_left(
     job,
-    points.map(((throttle, dirty_rate)) => Sample { throttle, bandwidth: 32.768, dirty_rate }),
+    samples_at(points),
     throttles.map(throttle => Round { throttle, sent: 0, left: 0 }),
   )
 }
@@ -61,4 +66,42 @@ test "there are no lines outside the sampled throttles" {
   points = [(9.5, 500.0), (60.5, 500.0)]
   expect left_after(points, [10, 60]) == 2_250
   expect left_after(points, [9, 60]) is none and left_after(points, [10, 61]) is none
+}
+
+fn fits_within(max_rounds: Int, points: [(F64, F64)], throttles: [Throttle]) -> Bool {
+  rounds = throttles.map(throttle => Round { throttle, sent: 0, left: 0 })
+  ever_fits(Migration { ..job, max_rounds }, samples_at(points), Plan {
+    rounds,
+    verdict: :over_budget,
+  })
+}
+
+// The rounds leave 8,100, 2,700, 900 and then 300 pages, which take all of the budget.
+test "the last throttle is kept going, up to the limit on rounds" {
+  points = [(0.0, 900.0), (10.0, 1_000.0), (13.0, 0.0)]
+  expect fits_within(4, points, [0, 12]) and not fits_within(3, points, [0, 12])
+}
+
+test "it's the highest rate at a throttle that has to fit, on either side and in any row" {
+  var points = [(0.0, 1.0), (0.0, 40.0), (0.0, 2.0), (40.0, 30.0), (40.0, 3.0)]
+  if each(false, true) { points.reverse() }
+  expect [0, 26, 27, 40].map(throttle => fits_within(1, points, [throttle]))
+    == [false, false, true, true]
+}
+
+test "any round may fit, though later ones don't, but all have to be within the samples" {
+  points = [(0.0, 1.0), (50.0, 5_000.0)]
+  expect fits_within(30, points, [0, 50, 50, 50, 50])
+  expect not fits_within(30, points, [0, 50, 51])
+}
+
+test "a round that gains nothing ends the count only at the last throttle" {
+  points = [(0.0, 5_000.0), (50.0, 1.0)]
+  expect fits_within(3, points, [0, 0, 50])
+}
+
+// At 999 pages a second, rounding up stops the gain at 999 pages.
+test "a count that has stalled doesn't go on to the limit" {
+  points = [(0.0, 500.0), (50.0, each(999.0, 1_000.0, 1_000.000_001))]
+  expect not fits_within(Int.max_value(), points, [0, 50])
 }

@@ -46,3 +46,24 @@ code=0
   --max-throttle 0 > out || code=$?
 test $code = 1
 grep -qx 'It would be reachable with --max-throttle 1.' out
+
+# The model ignores the sample at 100%, so the closest plan has one round. On straight lines, each
+# round at 99% gains a millionth, and it takes nearly a million of them to fit the budget.
+printf '%s\n0,32768,2000000\n50,32768,2000000\n75,32768,2000000\n98,32768,1999998\n100,32768,0\n' \
+  $header > cliff.csv
+plan_cliff() {
+  code=0
+  "$PROGRAM" cliff.csv --memory 1TiB --bandwidth 32768 --max-step 99 --brief "$@" > out 2> err \
+    || code=$?
+  test $code = 1
+  grep -qx 'unreachable 99' out
+}
+
+plan_cliff --downtime 100s --max-rounds 1000000
+grep -qx 'Warning: on straight lines between the samples, the pause fits the budget.' err
+plan_cliff --downtime 100s --max-rounds 900000
+test ! -s err
+
+# The count ends once it stalls, however many rounds are allowed.
+plan_cliff --downtime 1ms --max-rounds 9223372036854775807
+test ! -s err

@@ -692,6 +692,18 @@ test "a glitched rate that hides the others earns a warning" with scenarios {
   })
 }
 
+test "so does the example database, with that as its first rate" with scenarios {
+  rows = "0,5000,4294967295\n20,5000,301600\n40,5000,208900\n"
+    + "60,5000,129800\n80,5000,59700\n99,5000,12200\n"
+    + "0,10000,420000\n20,10000,333500\n40,10000,225500\n"
+    + "60,10000,138000\n80,10000,66300\n99,10000,13600\n"
+    + "0,25000,492600\n20,25000,364300\n40,25000,257500\n"
+    + "60,25000,153200\n80,25000,72500\n99,25000,15600\n"
+  with_tool(() => {
+    expect warnings_for("{large_job} --max-step 20 --deadline 45s", rows)[0] == little_weight
+  })
+}
+
 test "that takes more than half of the rows, strictly under 1% as they're written" with scenarios {
   (rates, is_due) = each<(List<Text>, Bool)>(
     (["57", "0.57", "0.57"], false),

@@ -42,4 +42,4 @@ There are none.
 - The 1.25 times between bandwidths goes by the decimal numbers as they're written, to 15 significant digits, so 0.28 and 0.35 count as different bandwidths. So does the 1% of the highest rate, so 0.57 isn't under 1% of 57.
 - The limit on a dip between samples is applied at the lowest and the highest sampled bandwidth, and at the samples' geometric mean. If no curve keeps it and fits well, the fit is a poor one, with its warning.
 - Samples that rise with throttle and then fall get the nearest curve that has a single valley.
-- A predicted dirty rate is too large to count from 2⁶³ bits per second, or if the model's formula overflows. The table then shows the largest that can be, which is 281,474,976,710,656 pages/s for pages of 4 KiB.
+- A predicted dirty rate is too large to count from 2⁶³ bits per second, or if the model's formula overflows. The table then shows the largest that can be, which is 281,474,976,710,656 pages/s for pages of 4 KiB. An overflow is the one exception to rule 17, and takes a link that's some 10¹⁵⁰ times off the sampled ones.

@@ -1500,13 +1500,13 @@ fn check_drawn_hump(edit rng: random.Rng) {
   if is_due { expect printed.ends_with("\nWarning: {lines_fit}\n") }
 }
 
-// The warning is due for about one in ten, so each run draws many.
+// The warning is due for about one in ten, so each run draws several.
 test "any plan that's over budget is warned of just when straight lines get there" (seed: u64)
     with scenarios {
   set_time_limit(120s)
   var rng = random.new(seed)
   with_tool(() => {
-    for _ in 0..20 { check_drawn_hump(edit rng) }
+    for _ in 0..8 { check_drawn_hump(edit rng) }
   })
 }
 

@@ -6,13 +6,21 @@ import ./migration { Throttle }
 const header = "throttle_percent,bandwidth_mbps,dirty_pages_per_sec\n"
 
 // The dirty rate falls by 20 pages a second for each percent of throttle, to 1 at 100%.
-const line = header + "0,32.768,2001\n50,32.768,1001\n100,32.768,1\n"
+const line_csv = header + "0,32.768,2001\n50,32.768,1001\n100,32.768,1\n"
 
 // This link carries 1,000 pages a second, and the memory has 8,192.
-const job = "--memory 32MiB --bandwidth 32.768 --downtime 500ms"
+const small_machine = "--memory 32MiB --bandwidth 32.768"
+const small_job = "{small_machine} --downtime 500ms"
+
+fn small_job_at(megabits: Str) -> Text { "--memory 32MiB --bandwidth {megabits} --downtime 500ms" }
+
+// This link carries 305,176 pages a second, and the memory has 4,194,304.
+const large_job = "--memory 16GiB --bandwidth 10000 --downtime 300ms"
+
+fn large_job_at(megabits: Str) -> Text { "--memory 16GiB --bandwidth {megabits} --downtime 300ms" }
 
 fn with_tool(scene: fn()) {
-  scenarios.run(main, autostart: false, files: [("line", line)], scene)
+  scenarios.run(main, autostart: false, files: [("line.csv", line_csv)], scene)
 }
 
 fn refusal(message: Str) -> CommandResult {
@@ -35,10 +43,10 @@ test "a reachable plan is printed round by round" with scenarios {
     Fit error:   0.0% typical, 0.0% at worst
 
     """
-  options = "{job} --max-step 30 --downtime 1319ms"
+  options = "{small_machine} --downtime 1319ms --max-step 30"
   with_tool(() => {
-    expect run_command("line {options}") == CommandResult { stdout: expected }
-    expect run_command("- {options}", input: line) == CommandResult { stdout: expected }
+    expect run_command("line.csv {options}") == CommandResult { stdout: expected }
+    expect run_command("- {options}", input: line_csv) == CommandResult { stdout: expected }
   })
 }
 
@@ -59,14 +67,14 @@ test "too few rounds are unreachable, and the closest plan is shown" with scenar
 
     """
   with_tool(() => {
-    expect run_command("line {job} --max-step 30 --max-rounds 2")
+    expect run_command("line.csv {small_job} --max-step 30 --max-rounds 2")
       == CommandResult { exit_code: 1, stdout: expected }
   })
 }
 
 test "a machine that throttling doesn't slow is unreachable, and isn't throttled" with scenarios {
   with_tool(() => {
-    result = run_command("- {job}", input: "{header}0,32.768,5000\n99,32.768,5000\n")
+    result = run_command("- {small_job}", input: "{header}0,32.768,5000\n99,32.768,5000\n")
     expect result.exit_code == 1
     expect result.stdout.starts_with("Unreachable: at every throttle, memory is dirtied at least")
     expect result.stdout.contains("has 1 round.") and result.stdout.contains("\n    1        0%")
@@ -76,15 +84,16 @@ test "a machine that throttling doesn't slow is unreachable, and isn't throttled
 test "the throttle stops at 99, or where more would dirty more" with scenarios {
   bowl = header + "0,32.768,2000\n20,32.768,1360\n40,32.768,1040\n50,32.768,1000\n80,32.768,1360\n"
   with_tool(() => {
-    expect run_command("line {job} --max-step 500").stdout.contains("\n    1       99%")
-    expect run_command("- {job} --max-step 500", input: bowl).stdout.contains("\n    1       50%")
+    expect run_command("line.csv {small_job} --max-step 500").stdout.contains("\n    1       99%")
+    expect run_command("- {small_job} --max-step 500", input: bowl).stdout
+      .contains("\n    1       50%")
   })
 }
 
 // These fit a model that's saturated, and so all but flat, until about 70%.
 test "a rate that only falls after a long plateau isn't called hopeless" with scenarios {
   rows = "0,10000,650000\n40,10000,650000\n80,10000,650000\n90,10000,130000\n99,10000,130000\n"
-  options = "--memory 16GiB --bandwidth 16000 --downtime 300ms"
+  options = large_job_at("16000")
   with_tool(() => {
     result = run_command("- {options}", input: header + rows)
     expect result.stdout.starts_with("Reachable in 11 rounds.") and result.exit_code == 0
@@ -95,7 +104,7 @@ test "a rate that only falls after a long plateau isn't called hopeless" with sc
 test "nor is one whose plateau ends later on a faster link, though it fits poorly" with scenarios {
   rows = "0,8000,651001\n25,8000,645682\n50,8000,127000\n74,8000,128189\n99,8000,123488\n"
     + "0,10000,648061\n25,10000,619285\n50,10000,642669\n74,10000,130533\n99,10000,127401\n"
-  options = "--memory 16GiB --bandwidth 16000 --downtime 300ms"
+  options = large_job_at("16000")
   with_tool(() => {
     result = run_command("- {options}", input: header + rows)
     expect result.stdout.starts_with("Reachable in 9 rounds.") and result.exit_code == 0
@@ -106,7 +115,7 @@ test "nor is one whose plateau ends later on a faster link, though it fits poorl
 // The link carries 30,518 pages a second, and no sample comes near that.
 test "three samples of a valley don't promise a deeper one somewhere else" with scenarios {
   rows = "0,1000,254000\n50,1000,45000\n99,1000,228000\n"
-  options = "--memory 16GiB --bandwidth 1000 --downtime 300ms --max-step 99"
+  options = "{large_job_at("1000")} --max-step 99"
   with_tool(() => {
     result = run_command("- {options}", input: header + rows)
     expect result.exit_code == 1 and result.stdout.starts_with("Unreachable: at every throttle")
@@ -119,8 +128,7 @@ test "nor do two equal samples after a sudden drop" with scenarios {
   rows = [0, 10, 20, 30, 40, 50, 60, 70, 80].map(throttle => "{throttle},10000,1600000\n").join("")
     + "90,10000,320000\n99,10000,320000\n"
   with_tool(() => {
-    result =
-      run_command("- --memory 16GiB --bandwidth 10000 --downtime 300ms", input: header + rows)
+    result = run_command("- {large_job}", input: header + rows)
     expect result.exit_code == 1 and not result.stdout.contains("Warning")
   })
 }
@@ -128,7 +136,7 @@ test "nor do two equal samples after a sudden drop" with scenarios {
 test "the order of the rows doesn't change the verdict" with scenarios {
   rising = "0,1000,106867\n33,1000,76471\n66,1000,37919\n99,1000,91674\n"
   falling = "99,1000,91674\n66,1000,37919\n33,1000,76471\n0,1000,106867\n"
-  command = "- --memory 16GiB --bandwidth 1000 --downtime 300ms"
+  command = "- {large_job_at("1000")}"
   with_tool(() => {
     expected = run_command(command, input: header + rising)
     expect expected.exit_code == 1
@@ -138,16 +146,17 @@ test "the order of the rows doesn't change the verdict" with scenarios {
 
 test "memory is counted in pages of the given size, rounded up" with scenarios {
   with_tool(() => {
-    printed = run_command("line {job} --page-size 64KiB --memory 6401KiB --max-step 99").stdout
+    sizes = "--memory 6401KiB --page-size 64KiB"
+    printed =
+      run_command("line.csv {sizes} --bandwidth 32.768 --downtime 500ms --max-step 99").stdout
     expect printed.contains("99%             21         101          34  1,616.000 ms")
   })
 }
 
 test "a few steadily falling samples aren't called hopeless" with scenarios {
   rows = "0,10000,863000\n20,10000,728000\n40,10000,564000\n"
-  options = "--memory 16GiB --bandwidth 10000 --downtime 300ms"
   with_tool(() => {
-    result = run_command("- {options}", input: header + rows)
+    result = run_command("- {large_job}", input: header + rows)
     expect result.exit_code == 0 and result.stdout.starts_with("Reachable in 13 rounds.")
   })
 }
@@ -180,7 +189,7 @@ test "three samples near a line get that line's plan" with scenarios {
 
     """
   with_tool(() => {
-    expect run_command("- {job} --downtime 300ms", input: header + rows)
+    expect run_command("- {small_machine} --downtime 300ms", input: header + rows)
       == CommandResult { stdout: expected }
   })
 }
@@ -206,7 +215,7 @@ test "a line that would go below zero ends at zero instead" with scenarios {
 
     """
   with_tool(() => {
-    expect run_command("- {job} --downtime 300ms --max-step 20", input: header + rows)
+    expect run_command("- {small_machine} --downtime 300ms --max-step 20", input: header + rows)
       == CommandResult { stdout: expected }
   })
 }
@@ -235,7 +244,7 @@ test "a few samples that dip at the end don't promise a steep fall" with scenari
     """
   with_tool(() => {
     expect run_command(
-      "- {job} --downtime 300ms --max-step 20 --max-rounds 6",
+      "- {small_machine} --downtime 300ms --max-step 20 --max-rounds 6",
       input: header + rows,
     ) == CommandResult { exit_code: 1, stdout: expected }
   })
@@ -265,7 +274,7 @@ test "a few samples at two bandwidths get a line times a power of the bandwidth"
 
     """
   with_tool(() => {
-    expect run_command("- {job} --downtime 300ms --max-step 20", input: header + rows)
+    expect run_command("- {small_machine} --downtime 300ms --max-step 20", input: header + rows)
       == CommandResult { stdout: expected }
   })
 }
@@ -273,7 +282,7 @@ test "a few samples at two bandwidths get a line times a power of the bandwidth"
 test "measured bandwidths that differ by 1% don't wreck the plan" with scenarios {
   measured = "0,9470,876000\n30,9430,477000\n60,9410,246000\n90,9410,164000\n"
   typed = "0,9410,876000\n30,9410,477000\n60,9410,246000\n90,9410,164000\n"
-  command = "- --memory 16GiB --bandwidth 10000 --downtime 300ms"
+  command = "- {large_job}"
   with_tool(() => {
     expected = run_command(command, input: header + typed).stdout
     expect expected.starts_with("Reachable in 13 rounds.")
@@ -305,7 +314,7 @@ test "four samples whose bandwidths wobble get the plan of one bandwidth" with s
 
     """
   with_tool(() => {
-    expect run_command("- {job} --downtime 300ms --max-step 20", input: header + rows)
+    expect run_command("- {small_machine} --downtime 300ms --max-step 20", input: header + rows)
       == CommandResult { stdout: expected }
   })
 }
@@ -334,7 +343,7 @@ test "close bandwidths say nothing about a link that's much faster" with scenari
 
     """
   with_tool(() => {
-    expect run_command("- {job} --downtime 300ms --max-step 25", input: header + rows)
+    expect run_command("- {small_machine} --downtime 300ms --max-step 25", input: header + rows)
       == CommandResult { stdout: expected }
   })
 }
@@ -360,7 +369,7 @@ test "close bandwidths on both sides of the planned one change nothing, and earn
 
     """
   with_tool(() => {
-    expect run_command("- {job} --downtime 300ms --max-step 33", input: header + rows)
+    expect run_command("- {small_machine} --downtime 300ms --max-step 33", input: header + rows)
       == CommandResult { stdout: expected }
   })
 }
@@ -391,7 +400,7 @@ test "twelve samples whose bandwidths wobble get the plan of one bandwidth" with
 
     """
   with_tool(() => {
-    expect run_command("- {job} --downtime 300ms --max-step 20", input: header + rows)
+    expect run_command("- {small_machine} --downtime 300ms --max-step 20", input: header + rows)
       == CommandResult { stdout: expected }
   })
 }
@@ -418,7 +427,7 @@ test "a real effect of the bandwidth is missed just short of 1.25 times" with sc
 
     """
   with_tool(() => {
-    expect run_command("- {job} --downtime 300ms --max-step 20", input: header + rows)
+    expect run_command("- {small_machine} --downtime 300ms --max-step 20", input: header + rows)
       == CommandResult { stdout: expected }
   })
 }
@@ -445,7 +454,7 @@ test "a real effect of the bandwidth is followed at 1.25 times" with scenarios {
 
     """
   with_tool(() => {
-    expect run_command("- {job} --downtime 300ms --max-step 20", input: header + rows)
+    expect run_command("- {small_machine} --downtime 300ms --max-step 20", input: header + rows)
       == CommandResult { stdout: expected }
   })
 }
@@ -455,7 +464,7 @@ test "a bandwidth that drifts as the throttle rises doesn't take all of the cred
   with_tool(() => {
     expect run_command("- {large_job}", input: input).exit_code == 0
     expect run_command(
-      "- {large_job} --downtime 11s --max-step 66 --max-throttle 66 --brief",
+      "- --memory 16GiB --bandwidth 10000 --downtime 11s --max-step 66 --max-throttle 66 --brief",
       input: input,
     ) == CommandResult { stdout: "reachable 66\n" }
   })
@@ -491,13 +500,13 @@ test "a few samples' line takes a power of the bandwidth that's at most 1" with 
 
     """
   with_tool(() => {
-    expect run_command("- {job} --downtime 300ms --max-step 20", input: header + rows)
+    expect run_command("- {small_machine} --downtime 300ms --max-step 20", input: header + rows)
       == CommandResult { stdout: expected }
   })
 }
 
 fn warnings_for(options: Str, rows: Str) -> List<Text> {
-  printed = run_command("- {job} {options}", input: "{header}{rows}").stdout
+  printed = run_command("- {options}", input: "{header}{rows}").stdout
   printed.lines().filter_map(text => text.strip_prefix("Warning: ").map(rest => "{rest}"))
 }
 
@@ -505,9 +514,9 @@ test "a throttle beyond the samples earns a warning if the verdict relies on it"
   rows = "0,32.768,2000\n60,32.768,800\n"
   warning = "this extrapolates from samples at 0 to 60% throttle."
   with_tool(() => {
-    expect warnings_for("--max-step 60 --downtime 7s", rows) == []
-    expect warnings_for("--max-step 61 --downtime 7s", rows) == [warning]
-    expect warnings_for("--max-step 60 --max-rounds 1", rows) == [warning]
+    expect warnings_for("{small_machine} --downtime 7s --max-step 60", rows) == []
+    expect warnings_for("{small_machine} --downtime 7s --max-step 61", rows) == [warning]
+    expect warnings_for("{small_job} --max-step 60 --max-rounds 1", rows) == [warning]
   })
 }
 
@@ -529,7 +538,7 @@ test "samples that look flat as far as 40% are unreachable with a warning" with 
 
     """
   with_tool(() => {
-    expect run_command("- {job} --downtime 300ms", input: header + rows)
+    expect run_command("- {small_machine} --downtime 300ms", input: header + rows)
       == CommandResult { exit_code: 1, stdout: expected }
   })
 }
@@ -553,7 +562,7 @@ test "a valley in a few samples is followed, with a warning of the throttles bey
 
     """
   with_tool(() => {
-    expect run_command("- {job} --downtime 300ms --max-step 50", input: header + rows)
+    expect run_command("- {small_machine} --downtime 300ms --max-step 50", input: header + rows)
       == CommandResult { exit_code: 1, stdout: expected }
   })
 }
@@ -575,7 +584,7 @@ test "samples that are flat as far as 99% are unreachable with no warning" with 
 
     """
   with_tool(() => {
-    expect run_command("- {job} --downtime 300ms", input: header + rows)
+    expect run_command("- {small_machine} --downtime 300ms", input: header + rows)
       == CommandResult { exit_code: 1, stdout: expected }
   })
 }
@@ -583,8 +592,7 @@ test "samples that are flat as far as 99% are unreachable with no warning" with 
 test "a guest with idle time isn't called hopeless without a warning" with scenarios {
   rows = "0,10000,600000\n20,10000,605000\n40,10000,598000\n"
   with_tool(() => {
-    expect warnings_for("--memory 16GiB --bandwidth 10000 --downtime 300ms", rows)
-      == ["this extrapolates from samples at 0 to 40% throttle."]
+    expect warnings_for(large_job, rows) == ["this extrapolates from samples at 0 to 40% throttle."]
   })
 }
 
@@ -609,7 +617,7 @@ test "whatever the model, \"unreachable\" warns once of throttles left unsampled
     [highest, lowest, 20.0, 30.0].map(percent => "{percent},32.768,{trend.dirty_rate(percent)}\n")
   warning = "Warning: this extrapolates from samples at {lowest} to {highest}% throttle.\n"
   with_tool(() => {
-    result = run_command("- {job} --max-rounds 1", input: header + rows.join(""))
+    result = run_command("- {small_job} --max-rounds 1", input: header + rows.join(""))
     expect result.exit_code == 1
     expect result.stdout.count(warning) == if lowest > 0.0 or highest < 99.0 { 1 } else { 0 }
   })
@@ -617,8 +625,8 @@ test "whatever the model, \"unreachable\" warns once of throttles left unsampled
 
 test "a bandwidth beyond the samples earns a warning" with scenarios {
   with_tool(() => {
-    expect warnings_for("", "0,20,900\n99,20,9\n0,40,900\n") == []
-    expect warnings_for("", "0,20,900\n99,20,9\n")
+    expect warnings_for(small_job, "0,20,900\n99,20,9\n0,40,900\n") == []
+    expect warnings_for(small_job, "0,20,900\n99,20,9\n")
       == ["this extrapolates from samples at 20 Mbit/s."]
   })
 }
@@ -627,11 +635,12 @@ test "close bandwidths earn that warning just outside their true range" with sce
   rows = "0,9430,900\n50,9470,450\n99,9410,9\n"
   warning = "this extrapolates from samples at 9410 to 9470 Mbit/s."
   with_tool(() => {
-    options = "--max-step 99 --bandwidth"
-    for inside in ["9410", "9450", "9470"] { expect warnings_for("{options} {inside}", rows) == [] }
+    for inside in ["9410", "9450", "9470"] {
+      expect warnings_for("{small_job_at(inside)} --max-step 99", rows) == []
+    }
 
     for outside in ["1", "9409.999999", "9470.000001", "9e12"] {
-      expect warnings_for("{options} {outside}", rows) == [warning]
+      expect warnings_for("{small_job_at(outside)} --max-step 99", rows) == [warning]
     }
   })
 }
@@ -645,19 +654,18 @@ test "that warning goes by the bandwidth as it's given, and not to the nearest b
   )
   warning = "this extrapolates from samples at {sampled} Mbit/s."
   with_tool(() => {
-    printed = warnings_for("--bandwidth {planned}", "0,{sampled},900\n99,{sampled},9\n")
+    printed = warnings_for(small_job_at(planned), "0,{sampled},900\n99,{sampled},9\n")
     expect if is_warned { printed == [warning] } else { printed.is_empty() }
   })
 }
 
 test "samples with a hump, which the model can't follow, earn a warning" with scenarios {
   with_tool(() => {
-    expect warnings_for("", "0,32.768,300\n50,32.768,900\n99,32.768,100\n")
+    expect warnings_for(small_job, "0,32.768,300\n50,32.768,900\n99,32.768,100\n")
       == ["the model fits the samples poorly."]
   })
 }
 
-const large_job = "--memory 16GiB --bandwidth 10000 --downtime 300ms"
 const long_pause = "on straight lines between the samples, the pause is over twice the budget."
 
 const little_weight =
@@ -716,7 +724,7 @@ test "that takes more than half of the rows, strictly under 1% as they're writte
   )
   rows = List.filled_by(rates.size, i => "{20 * i},32.768,{rates[i]}\n")
   with_tool(() => {
-    expect warnings_for("", rows.join("")).has(little_weight) == is_due
+    expect warnings_for(small_job, rows.join("")).has(little_weight) == is_due
   })
 }
 
@@ -802,15 +810,17 @@ test "a pause of exactly twice the budget earns no warning, and any more does" w
 
     """
   with_tool(() => {
-    expect run_command("- {job} --downtime {budget}ms --max-step 30", input: header + rows)
-      == CommandResult { stdout: expected + warning }
+    expect run_command(
+      "- {small_machine} --downtime {budget}ms --max-step 30",
+      input: header + rows,
+    ) == CommandResult { stdout: expected + warning }
   })
 }
 
 test "the straight lines go by the lowest rate at each throttle" with scenarios {
   rows = "0,32.768,1210\n50,32.768,690\n99,32.768,205\n"
     + "0,131.072,3330\n50,131.072,1960\n99,131.072,570\n"
-  options = "--memory 33554432B --page-size 4096 --downtime 300ms --max-step 33"
+  options = "--memory 33554432B --page-size 4096 --bandwidth 32.768 --downtime 300ms --max-step 33"
   expected = """
     Reachable in 4 rounds.
 
@@ -828,8 +838,7 @@ test "the straight lines go by the lowest rate at each throttle" with scenarios 
 
     """
   with_tool(() => {
-    expect run_command("- {job} {options}", input: header + rows)
-      == CommandResult { stdout: expected }
+    expect run_command("- {options}", input: header + rows) == CommandResult { stdout: expected }
   })
 }
 
@@ -853,7 +862,7 @@ test "\"at every throttle\" earns a warning if a sample is slower than the link"
 
     """
   with_tool(() => {
-    expect run_command("- {large_job} --bandwidth 140", input: header + rows)
+    expect run_command("- {large_job_at("140")}", input: header + rows)
       == CommandResult { exit_code: 1, stdout: expected }
   })
 }
@@ -875,7 +884,7 @@ test "a sample that's just as fast as the link earns no warning" with scenarios 
 
     """
   with_tool(() => {
-    expect run_command("- {job} --downtime 300ms", input: header + rows)
+    expect run_command("- {small_machine} --downtime 300ms", input: header + rows)
       == CommandResult { exit_code: 1, stdout: expected }
   })
 }
@@ -883,10 +892,10 @@ test "a sample that's just as fast as the link earns no warning" with scenarios 
 // The last two links aren't a whole number of bits per second, and round opposite ways.
 test "a sample is compared with the link as both are written" with scenarios {
   (options, equal, slower) = each(
-    ("--bandwidth 32.768", "1000", "999.999999999999"),
-    ("--bandwidth 32.768 --page-size 8KiB", "500", "499.999999999999"),
-    ("--bandwidth 3.2800768", "100.1", "100.099999999999"),
-    ("--bandwidth 3.2866304", "100.3", "100.299999999999"),
+    (small_job_at("32.768"), "1000", "999.999999999999"),
+    (small_job_at("32.768") + " --page-size 8KiB", "500", "499.999999999999"),
+    (small_job_at("3.2800768"), "100.1", "100.099999999999"),
+    (small_job_at("3.2866304"), "100.3", "100.299999999999"),
   )
   rows = "0,32.768,1050\n50,32.768,1060\n99,32.768,1050\n"
   with_tool(() => {
@@ -898,13 +907,15 @@ test "a sample is compared with the link as both are written" with scenarios {
 test "a slow sample counts at any bandwidth, but not above 99%" with scenarios {
   rows = "0,32.768,1040\n50,32.768,1050\n99,32.768,1040\n"
   with_tool(() => {
-    expect warnings_for("", "{rows}99,8,999\n") == [slow_sample]
-    expect warnings_for("", "{rows}{each("99.001", "100")},32.768,999\n") == []
+    expect warnings_for(small_job, "{rows}99,8,999\n") == [slow_sample]
+    expect warnings_for(small_job, "{rows}{each("99.001", "100")},32.768,999\n") == []
   })
 }
 
 const lines_fit = "on straight lines between the samples, the pause fits the budget."
-const steep_end = "0,160,1000000\n50,160,500000\n90,160,95000\n99,160,3500\n"
+
+// The link that these were sampled on carries 4,883 pages a second.
+const slow_only_at_99 = "0,160,1000000\n50,160,500000\n90,160,95000\n99,160,3500\n"
 
 test "\"unreachable\" earns a warning if the measured rate gets there" with scenarios {
   expected = """
@@ -952,7 +963,7 @@ test "\"unreachable\" earns a warning if the measured rate gets there" with scen
 
     """
   with_tool(() => {
-    expect run_command("- {large_job} --bandwidth 160 --max-step 99", input: header + steep_end)
+    expect run_command("- {large_job_at("160")} --max-step 99", input: header + slow_only_at_99)
       == CommandResult { exit_code: 1, stdout: expected }
   })
 }
@@ -970,10 +981,10 @@ test "so it does if a sample at 100% was ignored at 99%" with scenarios {
 }
 
 test "that goes by my limit on rounds, and not by my deadline" with scenarios {
-  options = "{large_job} --bandwidth 160 --max-step 99 {each("", "--deadline 1s")}"
+  options = "{large_job_at("160")} --max-step 99 {each("", "--deadline 1s")}"
   with_tool(() => {
-    expect warnings_for("{options} --max-rounds 24", steep_end) == [lines_fit]
-    expect warnings_for("{options} --max-rounds 23", steep_end) == []
+    expect warnings_for("{options} --max-rounds 24", slow_only_at_99) == [lines_fit]
+    expect warnings_for("{options} --max-rounds 23", slow_only_at_99) == []
   })
 }
 
@@ -982,17 +993,17 @@ test "a warning of the samples against the verdict comes after all the others" w
   throttles = "this extrapolates from samples at 0 to 90% throttle."
   bandwidth = "this extrapolates from samples at 20 Mbit/s."
   with_tool(() => {
-    expect warnings_for("", "0,20,5000\n30,20,9000\n45,20,900\n60,20,9000\n90,20,5000\n")
+    expect warnings_for(small_job, "0,20,5000\n30,20,9000\n45,20,900\n60,20,9000\n90,20,5000\n")
       == [poor_fit, throttles, bandwidth, slow_sample]
-    expect warnings_for("", "0,20,1100\n30,20,100\n45,20,900\n60,20,100\n90,20,900\n")
+    expect warnings_for(small_job, "0,20,1100\n30,20,100\n45,20,900\n60,20,100\n90,20,900\n")
       == [poor_fit, bandwidth, long_pause]
   })
 }
 
 // These lie on a line that meets the link's speed just above 32%.
-const rows_to_60 = "0,32.768,1417\n30,32.768,1027\n60,32.768,637\n"
-const rows_to_99 = rows_to_60 + "99,32.768,130\n"
-const steep_job = "{job} --downtime 300ms --max-step 20"
+const line_sampled_to_60 = "0,32.768,1417\n30,32.768,1027\n60,32.768,637\n"
+const line_sampled_to_99 = line_sampled_to_60 + "99,32.768,130\n"
+const job_with_step_20 = "{small_machine} --downtime 300ms --max-step 20"
 
 test "a plan holds at the cap" with scenarios {
   expected = """
@@ -1018,7 +1029,7 @@ test "a plan holds at the cap" with scenarios {
 
     """
   with_tool(() => {
-    expect run_command("- {steep_job} --max-throttle 60", input: header + rows_to_60)
+    expect run_command("- {job_with_step_20} --max-throttle 60", input: header + line_sampled_to_60)
       == CommandResult { stdout: expected }
   })
 }
@@ -1040,7 +1051,7 @@ test "\"at every throttle\" goes by the throttles up to the cap, and names it" w
 
     """
   with_tool(() => {
-    expect run_command("- {steep_job} --max-throttle 30", input: header + rows_to_60)
+    expect run_command("- {job_with_step_20} --max-throttle 30", input: header + line_sampled_to_60)
       == CommandResult { exit_code: 1, stdout: expected }
   })
 }
@@ -1070,23 +1081,25 @@ test "too few rounds under a cap are unreachable, and the reason names the cap" 
 
     """
   with_tool(() => {
-    expect run_command("- {steep_job} --max-throttle 50 --max-rounds 8", input: header + rows_to_60)
-      == CommandResult { exit_code: 1, stdout: expected }
+    expect run_command(
+      "- {job_with_step_20} --max-throttle 50 --max-rounds 8",
+      input: header + line_sampled_to_60,
+    ) == CommandResult { exit_code: 1, stdout: expected }
   })
 }
 
 test "a cap of 99 is the same as none" with scenarios {
-  options = "{job} {each("", "--max-rounds 2", "--bandwidth 0.1")}"
+  options = each("{small_job}", "{small_job} --max-rounds 2", small_job_at("0.1"))
   with_tool(() => {
-    expect run_command("line {options} --max-throttle 99") == run_command("line {options}")
+    expect run_command("line.csv {options} --max-throttle 99") == run_command("line.csv {options}")
   })
 }
 
 test "\"unreachable\" warns of throttles only if the samples stop short of the cap" with scenarios {
   rows = "0,32.768,2000\n60,32.768,2000\n"
   with_tool(() => {
-    expect warnings_for("--max-throttle {each(0, 60)}", rows) == []
-    expect warnings_for("--max-throttle 61", rows)
+    expect warnings_for("{small_job} --max-throttle {each(0, 60)}", rows) == []
+    expect warnings_for("{small_job} --max-throttle 61", rows)
       == ["this extrapolates from samples at 0 to 60% throttle."]
   })
 }
@@ -1094,8 +1107,8 @@ test "\"unreachable\" warns of throttles only if the samples stop short of the c
 test "a slow sample counts only at or below the cap" with scenarios {
   rows = "0,32.768,1040\n50,32.768,1050\n99,32.768,1040\n40,32.768,999\n"
   with_tool(() => {
-    expect warnings_for("--max-throttle 40", rows) == [slow_sample]
-    expect warnings_for("--max-throttle 39", rows) == []
+    expect warnings_for("{small_job} --max-throttle 40", rows) == [slow_sample]
+    expect warnings_for("{small_job} --max-throttle 39", rows) == []
   })
 }
 
@@ -1124,8 +1137,10 @@ test "a deadline gets the gentlest plan, which may take exactly that long" with 
 
     """
   with_tool(() => {
-    expect run_command("- {steep_job} --deadline 38625ms", input: header + rows_to_99)
-      == CommandResult { stdout: expected }
+    expect run_command(
+      "- {job_with_step_20} --deadline 38625ms",
+      input: header + line_sampled_to_99,
+    ) == CommandResult { stdout: expected }
   })
 }
 
@@ -1154,8 +1169,8 @@ test "a microsecond less takes a harder throttle" with scenarios {
     """
   with_tool(() => {
     expect run_command(
-      "- {steep_job} --deadline 38624999us --max-throttle 90",
-      input: header + rows_to_99,
+      "- {job_with_step_20} --deadline 38624999us --max-throttle 90",
+      input: header + line_sampled_to_99,
     ) == CommandResult { stdout: expected }
   })
 }
@@ -1182,7 +1197,7 @@ test "a machine that's in time without a throttle gets none" with scenarios {
 
     """
   with_tool(() => {
-    expect run_command("- {steep_job} --deadline 1m", input: header + rows)
+    expect run_command("- {job_with_step_20} --deadline 1m", input: header + rows)
       == CommandResult { stdout: expected }
   })
 }
@@ -1198,8 +1213,8 @@ test "the straight lines check the gentle plan, and not the quickest" with scena
 
 test "a gentle plan is warned of just if its own throttles weren't sampled" with scenarios {
   with_tool(() => {
-    expect warnings_for("--max-step 20 --deadline 40s", rows_to_60) == []
-    expect warnings_for("--deadline 1m", "10,32.768,600\n99,32.768,66\n")
+    expect warnings_for("{small_job} --max-step 20 --deadline 40s", line_sampled_to_60) == []
+    expect warnings_for("{small_job} --deadline 1m", "10,32.768,600\n99,32.768,66\n")
       == ["this extrapolates from samples at 10 to 99% throttle."]
   })
 }
@@ -1230,17 +1245,19 @@ test "if no plan is in time, the quickest that fits is shown" with scenarios {
 
     """
   with_tool(() => {
-    expect run_command("- {steep_job} --max-throttle 60 --deadline 32s", input: header + rows_to_99)
-      == CommandResult { exit_code: 1, stdout: expected }
+    expect run_command(
+      "- {job_with_step_20} --max-throttle 60 --deadline 32s",
+      input: header + line_sampled_to_99,
+    ) == CommandResult { exit_code: 1, stdout: expected }
   })
 }
 
 test "if no plan fits the budget, a deadline changes only the total time's line" with scenarios {
-  command = "line {job} {each("--max-rounds 2", "--max-step 0", "--bandwidth 0.1")}"
+  options = each("{small_job} --max-rounds 2", "{small_job} --max-step 0", small_job_at("0.1"))
   with_tool(() => {
-    without = run_command(command).stdout
+    without = run_command("line.csv {options}").stdout
     expected = without.replace("pause\nGuest", "pause, for a deadline of 1,000.000 ms\nGuest")
-    expect run_command("{command} --deadline 1s")
+    expect run_command("line.csv {options} --deadline 1s")
       == CommandResult { exit_code: 1, stdout: expected }
   })
 }
@@ -1249,7 +1266,8 @@ test "if no plan fits the budget, a deadline changes only the total time's line"
 test "a late plan doesn't blame the link, so a slow sample earns no warning" with scenarios {
   rows = "0,32.768,1040\n50,32.768,1050\n99,32.768,1040\n40,32.768,999\n"
   with_tool(() => {
-    printed = run_command("- {job} --downtime 9s --deadline 16s", input: header + rows).stdout
+    printed =
+      run_command("- {small_machine} --downtime 9s --deadline 16s", input: header + rows).stdout
     expect printed.starts_with("Unreachable: no plan that fits") and not printed.contains("Warning")
   })
 }
@@ -1269,7 +1287,7 @@ fn suggested_cap(printed: Str) -> Int? {
 }
 
 test "a cap is suggested only if it would meet the deadline too" with scenarios {
-  command = "line {job} --max-step 99 --max-throttle 50"
+  command = "line.csv {small_job} --max-step 99 --max-throttle 50"
   with_tool(() => {
     expect suggested_cap(run_command("{command} --deadline 8365ms").stdout) == 99
     expect suggested_cap(run_command("{command} --deadline 8364ms").stdout) is none
@@ -1277,10 +1295,10 @@ test "a cap is suggested only if it would meet the deadline too" with scenarios 
 }
 
 test "a suggested cap earns the warning about throttles just if it wasn't sampled" with scenarios {
-  options = "--downtime 300ms --max-step 20 --max-throttle 30 --deadline"
+  options = "{small_machine} --downtime 300ms --max-step 20 --max-throttle 30 --deadline"
   with_tool(() => {
-    expect warnings_for("{options} 36289ms", rows_to_60) == []
-    expect warnings_for("{options} 36288ms", rows_to_60)
+    expect warnings_for("{options} 36289ms", line_sampled_to_60) == []
+    expect warnings_for("{options} 36288ms", line_sampled_to_60)
       == ["this extrapolates from samples at 0 to 60% throttle."]
   })
 }
@@ -1391,11 +1409,12 @@ fn draw_readings(edit rng: random.Rng, rates: [Int]) -> List<Reading> {
 
 fn run_on(readings: [Reading], options: Str) -> CommandResult {
   rows = readings.map(reading => "{reading.throttle},{reading.megabits},{reading.rate}\n")
-  run_command("- {job} {options}", input: header + rows.join(""))
+  run_command("- {options}", input: header + rows.join(""))
 }
 
-// Returns the pages that these rounds of `job` leave on straight lines between the readings, or
-// none if one of them is outside the readings. `pick` chooses among the rates at one throttle.
+// Returns the pages that these rounds of `small_machine` leave on straight lines between the
+// readings, or none if one of them is outside the readings. `pick` chooses among the rates at one
+// throttle.
 fn left_by_hand(readings: [Reading], throttles: [Int], pick: fn([Int]) -> Int?) -> Int? {
   sampled = readings.map(reading => reading.throttle)
   var left = 8_192
@@ -1426,7 +1445,7 @@ test "any samples are warned of first, just when most are under 1% of the highes
   is_due = 2 * readings.count(reading => 100 * reading.rate < highest) > readings.size
   rows = readings.map(reading => "{reading.throttle},{reading.megabits},{reading.rate}e-2\n")
   with_tool(() => {
-    printed = warnings_for("--bandwidth {each("32.768", "0.01")}", rows.join(""))
+    printed = warnings_for(small_job_at(each("32.768", "0.01")), rows.join(""))
     expect printed.count(warning => warning == little_weight) == if is_due { 1 } else { 0 }
     if is_due { expect printed[0] == little_weight }
   })
@@ -1438,7 +1457,7 @@ test "any reachable plan is warned of just when straight lines double its budget
   var rng = random.new(seed)
   readings = draw_readings(edit rng, [0, 20, 100, 300, 700, 1_050, 1_500, 5_000])
   budget_ms = [0, 10, 100, 300, 2_000][rng.below(5)]
-  options = "--downtime {budget_ms}ms --max-step {10 + rng.below(40)}"
+  options = "{small_machine} --downtime {budget_ms}ms --max-step {10 + rng.below(40)}"
   with_tool(() => {
     result = run_on(readings, options)
     throttles = throttles_in(result.stdout)
@@ -1461,7 +1480,7 @@ test "any \"at every throttle\" is warned of just when a sample denies it" (seed
   // In 9 s, all of the memory fits the budget, even if the link never gains on the dirtying.
   downtime = ["300ms", "300ms", "9s"][rng.below(3)]
   cap = each(99, [0, 32, 33, 50, 98][rng.below(5)])
-  options = "--downtime {downtime} --max-throttle {cap}"
+  options = "{small_machine} --downtime {downtime} --max-throttle {cap}"
   with_tool(() => {
     printed = run_on(readings, options).stdout
     is_due = printed.starts_with("Unreachable: at every throttle")
@@ -1478,7 +1497,7 @@ fn check_drawn_hump(edit rng: random.Rng) {
   budget_ms = [0, 10, 300, 2_000][rng.below(4)]
   max_rounds = [1, 2, 3, 4, 8, 30][rng.below(6)]
   options = [
-    "--downtime {budget_ms}ms --max-rounds {max_rounds}",
+    "{small_machine} --downtime {budget_ms}ms --max-rounds {max_rounds}",
     "--max-throttle {[99, 99, 50, 85][rng.below(4)]}",
     "--max-step {[99, 99, 10, 33][rng.below(4)]}",
     ["", "--deadline 1s"][rng.below(2)],
@@ -1527,7 +1546,7 @@ test "any suggested cap, and any deadline's throttle, is the lowest that does" (
     rate: rate * (110 - throttle) / 110,
   })
 
-  limits = "--max-step {5 + rng.below(60)} --max-rounds {3 + rng.below(30)}"
+  limits = "{small_job} --max-step {5 + rng.below(60)} --max-rounds {3 + rng.below(30)}"
   deadline = each("", "--deadline {10 + rng.below(80)}s")
   cap = rng.below(100)
   with_tool(() => {
@@ -1561,17 +1580,20 @@ test "--brief prints the verdict and every round's throttle on one line" with sc
   )
   expected = CommandResult { exit_code: u8(exit_code), stdout }
   with_tool(() => {
-    scenarios.write_file("steep", header + rows_to_99)
-    expect run_command("steep {steep_job} {options} --brief") == expected
-    expect run_command("--brief - {steep_job} {options}", input: header + rows_to_99) == expected
+    scenarios.write_file("samples.csv", header + line_sampled_to_99)
+    expect run_command("samples.csv {job_with_step_20} {options} --brief") == expected
+    expect run_command("--brief - {job_with_step_20} {options}", input: header + line_sampled_to_99)
+      == expected
   })
 }
 
 test "--brief has a number for each round that isn't throttled" with scenarios {
   rows = "0,32.768,613\n50,32.768,363\n99,32.768,118\n"
   with_tool(() => {
-    expect run_command("- {job} --downtime 300ms --deadline 1m --brief", input: header + rows)
-      == CommandResult { stdout: "reachable 0 0 0 0 0 0 0\n" }
+    expect run_command(
+      "- {small_machine} --downtime 300ms --deadline 1m --brief",
+      input: header + rows,
+    ) == CommandResult { stdout: "reachable 0 0 0 0 0 0 0\n" }
   })
 }
 
@@ -1586,7 +1608,7 @@ test "--brief keeps every warning, on standard error" with scenarios {
   hump = "0,20,5000\n30,20,9000\n45,20,900\n60,20,9000\n90,20,5000\n"
   drop = "0,10000,1600000\n33,10000,1600000\n66,10000,320000\n99,10000,320000\n"
   with_tool(() => {
-    expect run_command("- {job} --brief", input: header + hump)
+    expect run_command("- {small_job} --brief", input: header + hump)
       == CommandResult { exit_code: 1, stdout: "unreachable 0\n", stderr: doubts }
 
     result = run_command("- {large_job} --brief", input: header + drop)
@@ -1601,16 +1623,15 @@ test "any --brief run has the report's verdict, throttles, warnings and exit cod
   set_time_limit(120s)
   var rng = random.new(seed)
   readings = draw_readings(edit rng, [0, 20, 100, 300, 700, 1_050, 1_500, 5_000])
-  options = [
+  extras = [
     "--max-step {rng.below(60)}",
     "--max-rounds {1 + rng.below(30)}",
     "--max-throttle {rng.below(100)}",
     "--deadline {rng.below(90)}s",
-    "--bandwidth {20 + rng.below(60)}",
     "--page-size 2KiB",
-  ]
-    .filter(_ => rng.below(2) == 0)
-    .join(" ")
+  ].filter(_ => rng.below(2) == 0)
+  job = if rng.below(2) == 0 { small_job_at("{20 + rng.below(60)}") } else { small_job }
+  options = "{job} {extras.join(" ")}"
   with_tool(() => {
     full = run_on(readings, options)
     verdict = full.stdout[..full.stdout.skip(0, ascii_set_where(c => c.is_letter()))].lower_ascii()
@@ -1627,10 +1648,10 @@ test "any --brief run has the report's verdict, throttles, warnings and exit cod
 
 test "--brief refuses bad input in the same words, and prints no line" with scenarios {
   (command, input) = each(
-    ("- {steep_job} --max-throttle 100", header + rows_to_99),
-    ("missing {job}", ""),
-    ("- {job}", header),
-    ("- {job} --bandwidth 9e12", "{header}0,1,1e300\n50,1,1e300\n"),
+    ("- {job_with_step_20} --max-throttle 100", header + line_sampled_to_99),
+    ("missing {small_job}", ""),
+    ("- {small_job}", header),
+    ("- {small_job_at("9e12")}", "{header}0,1,1e300\n50,1,1e300\n"),
   )
   with_tool(() => {
     result = run_command("{command} --brief", input: input)
@@ -1641,7 +1662,7 @@ test "--brief refuses bad input in the same words, and prints no line" with scen
 
 test "--brief takes no value, and is listed by --help" with scenarios {
   with_tool(() => {
-    result = run_command("line {job} --brief={each("true", "false", "")}")
+    result = run_command("line.csv {small_job} --brief={each("true", "false", "")}")
     expect result.exit_code == 2 and result.stdout == "" and result.stderr.contains("--brief")
     expect run_command("--help").stdout.contains("\n  --brief ")
   })
@@ -1651,9 +1672,9 @@ test "a rate that's too large to count at a gentle throttle doesn't refuse the r
     with scenarios {
   rows = "60,1000,22500\n60,10000,22400\n80,1000,12100\n80,10000,14000\n"
     + "99,1000,7800\n99,10000,8600\n"
-  command = "- {large_job} --bandwidth 1000 --brief"
+  command = "- --memory 16GiB --bandwidth 1000 --brief"
   with_tool(() => {
-    expect run_command("{command} --max-step 99", input: header + rows)
+    expect run_command("{command} --downtime 300ms --max-step 99", input: header + rows)
       == CommandResult { stdout: "reachable 99 99 99 99 99\n" }
     expect run_command(
       "{command} --downtime 35s --max-step 80 --max-throttle 80",
@@ -1680,12 +1701,12 @@ test "a round at such a rate leaves the whole memory" with scenarios {
 
 test "bad samples are refused" with scenarios {
   with_tool(() => {
-    expect run_command("missing {job}") == refusal("\"missing\": no such file or folder")
-    expect run_command("- {job}", input: header)
+    expect run_command("missing {small_job}") == refusal("\"missing\": no such file or folder")
+    expect run_command("- {small_job}", input: header)
       == refusal("samples at two or more different throttles are needed")
-    expect run_command("- {job}", input: "{line}120,1,1\n")
+    expect run_command("- {small_job}", input: "{line_csv}120,1,1\n")
       == refusal("throttle_percent: has to be from 0 to 100, on line 5")
-    expect run_command("- {job} --bandwidth 9e12", input: "{header}0,1,1e300\n50,1,1e300\n")
+    expect run_command("- {small_job_at("9e12")}", input: "{header}0,1,1e300\n50,1,1e300\n")
       == refusal("the dirty rate that's predicted at this bandwidth is too large to count")
   })
 }
@@ -1748,7 +1769,7 @@ test "a bad option is refused by name" with scenarios {
     ("--deadline", ""),
   )
   with_tool(() => {
-    result = run_command("line {job} {name}={value}")
+    result = run_command("line.csv {small_job} {name}={value}")
     expect result.exit_code == 2 and result.stdout == "" and result.stderr.contains(name)
   })
 }
@@ -1770,7 +1791,7 @@ test "the ends of every option's range give a verdict" with scenarios {
   limits = each("", "--max-throttle 0", "--deadline 0s", "--deadline 300000000h")
   with_tool(() => {
     sizes = "--memory {memory}B --page-size {page_size}"
-    result = run_command("line {sizes} --bandwidth {bandwidth} --downtime {downtime} {limits}")
+    result = run_command("line.csv {sizes} --bandwidth {bandwidth} --downtime {downtime} {limits}")
     expect result.stderr == "" and result.stdout.contains("Total time")
     expect result.exit_code == if result.stdout.starts_with("Reachable") { 0 } else { 1 }
   })
@@ -1778,7 +1799,7 @@ test "the ends of every option's range give a verdict" with scenarios {
 
 test "a reader that goes away ends the tool with 141" with scenarios {
   with_tool(() => {
-    process = start_command("line {job} {each("", "--brief")}")
+    process = start_command("line.csv {small_job} {each("", "--brief")}")
     process.close_output()
     expect process.wait_for_exit(1m) == 141
   })

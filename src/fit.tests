@@ -155,7 +155,7 @@ test "under twelve samples, the best line is the model whenever it's within 5%" 
   }
 }
 
-test "failing that, so is the best line times a power of the bandwidth" (seed: u64) {
+test "if a few samples' line misses 5%, a power of the bandwidth times one is tried" (seed: u64) {
   measured = draw_few_samples(seed, [2_500.0, 10_000.0, 25_000.0])
   if best_line_error(measured, 0.0) > 0.05 {
     scaled_error = least(-1.0, 1.0, link => best_line_error(measured, link))
@@ -202,7 +202,7 @@ test "a slope that's only noise is left out of a few samples' line" {
   )
 }
 
-// A flat rate times the 40th power of the bandwidth would fit these better than their line does.
+// These bandwidths fall as the throttle rises, but are so close that they count as one.
 test "a wobble in the bandwidth doesn't explain away a close line's slope" {
   model = fit([
     Sample { throttle: 0.0, bandwidth: 10_000.0, dirty_rate: 863_000.0 },
@@ -214,7 +214,8 @@ test "a wobble in the bandwidth doesn't explain away a close line's slope" {
 }
 
 // These rates are in proportion to the bandwidth, so a flat rate times that would fit them exactly.
-test "nor do clearly different bandwidths, since a close line's only rival is a constant rate" {
+// But a close line's only rival is a constant rate.
+test "clearly different bandwidths don't explain away a close line's slope" {
   model = fit([
     Sample { throttle: 0.0, bandwidth: 8_630.0, dirty_rate: 863_000.0 },
     Sample { throttle: 20.0, bandwidth: 7_280.0, dirty_rate: 728_000.0 },

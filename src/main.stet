@@ -1,6 +1,7 @@
 // throttle-plan SAMPLES --memory SIZE --bandwidth MBPS --downtime TIME
 //
-// Fits a dirty-rate model to the samples, and prints the quickest plan for a live migration.
+// Fits a dirty-rate model to the samples, and prints a plan for a live migration. That's the
+// quickest plan, or with a deadline the gentlest that meets it, or else the one that comes closest.
 import cli
 import io
 import system

@@ -101,7 +101,8 @@ test "a rate that only falls after a long plateau isn't called hopeless" with sc
 }
 
 // At 50%, a link that's 1.25 times as fast has five times the rate, which no model may follow.
-test "nor is one whose plateau ends later on a faster link, though it fits poorly" with scenarios {
+test "a plateau that ends later on a faster link isn't called hopeless, but fits poorly"
+    with scenarios {
   rows = "0,8000,651001\n25,8000,645682\n50,8000,127000\n74,8000,128189\n99,8000,123488\n"
     + "0,10000,648061\n25,10000,619285\n50,10000,642669\n74,10000,130533\n99,10000,127401\n"
   options = large_job_at("16000")
@@ -123,8 +124,8 @@ test "three samples of a valley don't promise a deeper one somewhere else" with 
   })
 }
 
-// This link carries 305,176.
-test "nor do two equal samples after a sudden drop" with scenarios {
+// The link carries 305,176 pages a second, which is slower than every sample.
+test "two equal samples after a sudden drop don't promise a valley between them" with scenarios {
   rows = [0, 10, 20, 30, 40, 50, 60, 70, 80].map(throttle => "{throttle},10000,1600000\n").join("")
     + "90,10000,320000\n99,10000,320000\n"
   with_tool(() => {
@@ -631,7 +632,7 @@ test "a bandwidth beyond the samples earns a warning" with scenarios {
   })
 }
 
-test "close bandwidths earn that warning just outside their true range" with scenarios {
+test "close bandwidths earn a warning just outside their true range" with scenarios {
   rows = "0,9430,900\n50,9470,450\n99,9410,9\n"
   warning = "this extrapolates from samples at 9410 to 9470 Mbit/s."
   with_tool(() => {
@@ -645,7 +646,8 @@ test "close bandwidths earn that warning just outside their true range" with sce
   })
 }
 
-test "that warning goes by the bandwidth as it's given, and not to the nearest bit" with scenarios {
+test "the bandwidth's warning goes by the number as it's given, and not to the nearest bit"
+    with scenarios {
   (sampled, planned, is_warned) = each(
     ("9470", "9470.0000004", true),
     ("9470", "9469.9999996", true),
@@ -700,7 +702,7 @@ test "a glitched rate that hides the others earns a warning" with scenarios {
   })
 }
 
-test "so does the example database, with that as its first rate" with scenarios {
+test "the example database earns the 1% warning if its first rate is a glitch" with scenarios {
   rows = "0,5000,4294967295\n20,5000,301600\n40,5000,208900\n"
     + "60,5000,129800\n80,5000,59700\n99,5000,12200\n"
     + "0,10000,420000\n20,10000,333500\n40,10000,225500\n"
@@ -712,7 +714,8 @@ test "so does the example database, with that as its first rate" with scenarios 
   })
 }
 
-test "that takes more than half of the rows, strictly under 1% as they're written" with scenarios {
+test "the 1% warning takes more than half of the rows, strictly under 1% as written"
+    with scenarios {
   (rates, is_due) = each<(List<Text>, Bool)>(
     (["57", "0.57", "0.57"], false),
     (["57", "0.569999999999999", "0.569999999999999"], true),
@@ -768,7 +771,7 @@ test "a plan that counts on a dip under every sample earns a warning" with scena
   })
 }
 
-test "so does one that counts on a steep fall where nothing was sampled" with scenarios {
+test "a plan that counts on a steep fall where nothing was sampled earns a warning" with scenarios {
   rows = "0,10000,400000\n50,10000,20000\n99,10000,20000\n"
   expected = """
     Reachable in 2 rounds.
@@ -817,7 +820,7 @@ test "a pause of exactly twice the budget earns no warning, and any more does" w
   })
 }
 
-test "the straight lines go by the lowest rate at each throttle" with scenarios {
+test "the check for a long pause goes by the lowest rate at each throttle" with scenarios {
   rows = "0,32.768,1210\n50,32.768,690\n99,32.768,205\n"
     + "0,131.072,3330\n50,131.072,1960\n99,131.072,570\n"
   options = "--memory 33554432B --page-size 4096 --bandwidth 32.768 --downtime 300ms --max-step 33"
@@ -968,7 +971,7 @@ test "\"unreachable\" earns a warning if the measured rate gets there" with scen
   })
 }
 
-test "so it does if a sample at 100% was ignored at 99%" with scenarios {
+test "\"unreachable\" earns a warning if the model ignores a sample at 100%" with scenarios {
   rows = "0,10000,400000\n25,10000,400000\n50,10000,400000\n75,10000,400000\n100,10000,0\n"
   with_tool(() => {
     expect run_command("- {large_job} --max-step 99 --brief", input: header + rows)
@@ -980,7 +983,7 @@ test "so it does if a sample at 100% was ignored at 99%" with scenarios {
   })
 }
 
-test "that goes by my limit on rounds, and not by my deadline" with scenarios {
+test "a fit on straight lines goes by the limit on rounds, and not by the deadline" with scenarios {
   options = "{large_job_at("160")} --max-step 99 {each("", "--deadline 1s")}"
   with_tool(() => {
     expect warnings_for("{options} --max-rounds 24", slow_only_at_99) == [lines_fit]
@@ -1144,7 +1147,7 @@ test "a deadline gets the gentlest plan, which may take exactly that long" with 
   })
 }
 
-test "a microsecond less takes a harder throttle" with scenarios {
+test "a deadline that a plan misses by a microsecond takes a harder throttle" with scenarios {
   expected = """
     Reachable in 10 rounds.
 
@@ -1683,7 +1686,7 @@ test "a rate that's too large to count at a gentle throttle doesn't refuse the r
   })
 }
 
-test "a round at such a rate leaves the whole memory" with scenarios {
+test "a round at a rate that's too large to count leaves the whole memory" with scenarios {
   input = "{header}70,10000,7400000\n80,10000,0\n"
   command = "- {large_job} --max-step 20 --max-throttle 70"
   with_tool(() => {

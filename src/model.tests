@@ -53,7 +53,7 @@ test "a model is refused if no throttle's rate can be counted" {
   expect model_of([(:guest, 1e300)]).forecast(gigabit) fails RateTooLarge {}
 }
 
-test "one throttle is enough, and the others count as the largest rate" {
+test "one rate that can be counted is enough, and the others count as the largest" {
   (term, size, counted) = each((Term.guest, 2e13, 99), (Term.rebound, 1e300, 0))
   predicted = model_of([(term, size)]).forecast(gigabit)
   expect predicted.best == counted
@@ -86,8 +86,9 @@ test "the forecast is the model's own rate at every throttle" (
   expect_own_rates(model_of(terms), (Int(megabits) + 1) * 20)
 }
 
-// Samples that drop like a step are fitted with coefficients as large as these.
-test "so it is for a model that's saturated at most throttles" (
+// Samples that drop like a step are fitted with terms as steep as these. The coupling goes far
+// beyond any fit's, which is within 2 of 0, since the single valley mustn't depend on that limit.
+test "the forecast is the model's own rate even if it's saturated at most throttles" (
   sizes: [u8; term_count],
   megabits: u8,
 ) {

@@ -71,7 +71,7 @@ test "a downtime or a deadline is read in its own unit" (count: u16) {
   expect migration_for("--deadline {count}{unit}").deadline?.micros() == Int(count) * micros
 }
 
-test "neither is guessed at, or rounded to a longer one" {
+test "a downtime or a deadline is never guessed at, or rounded to a longer one" {
   name = each("--downtime", "--deadline")
   expect migration_for("{name} {each("300", "0.5us", "1.9999us")}") fails cli.Error { .. }
 }

@@ -1,27 +1,86 @@
 // These tests run the real main on a simulated machine.
 import random
 import server/scenarios { CommandResult, run_command, start_command }
+import ./helpers { header }
 import ./migration { Throttle }
 
-const header = "throttle_percent,bandwidth_mbps,dirty_pages_per_sec\n"
-
-// The dirty rate falls by 20 pages a second for each percent of throttle, to 1 at 100%.
-const line_csv = header + "0,32.768,2001\n50,32.768,1001\n100,32.768,1\n"
-
-// This link carries 1,000 pages a second, and the memory has 8,192.
-const small_machine = "--memory 32MiB --bandwidth 32.768"
-const small_job = "{small_machine} --downtime 500ms"
-
-fn small_job_at(megabits: Str) -> Text { "--memory 32MiB --bandwidth {megabits} --downtime 500ms" }
-
-// This link carries 305,176 pages a second, and the memory has 4,194,304.
-const large_job = "--memory 16GiB --bandwidth 10000 --downtime 300ms"
-
-fn large_job_at(megabits: Str) -> Text { "--memory 16GiB --bandwidth {megabits} --downtime 300ms" }
-
-fn with_tool(scene: fn()) {
+// Runs the scene on a machine that has the tool, and `line_csv` in the file line.csv.
+pub fn with_tool(scene: fn()) {
   scenarios.run(main, autostart: false, files: [("line.csv", line_csv)], scene)
 }
+
+// The dirty rate falls by 20 pages a second for each percent of throttle, to 1 at 100%.
+pub const line_csv = header + "0,32.768,2001\n50,32.768,1001\n100,32.768,1\n"
+
+// This link carries 1,000 pages a second, and the memory has 8,192.
+pub const small_machine = "--memory 32MiB --bandwidth 32.768"
+pub const small_job = "{small_machine} --downtime 500ms"
+
+pub fn small_job_at(megabits: Str) -> Text {
+  "--memory 32MiB --bandwidth {megabits} --downtime 500ms"
+}
+
+// This link carries 305,176 pages a second, and the memory has 4,194,304.
+pub const large_job = "--memory 16GiB --bandwidth 10000 --downtime 300ms"
+
+pub fn large_job_at(megabits: Str) -> Text {
+  "--memory 16GiB --bandwidth {megabits} --downtime 300ms"
+}
+
+// These lie on a line that meets the link's speed just above 32%.
+pub const line_sampled_to_60 = "0,32.768,1417\n30,32.768,1027\n60,32.768,637\n"
+pub const line_sampled_to_99 = line_sampled_to_60 + "99,32.768,130\n"
+
+pub const job_with_step_20 = "{small_machine} --downtime 300ms --max-step 20"
+
+// The warnings that tests of several subjects look for.
+pub const long_pause = "on straight lines between the samples, the pause is over twice the budget."
+pub const slow_sample = "a sample dirties memory more slowly than the link copies it."
+
+// ---- Reading what the tool prints ----
+
+// Returns the warnings in the report for these samples, without "Warning: ".
+pub fn warnings_for(options: Str, rows: Str) -> List<Text> {
+  printed = run_command("- {options}", input: "{header}{rows}").stdout
+  printed.lines().filter_map(text => text.strip_prefix("Warning: ").map(rest => "{rest}"))
+}
+
+// Returns the numbers in a line. A time loses its decimal point, and so comes out in microseconds.
+pub fn numbers_in(text: Str) -> List<Int> {
+  text.words().filter_map(word => word.replace(",", "").replace(".", "").trim_suffix("%").to_int())
+}
+
+pub fn throttles_in(printed: Str) -> List<Int> {
+  [_, rows, _] = printed.split_text("\n\n").list() else panic("the report has three parts")
+  rows.lines()[1..].map(text => numbers_in(text)[1])
+}
+
+// ---- Generated samples ----
+
+// A sample in whole numbers, which can be worked with exactly. Its rate is in pages per second.
+pub data Reading { throttle: Int, megabits: Str, rate: Int }
+
+// Returns 2 to 7 readings in no order, which may share a throttle. Their rates are all over the
+// place, so that the model is often wrong about them.
+pub fn draw_readings(edit rng: random.Rng, rates: [Int]) -> List<Reading> {
+  ends = [[0, 0, 15][rng.below(3)], [80, 99, 99, 100][rng.below(4)]]
+  others = List.filled_by(rng.below(6), _ => [0, 20, 33, 50, 66, 90, 99, 100][rng.below(8)])
+  var readings = (others + ends).map(throttle => Reading {
+    throttle,
+    megabits: ["32.768", "32.768", "32.768", "65.536"][rng.below(4)],
+    rate: rates[rng.below(rates.size)],
+  })
+
+  rng.shuffle(edit readings)
+  readings
+}
+
+pub fn run_on(readings: [Reading], options: Str) -> CommandResult {
+  rows = readings.map(reading => "{reading.throttle},{reading.megabits},{reading.rate}\n")
+  run_command("- {options}", input: header + rows.join(""))
+}
+
+// ---- Tests ----
 
 fn refusal(message: Str) -> CommandResult {
   CommandResult { exit_code: 2, stderr: "throttle-plan: {message}\n" }
@@ -506,11 +565,6 @@ test "a few samples' line takes a power of the bandwidth that's at most 1" with 
   })
 }
 
-fn warnings_for(options: Str, rows: Str) -> List<Text> {
-  printed = run_command("- {options}", input: "{header}{rows}").stdout
-  printed.lines().filter_map(text => text.strip_prefix("Warning: ").map(rest => "{rest}"))
-}
-
 test "a throttle beyond the samples earns a warning if the verdict relies on it" with scenarios {
   rows = "0,32.768,2000\n60,32.768,800\n"
   warning = "this extrapolates from samples at 0 to 60% throttle."
@@ -667,8 +721,6 @@ test "samples with a hump, which the model can't follow, earn a warning" with sc
       == ["the model fits the samples poorly."]
   })
 }
-
-const long_pause = "on straight lines between the samples, the pause is over twice the budget."
 
 const little_weight =
   "most samples are under 1% of the highest, so the fit gives them little weight."
@@ -845,8 +897,6 @@ test "the check for a long pause goes by the lowest rate at each throttle" with 
   })
 }
 
-const slow_sample = "a sample dirties memory more slowly than the link copies it."
-
 test "\"at every throttle\" earns a warning if a sample is slower than the link" with scenarios {
   rows = "0,140,1000000\n50,140,500000\n90,140,95000\n99,140,3500\n"
   expected = """
@@ -1002,11 +1052,6 @@ test "a warning of the samples against the verdict comes after all the others" w
       == [poor_fit, bandwidth, long_pause]
   })
 }
-
-// These lie on a line that meets the link's speed just above 32%.
-const line_sampled_to_60 = "0,32.768,1417\n30,32.768,1027\n60,32.768,637\n"
-const line_sampled_to_99 = line_sampled_to_60 + "99,32.768,130\n"
-const job_with_step_20 = "{small_machine} --downtime 300ms --max-step 20"
 
 test "a plan holds at the cap" with scenarios {
   expected = """
@@ -1306,11 +1351,6 @@ test "a suggested cap earns the warning about throttles just if it wasn't sample
   })
 }
 
-// Returns the numbers in a line. A time loses its decimal point, and so comes out in microseconds.
-fn numbers_in(text: Str) -> List<Int> {
-  text.words().filter_map(word => word.replace(",", "").replace(".", "").trim_suffix("%").to_int())
-}
-
 // A machine whose dirty rate is a straight line, and what its operator asks for. Rates and the link
 // are in pages per second.
 data Case {
@@ -1390,29 +1430,6 @@ test "what's printed for any straight line adds up, and keeps the limits" (case:
     expect summary.map(text => numbers_in(text))
       == [[pause, budget], [case.micros(case.pages + lefts.sum())], [lost], [case.link], [0, 0]]
   })
-}
-
-// A sample in whole numbers, which can be worked with exactly. Its rate is in pages per second.
-data Reading { throttle: Int, megabits: Str, rate: Int }
-
-// Returns 2 to 7 readings in no order, which may share a throttle. Their rates are all over the
-// place, so that the model is often wrong about them.
-fn draw_readings(edit rng: random.Rng, rates: [Int]) -> List<Reading> {
-  ends = [[0, 0, 15][rng.below(3)], [80, 99, 99, 100][rng.below(4)]]
-  others = List.filled_by(rng.below(6), _ => [0, 20, 33, 50, 66, 90, 99, 100][rng.below(8)])
-  var readings = (others + ends).map(throttle => Reading {
-    throttle,
-    megabits: ["32.768", "32.768", "32.768", "65.536"][rng.below(4)],
-    rate: rates[rng.below(rates.size)],
-  })
-
-  rng.shuffle(edit readings)
-  readings
-}
-
-fn run_on(readings: [Reading], options: Str) -> CommandResult {
-  rows = readings.map(reading => "{reading.throttle},{reading.megabits},{reading.rate}\n")
-  run_command("- {options}", input: header + rows.join(""))
 }
 
 // Returns the pages that these rounds of `small_machine` leave on straight lines between the
@@ -1530,11 +1547,6 @@ test "any plan that's over budget is warned of just when straight lines get ther
   with_tool(() => {
     for _ in 0..8 { check_drawn_hump(edit rng) }
   })
-}
-
-fn throttles_in(printed: Str) -> List<Int> {
-  [_, rows, _] = printed.split_text("\n\n").list() else panic("the report has three parts")
-  rows.lines()[1..].map(text => numbers_in(text)[1])
 }
 
 // As an operator could, this runs the command again with the caps that its answer speaks of.

@@ -1,4 +1,4 @@
-const header = "throttle_percent,bandwidth_mbps,dirty_pages_per_sec\n"
+import ./helpers { header }
 
 fn complaint(text: Str) -> Text {
   _ = parse(text) catch e { return "{e}" }

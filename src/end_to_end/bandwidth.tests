@@ -189,6 +189,33 @@ test "a real effect of the bandwidth is followed at 1.25 times" with scenarios {
   })
 }
 
+test "0.28 and 0.35 are 1.25 times apart as they're written, so their effect is followed"
+    with scenarios {
+  rows = "0,0.28,1774\n40,0.28,1144\n80,0.28,515\n0,0.35,2129\n40,0.35,1373\n80,0.35,618\n"
+  options = "--memory 270KiB --page-size 35 --bandwidth 0.28 --downtime 300ms --max-step 40 --max-throttle 80"
+  expected = """
+    Reachable in 6 rounds.
+
+    round  throttle  dirty pages/s  pages sent  pages left          time  pause if last
+        1       40%          1,144       7,900       7,900  7,900.000 ms   7,900.000 ms
+        2       80%            515       7,900       4,069  7,900.000 ms   4,069.000 ms
+        3       80%            515       4,069       2,096  4,069.000 ms   2,096.000 ms
+        4       80%            515       2,096       1,080  2,096.000 ms   1,080.000 ms
+        5       80%            515       1,080         557  1,080.000 ms     557.000 ms
+        6       80%            515         557         287    557.000 ms     287.000 ms
+
+    Final pause: 287.000 ms, for a budget of 300.000 ms
+    Total time:  23,889.000 ms, with the pause
+    Guest loses: 16,008.600 ms per vCPU, with the pause
+    Link speed:  1,000 pages/s
+    Fit error:   0.0% typical, 0.0% at worst
+
+    """
+  with_tool(() => {
+    expect run_command("- {options}", input: header + rows) == CommandResult { stdout: expected }
+  })
+}
+
 test "a few samples at two bandwidths get a line times a power of the bandwidth" with scenarios {
   rows =
     "0,32.768,2900\n25,32.768,2150\n50,32.768,1560\n0,65.536,3560\n25,65.536,2610\n50,65.536,1900\n"
@@ -241,6 +268,31 @@ test "a few samples' line takes a power of the bandwidth that's at most 1" with 
   with_tool(() => {
     expect run_command("- {small_machine} --downtime 300ms --max-step 20", input: header + rows)
       == CommandResult { stdout: expected }
+  })
+}
+
+test "a few samples' line takes a power of the bandwidth that's at least -1" with scenarios {
+  rows = "0,32.768,1417\n50,32.768,767\n99,32.768,130\n0,65.536,671\n50,65.536,364\n99,65.536,62\n"
+  options = "{small_machine} --downtime 300ms --max-step 20"
+  expected = """
+    Reachable in 5 rounds.
+
+    round  throttle  dirty pages/s  pages sent  pages left          time  pause if last
+        1       20%          1,127       8,192       8,192  8,192.000 ms   8,192.000 ms
+        2       40%            874       8,192       7,159  8,192.000 ms   7,159.000 ms
+        3       60%            621       7,159       4,444  7,159.000 ms   4,444.000 ms
+        4       80%            368       4,444       1,634  4,444.000 ms   1,634.000 ms
+        5       99%            127       1,634         208  1,634.000 ms     208.000 ms
+
+    Final pause: 208.000 ms, for a budget of 300.000 ms
+    Total time:  29,829.000 ms, with the pause
+    Guest loses: 14,591.460 ms per vCPU, with the pause
+    Link speed:  1,000 pages/s
+    Fit error:   2.4% typical, 2.7% at worst
+
+    """
+  with_tool(() => {
+    expect run_command("- {options}", input: header + rows) == CommandResult { stdout: expected }
   })
 }
 

@@ -1,7 +1,7 @@
 // Samples and options that are refused, and odd ones that aren't.
 import server/scenarios { CommandResult, run_command }
 import ../helpers { header }
-import ../main { large_job, line_csv, small_job, small_job_at, with_tool }
+import ../main { large_job, line_csv, small_job, small_job_at, small_machine, with_tool }
 
 fn refusal(message: Str) -> CommandResult {
   CommandResult { exit_code: 2, stderr: "throttle-plan: {message}\n" }
@@ -54,6 +54,49 @@ test "unused columns may share a name, as in logs that are pasted side by side" 
     """
   with_tool(() => {
     expect run_command("- {large_job}", input: pasted) == CommandResult { stdout: expected }
+  })
+}
+
+test "columns may come in any order, with spaces, CR LF and no last line break" with scenarios {
+  input = "dirty_pages_per_sec,host,throttle_percent,bandwidth_mbps\r\n"
+    + "118,a,99,32.768\r\n613, b, 0, 32.768\r\n550.5,c,12.5,32.768"
+  options = "{small_machine} --downtime 1s --max-step 0"
+  expected = """
+    Reachable in 5 rounds.
+
+    round  throttle  dirty pages/s  pages sent  pages left          time  pause if last
+        1        0%            613       8,192       5,022  8,192.000 ms   5,022.000 ms
+        2        0%            613       5,022       3,079  5,022.000 ms   3,079.000 ms
+        3        0%            613       3,079       1,888  3,079.000 ms   1,888.000 ms
+        4        0%            613       1,888       1,158  1,888.000 ms   1,158.000 ms
+        5        0%            613       1,158         710  1,158.000 ms     710.000 ms
+
+    Final pause: 710.000 ms, for a budget of 1,000.000 ms
+    Total time:  20,049.000 ms, with the pause
+    Guest loses: 710.000 ms per vCPU, with the pause
+    Link speed:  1,000 pages/s
+    Fit error:   0.0% typical, 0.0% at worst
+
+    """
+  with_tool(() => {
+    expect run_command("- {options}", input: input) == CommandResult { stdout: expected }
+  })
+}
+
+test "a needed column that's there twice is refused, even if the two agree" with scenarios {
+  input = "throttle_percent,bandwidth_mbps,dirty_pages_per_sec,bandwidth_mbps\n"
+    + "0,32.768,1417,32.768\n99,32.768,130,32.768\n"
+  with_tool(() => {
+    expect run_command("- {small_machine} --downtime 300ms", input: input)
+      == refusal("two columns have the same name, on line 1")
+  })
+}
+
+test "samples at one throttle are refused, even at two bandwidths" with scenarios {
+  rows = "20,32.768,1157\n20,65.536,1400\n"
+  with_tool(() => {
+    expect run_command("- {small_machine} --downtime 300ms", input: header + rows)
+      == refusal("samples at two or more different throttles are needed")
   })
 }
 

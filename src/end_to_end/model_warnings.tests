@@ -21,6 +21,32 @@ fn Trend.dirty_rate(self, percent: F64) -> F64 {
   }
 }
 
+test "a poor fit is warned of before unsampled throttles, and they before the link" with scenarios {
+  rows = "10,30,211\n10,30,307\n90,30,211\n90,30,307\n"
+  options = "{small_machine} --downtime 300ms"
+  expected = """
+    Reachable in 3 rounds.
+
+    round  throttle  dirty pages/s  pages sent  pages left          time  pause if last
+        1        0%            255       8,192       2,086  8,192.000 ms   2,086.000 ms
+        2        0%            255       2,086         532  2,086.000 ms     532.000 ms
+        3        0%            255         532         136    532.000 ms     136.000 ms
+
+    Final pause: 136.000 ms, for a budget of 300.000 ms
+    Total time:  10,946.000 ms, with the pause
+    Guest loses: 136.000 ms per vCPU, with the pause
+    Link speed:  1,000 pages/s
+    Fit error:   18.5% typical, 18.5% at worst
+    Warning: the model fits the samples poorly.
+    Warning: this extrapolates from samples at 10 to 90% throttle.
+    Warning: this extrapolates from samples at 30 Mbit/s.
+
+    """
+  with_tool(() => {
+    expect run_command("- {options}", input: header + rows) == CommandResult { stdout: expected }
+  })
+}
+
 // ---- Most samples are under 1% of the highest ----
 
 test "a glitched rate that hides the others earns a warning" with scenarios {

@@ -49,6 +49,54 @@ test "too few rounds are unreachable, and the closest plan is shown" with scenar
   })
 }
 
+test "a budget that holds all of the memory still gets one round" with scenarios {
+  rows = "0,32.768,1417\n30,32.768,1027\n60,32.768,637\n99,32.768,130\n"
+  options = "{small_machine} --downtime 8192ms"
+  expected = """
+    Reachable in 1 round.
+
+    round  throttle  dirty pages/s  pages sent  pages left          time  pause if last
+        1       10%          1,287       8,192       8,192  8,192.000 ms   8,192.000 ms
+
+    Final pause: 8,192.000 ms, for a budget of 8,192.000 ms
+    Total time:  16,384.000 ms, with the pause
+    Guest loses: 9,011.200 ms per vCPU, with the pause
+    Link speed:  1,000 pages/s
+    Fit error:   0.0% typical, 0.0% at worst
+
+    """
+  with_tool(() => {
+    expect run_command("- {options}", input: header + rows) == CommandResult { stdout: expected }
+  })
+}
+
+test "a budget of 0s is unreachable, and the closest plan ends at one page" with scenarios {
+  rows = "0,32.768,1424\n30,32.768,1034\n60,32.768,644\n99,32.768,137\n"
+  options = "{small_machine} --downtime 0s --max-step 99"
+  expected = """
+    Unreachable: no plan fits the budget within 30 rounds, with a step of 99.
+    The closest plan has 5 rounds.
+
+    round  throttle  dirty pages/s  pages sent  pages left          time  pause if last
+        1       99%            137       8,192       1,123  8,192.000 ms   1,123.000 ms
+        2       99%            137       1,123         154  1,123.000 ms     154.000 ms
+        3       99%            137         154          22    154.000 ms      22.000 ms
+        4       99%            137          22           4     22.000 ms       4.000 ms
+        5       99%            137           4           1      4.000 ms       1.000 ms
+
+    Final pause: 1.000 ms, for a budget of 0.000 ms
+    Total time:  9,496.000 ms, with the pause
+    Guest loses: 9,401.050 ms per vCPU, with the pause
+    Link speed:  1,000 pages/s
+    Fit error:   0.0% typical, 0.0% at worst
+
+    """
+  with_tool(() => {
+    expect run_command("- {options}", input: header + rows)
+      == CommandResult { exit_code: 1, stdout: expected }
+  })
+}
+
 test "a machine that throttling doesn't slow is unreachable, and isn't throttled" with scenarios {
   with_tool(() => {
     result = run_command("- {small_job}", input: "{header}0,32.768,5000\n99,32.768,5000\n")

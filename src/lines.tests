@@ -1,12 +1,6 @@
-// The link carries 1,000 pages a second, and the memory has 9,000.
-const job = Migration {
-  pages: 9_000,
-  page_bytes: 4096,
-  bandwidth: 32_768_000,
-  downtime: 300ms,
-  max_step: 99,
-  max_rounds: 30,
-}
+import ./helpers { base_job }
+
+const job = Migration { ..base_job, pages: 9_000, max_step: 99 }
 
 // Each point is a throttle and its rate.
 fn samples_at(points: [(F64, F64)]) -> Samples {

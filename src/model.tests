@@ -1,13 +1,6 @@
-const gigabit = Migration {
-  pages: 1_000_000,
-  page_bytes: 4096,
-  bandwidth: 1_000_000_000,
-  downtime: 300ms,
-  max_step: 10,
-  max_rounds: 30,
-}
+import ./helpers { base_job, page_bits }
 
-const page_bits = 4096 * 8
+const gigabit = Migration { ..base_job, bandwidth: 1_000_000_000 }
 
 fn model_of(terms: [(Term, F64)]) -> Model {
   var coefficients = Coefficients {}

@@ -1,18 +1,8 @@
 import random
 import ./forecast { Rates }
-import ./helpers { rates_by }
+import ./helpers { base_job, page_bits, rates_by }
 
-// This link carries 1,000 pages a second, so a page takes a millisecond.
-const page_bits = 4096 * 8
-
-const small = Migration {
-  pages: 8_000,
-  page_bytes: 4096,
-  bandwidth: 1_000 * page_bits,
-  downtime: 300ms,
-  max_step: 25,
-  max_rounds: 30,
-}
+const job = Migration { ..base_job, pages: 8_000, max_step: 25 }
 
 // Builds a forecast from rates in pages per second.
 fn valley(rate_at: fn(Int) -> Int) -> Forecast {
@@ -27,40 +17,39 @@ fn proportional(unthrottled: Int) -> Forecast {
 fn Plan.steps(self) -> List<(Int, Int)> { @rounds.map(round => (round.throttle, round.left)) }
 
 test "a plan climbs by whole steps, and ends with the first round that fits" {
-  plan = quickest(small, proportional(1_000))
+  plan = quickest(job, proportional(1_000))
   expect plan.steps() == [(25, 6_000), (50, 3_000), (75, 750), (99, 8)]
   expect plan.is_reachable() and plan.total_pages() == 17_758
 }
 
 test "a pause of exactly the budget fits" {
-  expect quickest(Migration { ..small, downtime: 750ms }, proportional(1_000)).rounds.size == 3
-  expect quickest(Migration { ..small, downtime: 750ms - 1us }, proportional(1_000)).rounds.size
-    == 4
+  expect quickest(Migration { ..job, downtime: 750ms }, proportional(1_000)).rounds.size == 3
+  expect quickest(Migration { ..job, downtime: 750ms - 1us }, proportional(1_000)).rounds.size == 4
 }
 
 test "a plan goes on through rounds that gain nothing, to a throttle that does" {
-  plan = quickest(small, proportional(8_000))
+  plan = quickest(job, proportional(8_000))
   expect plan.steps() == [(25, 8_000), (50, 8_000), (75, 8_000), (99, 640), (99, 52)]
 }
 
 test "a plan stops climbing where more throttle would dirty more" {
-  plan = quickest(small, valley(throttle => 200 + (throttle - 40).abs() * 20))
+  plan = quickest(job, valley(throttle => 200 + (throttle - 40).abs() * 20))
   expect plan.steps() == [(25, 4_000), (40, 800), (40, 160)]
 }
 
 test "memory that already fits the budget gets one round" {
-  plan = quickest(Migration { ..small, pages: 100 }, proportional(8_000))
+  plan = quickest(Migration { ..job, pages: 100 }, proportional(8_000))
   expect plan.is_reachable() and plan.steps() == [(25, 100)]
 }
 
 test "the last round that's allowed can be the one that fits" {
-  expect quickest(Migration { ..small, max_rounds: 4 }, proportional(1_000)).is_reachable()
-  closest = quickest(Migration { ..small, max_rounds: 3 }, proportional(1_000))
+  expect quickest(Migration { ..job, max_rounds: 4 }, proportional(1_000)).is_reachable()
+  closest = quickest(Migration { ..job, max_rounds: 3 }, proportional(1_000))
   expect not closest.is_reachable() and closest.steps() == [(25, 6_000), (50, 3_000), (75, 750)]
 }
 
 test "the closest plan has no rounds that gain nothing at its end" {
-  endless = Migration { ..small, max_rounds: Int.max_value(), max_step: Int.max_value() }
+  endless = Migration { ..job, max_rounds: Int.max_value(), max_step: Int.max_value() }
   hopeless = quickest(endless, proportional(100_000))
   expect not hopeless.is_reachable() and hopeless.steps() == [(99, 8_000)]
 
@@ -69,56 +58,55 @@ test "the closest plan has no rounds that gain nothing at its end" {
 }
 
 test "a step of 0 never throttles" {
-  plan = quickest(Migration { ..small, max_step: 0 }, proportional(100))
+  plan = quickest(Migration { ..job, max_step: 0 }, proportional(100))
   expect plan.steps() == [(0, 800), (0, 80)]
 }
 
 test "a plan stops climbing at its cap" {
-  plan = quickest(Migration { ..small, cap: 60 }, proportional(1_000))
+  plan = quickest(Migration { ..job, cap: 60 }, proportional(1_000))
   expect plan.steps() == [(25, 6_000), (50, 3_000), (60, 1_200), (60, 480), (60, 192)]
-  expect quickest(Migration { ..small, cap: 0 }, proportional(100)).steps() == [(0, 800), (0, 80)]
+  expect quickest(Migration { ..job, cap: 0 }, proportional(100)).steps() == [(0, 800), (0, 80)]
 }
 
 test "a plan doesn't throttle for a gain that's beyond its cap" {
   cliff = valley(throttle => if throttle <= 50 { 100 } else { 10 })
-  expect quickest(Migration { ..small, cap: 50 }, cliff).steps() == [(0, 800), (0, 80)]
+  expect quickest(Migration { ..job, cap: 50 }, cliff).steps() == [(0, 800), (0, 80)]
 }
 
 test "a total time of exactly the deadline is in time" {
   (deadline, verdict) =
     each((17_758ms, Verdict.reachable), (17_758ms - 1us, Verdict.late), (0s, Verdict.late))
-  plan = quickest(Migration { ..small, deadline }, proportional(1_000))
-  expect plan.verdict == verdict and plan.rounds == quickest(small, proportional(1_000)).rounds
+  plan = quickest(Migration { ..job, deadline }, proportional(1_000))
+  expect plan.verdict == verdict and plan.rounds == quickest(job, proportional(1_000)).rounds
 }
 
 test "a deadline changes nothing if no plan fits the budget" {
-  short = Migration { ..small, max_rounds: 3 }
+  short = Migration { ..job, max_rounds: 3 }
   expect quickest(Migration { ..short, deadline: each(0s, 1h) }, proportional(1_000))
     == quickest(short, proportional(1_000))
 }
 
 test "a deadline gets the lowest cap that meets it" {
   (deadline, cap) = each((17_758ms, 99), (17_765ms, 98), (18_872ms, 60), (18_872ms - 1us, 61))
-  plan = choose(Migration { ..small, deadline }, proportional(1_000))
-  expect plan == quickest(Migration { ..small, cap }, proportional(1_000))
+  plan = choose(Migration { ..job, deadline }, proportional(1_000))
+  expect plan == quickest(Migration { ..job, cap }, proportional(1_000))
 }
 
 // At 0%, a round gains only 30 billionths, so that plan has hundreds of millions of rounds.
 test "a cap whose plan is very long isn't followed past the deadline" {
-  huge = Migration { ..small, pages: 1 << 40, max_rounds: Int.max_value(), deadline: 1_000_000h }
+  huge = Migration { ..job, pages: 1 << 40, max_rounds: Int.max_value(), deadline: 1_000_000h }
   cliff = Forecast(rates_by(throttle => if throttle == 0 { huge.bandwidth - 1 } else { 0 }))
   expect choose(huge, cliff).steps() == [(1, 0)]
 }
 
 test "the guest loses each round's throttled share, and all of the pause" {
-  expect quickest(small, proportional(1_000)).lost_micros(small) == 8_000_500
-  expect quickest(Migration { ..small, max_step: 0 }, proportional(100)).lost_micros(small)
-    == 80_000
+  expect quickest(job, proportional(1_000)).lost_micros(job) == 8_000_500
+  expect quickest(Migration { ..job, max_step: 0 }, proportional(100)).lost_micros(job) == 80_000
 }
 
 // A page takes a third of a microsecond here, so rounding each part up would give 3.
 test "the loss is rounded up once" {
-  fast = Migration { ..small, bandwidth: 3_000_000 * page_bits }
+  fast = Migration { ..job, bandwidth: 3_000_000 * page_bits }
   (second_throttle, micros) = each((1, 1), (50, 1), (51, 2))
   rounds: List<Round> = [
     Round { throttle: 50, sent: 2, left: 2 },
@@ -169,7 +157,7 @@ test "no plan is better, of all that the limits allow" (
   rates = rates_by(throttle => Int(lowest) * 5 + (throttle - bottom).abs() * slope / 4)
   world = World { pages: Int(pages) + 1, budget, step: limits.step, cap, rates }
   migration = Migration {
-    ..small,
+    ..job,
     pages: world.pages,
     downtime: Duration.from_ms(budget),
     max_step: limits.step,
@@ -234,7 +222,7 @@ test "a deadline's plan and a suggested cap are the gentlest, of all plans" (
   deadline_ms = model.total - each(0, 1)
   cap = each(99, model.highest, max(model.highest - 1, 0))
   migration = Migration {
-    ..small,
+    ..job,
     pages: world.pages,
     downtime: Duration.from_ms(world.budget),
     max_step: limits.step,

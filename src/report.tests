@@ -1,3 +1,5 @@
+import ./helpers { base_job }
+
 test milliseconds {
   0                              => "0.000 ms"
   7                              => "0.007 ms"
@@ -7,15 +9,7 @@ test milliseconds {
 }
 
 test "a rate is shown to the nearest page" {
-  job = Migration {
-    pages: 1,
-    page_bytes: 3,
-    bandwidth: 1,
-    downtime: 0s,
-    max_step: 0,
-    max_rounds: 1,
-  }
-
+  job = Migration { ..base_job, page_bytes: 3 }
   expect [0, 11, 12, 35, 36].map(bits => pages_per_second(job, bits)) == [0, 0, 1, 1, 2]
   expect pages_per_second(job, Int.max_value()) == 384_307_168_202_282_325
 }

@@ -180,7 +180,7 @@ pub proof fn never_promises_unwarned(options: Options, measured: Samples) {
   claim if Answer(options, measured) returns given
       and given.text.starts_with("Reachable")
       and fit.fit(measured).model.forecast(job) returns predicted
-      and lines.pages_left(job, measured, plan.choose(job, predicted).rounds) returns some(left)
+      and lines.left_at_lowest_rates(job, measured, plan.choose(job, predicted)) returns some(left)
       and job.is_over_twice_budget(left) {
     given.text.ends_with(
       "Warning: on straight lines between the samples, the pause is over twice the budget.\n"

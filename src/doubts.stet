@@ -138,7 +138,7 @@ pub fn contradiction(
   predicted: Forecast,
   chosen: Plan,
 ) -> Text {
-  spec is_long = lines.pages_left(migration, measured, chosen.rounds) is some(left)
+  spec is_long = lines.left_at_lowest_rates(migration, measured, chosen) is some(left)
     and migration.is_over_twice_budget(left)
   spec blames_link = chosen.verdict is :over_budget
     and every throttle in 0..=migration.cap { predicted.rates[throttle] >= migration.bandwidth }
@@ -155,13 +155,13 @@ pub fn contradiction(
       line_if(true, "a sample dirties memory more slowly than the link copies it")
     } else {
       line_if(
-        chosen.verdict is :over_budget and lines.ever_fits(migration, measured, chosen),
+        chosen.verdict is :over_budget and lines.fits_at_highest_rates(migration, measured, chosen),
         "on straight lines between the samples, the pause fits the budget",
       )
     }
 
   if chosen.is_reachable() {
-    if lines.pages_left(migration, measured, chosen.rounds) is some(left)
+    if lines.left_at_lowest_rates(migration, measured, chosen) is some(left)
         and migration.micros_to_send(left) > 2 * i128(migration.downtime.micros()) {
       return "Warning: on straight lines between the samples, the pause is over twice the budget.\n"
     }
@@ -172,7 +172,7 @@ pub fn contradiction(
     }
   }
 
-  if chosen.verdict is :over_budget and lines.ever_fits(migration, measured, chosen) {
+  if chosen.verdict is :over_budget and lines.fits_at_highest_rates(migration, measured, chosen) {
     return "Warning: on straight lines between the samples, the pause fits the budget.\n"
   }
 

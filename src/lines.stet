@@ -2,7 +2,7 @@
 import ./forecast { throttle_count }
 import ./fraction { Fraction }
 import ./migration { Migration, Pages, Throttle, bits_per_byte }
-import ./plan { Plan, Round }
+import ./plan { Plan }
 import ./samples { Percent, Sample, Samples }
 
 // Which of the rates at a sampled throttle the lines go through.
@@ -83,13 +83,13 @@ fn pages_dirtied(migration: Migration, sent: Pages, share: Fraction) -> Pages {
 
 // Returns the pages that the last round leaves at the lowest rates, or none if any round is outside
 // the sampled throttles.
-pub fn pages_left(migration: Migration, measured: Samples, rounds: [Round]) -> Pages? {
+pub fn left_at_lowest_rates(migration: Migration, measured: Samples, chosen: Plan) -> Pages? {
   claim (result is none)
-    == rounds.any(round => samples.is_unsampled_throttle(measured, F64(round.throttle)))
+    == chosen.rounds.any(round => samples.is_unsampled_throttle(measured, F64(round.throttle)))
 
   lowest = shares(migration, measured, :lowest)
   var left = migration.pages
-  for round in rounds {
+  for round in chosen.rounds {
     left = pages_dirtied(migration, left, try lowest[round.throttle])
   }
 
@@ -98,19 +98,19 @@ pub fn pages_left(migration: Migration, measured: Samples, rounds: [Round]) -> P
 
 // Returns whether a plan is within the sampled throttles, and any round fits the budget at the
 // highest rates, if its last throttle is kept going up to the limit on rounds.
-pub fn ever_fits(migration: Migration, measured: Samples, closest: Plan) -> Bool {
+pub fn fits_at_highest_rates(migration: Migration, measured: Samples, chosen: Plan) -> Bool {
   claim if result {
-    not closest.rounds.any(round => samples.is_unsampled_throttle(measured, F64(round.throttle)))
+    not chosen.rounds.any(round => samples.is_unsampled_throttle(measured, F64(round.throttle)))
   }
 
   highest = shares(migration, measured, :highest)
-  if closest.rounds.any(round => highest[round.throttle] is none) { return false }
+  if chosen.rounds.any(round => highest[round.throttle] is none) { return false }
 
   budget = migration.pages_in_budget()
-  last = closest.rounds.size - 1
+  last = chosen.rounds.size - 1
   var sent = migration.pages
   for at in 0..migration.max_rounds {
-    share = highest[closest.rounds[min(at, last)].throttle] else panic("it's a sampled throttle")
+    share = highest[chosen.rounds[min(at, last)].throttle] else panic("it's a sampled throttle")
     left = pages_dirtied(migration, sent, share)
     if left <= budget { return true }
 

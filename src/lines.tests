@@ -1,4 +1,5 @@
 import ./helpers { base_job }
+import ./plan { Round }
 
 const job = Migration { ..base_job, pages: 9_000, max_step: 99 }
 
@@ -7,13 +8,18 @@ fn samples_at(points: [(F64, F64)]) -> Samples {
   points.map(((throttle, dirty_rate)) => Sample { throttle, bandwidth: 32.768, dirty_rate })
 }
 
-// The rounds' own pages are the model's, and don't count.
+// The rounds' own pages and the verdict are the model's, and don't count.
+fn plan_at(throttles: [Throttle]) -> Plan {
+  rounds = throttles.map(throttle => Round { throttle, sent: 0, left: 0 })
+  Plan { rounds, verdict: :over_budget }
+}
+
 fn left_after(points: [(F64, F64)], throttles: [Throttle]) -> Pages? {
-  pages_left(
-    job,
-    samples_at(points),
-    throttles.map(throttle => Round { throttle, sent: 0, left: 0 }),
-  )
+  left_at_lowest_rates(job, samples_at(points), plan_at(throttles))
+}
+
+fn fits_within(max_rounds: Int, points: [(F64, F64)], throttles: [Throttle]) -> Bool {
+  fits_at_highest_rates(Migration { ..job, max_rounds }, samples_at(points), plan_at(throttles))
 }
 
 test "each round leaves its own share of the one before, rounded up" {
@@ -60,14 +66,6 @@ test "there are no lines outside the sampled throttles" {
   points = [(9.5, 500.0), (60.5, 500.0)]
   expect left_after(points, [10, 60]) == 2_250
   expect left_after(points, [9, 60]) is none and left_after(points, [10, 61]) is none
-}
-
-fn fits_within(max_rounds: Int, points: [(F64, F64)], throttles: [Throttle]) -> Bool {
-  rounds = throttles.map(throttle => Round { throttle, sent: 0, left: 0 })
-  ever_fits(Migration { ..job, max_rounds }, samples_at(points), Plan {
-    rounds,
-    verdict: :over_budget,
-  })
 }
 
 // The rounds leave 8,100, 2,700, 900 and then 300 pages, which take all of the budget.

@@ -65,8 +65,7 @@ pub fn Migration.micros_to_send(self, pages: i128) -> i128 {
   claim result == @sending_micros(pages)
   claim (result <= @downtime.micros()) == @fits_budget(pages)
 
-  bits = pages * @page_bytes * bits_per_byte
-  (bits * micros_per_second + @bandwidth - 1) / @bandwidth
+  @micros_to_send_hundredths(pages * 100)
 }
 
 pub spec fn Migration.hundredths_micros(self, hundredths: Int) -> Int {

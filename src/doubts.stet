@@ -5,7 +5,7 @@ import ./fraction { Fraction }
 import ./lines
 import ./migration { Migration, Positive, Throttle, bits_per_byte, bits_per_megabit }
 import ./plan { Plan }
-import ./samples { Megabits, PageRate, Sample, Samples, Span, is_unsampled_throttle }
+import ./samples { Megabits, Sample, Samples, is_unsampled_throttle }
 
 const poor_fit = 0.1  // A typical error above this earns a warning.
 
@@ -26,35 +26,29 @@ spec fn line_if(is_due: Bool, warning: [u8]) -> [u8] {
   if is_due { "Warning: ".bytes + warning + ".\n".bytes } else { [] }
 }
 
-// This goes by the numbers as they're written, since as floats 0.57 is under 1% of 57.
-fn is_under_one_percent(rate: PageRate, highest: PageRate) -> Bool {
-  Fraction.as_written(rate).mul_int(100).is_below(Fraction.as_written(highest))
-}
-
-// The fit's error gives such samples as little weight as the fit does, so it can't reveal this.
-fn are_mostly_dwarfed(measured: Samples) -> Bool {
+// The fit's error gives quiet samples as little weight as the fit does, so it can't reveal this.
+fn are_mostly_quiet(measured: Samples) -> Bool {
   claim any top in measured {
     measured.all(sample => sample.dirty_rate <= top.dirty_rate)
       and result
-        == (2 * measured.count(sample => is_under_one_percent(sample.dirty_rate, top.dirty_rate))
+        == (2 * measured.count(sample => fit.is_quiet(sample.dirty_rate, top.dirty_rate))
           > measured.size)
   }
 
-  top = measured.max_by(sample => sample.dirty_rate) else panic("there are samples")
-  dwarfed = measured.count(sample => is_under_one_percent(sample.dirty_rate, top.dirty_rate))
-  dwarfed > measured.size / 2
+  highest = samples.highest_rate(measured)
+  measured.count(sample => fit.is_quiet(sample.dirty_rate, highest)) > measured.size / 2
 }
 
 // Returns a line for each reason to doubt the model, whatever the plan is.
 fn about_fit(measured: Samples, fitted: Fit) -> Text {
   claim result
     == line_if(
-      are_mostly_dwarfed(measured),
+      are_mostly_quiet(measured),
       "most samples are under 1% of the highest, so the fit gives them little weight",
     ) + line_if(fitted.typical_error > 0.1, "the model fits the samples poorly")
 
   var text = ""
-  if are_mostly_dwarfed(measured) {
+  if are_mostly_quiet(measured) {
     text.add(
       "Warning: most samples are under 1% of the highest, so the fit gives them little weight.\n"
     )
@@ -63,10 +57,6 @@ fn about_fit(measured: Samples, fitted: Fit) -> Text {
   if fitted.typical_error > poor_fit { text.add("Warning: the model fits the samples poorly.\n") }
   text
 }
-
-fn throttle_span(measured: Samples) -> Span { samples.span(measured, sample => sample.throttle) }
-
-fn bandwidth_span(measured: Samples) -> Span { samples.span(measured, sample => sample.bandwidth) }
 
 // Returns a line for each reason. The link's speed is in `megabits` as the operator gave it, since
 // rounding could take it into the sampled range, or out of it. `cap` is the highest throttle that
@@ -78,8 +68,8 @@ pub fn warnings(
   chosen: Plan,
   cap: Throttle,
 ) -> Text {
-  spec sampled_throttles = throttle_span(measured)
-  spec sampled_bandwidths = bandwidth_span(measured)
+  spec sampled_throttles = samples.throttle_span(measured)
+  spec sampled_bandwidths = samples.bandwidth_span(measured)
   spec doubts_throttles =
     uses_unsampled_throttle(measured, chosen) or gives_up_short_of(measured, chosen, cap)
 
@@ -107,7 +97,7 @@ pub fn warnings(
 
   // Calling the budget unreachable rules out every throttle up to the cap, even if the plan stops
   // short of it.
-  throttles = throttle_span(measured)
+  throttles = samples.throttle_span(measured)
   is_sampled = chosen.rounds.all(round => throttles.covers(F64(round.throttle)))
     and (chosen.is_reachable() or throttles.high >= F64(cap))
   prove is_sampled == not doubts_throttles
@@ -115,7 +105,7 @@ pub fn warnings(
     text.add("Warning: this extrapolates from samples at {throttles}% throttle.\n")
   }
 
-  bandwidths = bandwidth_span(measured)
+  bandwidths = samples.bandwidth_span(measured)
   prove bandwidths.covers(megabits) == not is_unsampled_bandwidth(measured, megabits)
   if not bandwidths.covers(megabits) {
     text.add("Warning: this extrapolates from samples at {bandwidths} Mbit/s.\n")

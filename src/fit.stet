@@ -4,15 +4,16 @@
 // call for. A term that just followed their noise would mislead beyond the sampled throttles. A few
 // samples can't tell a curve from noise at all, so they keep any line that's close to them.
 // Bandwidths that barely differ can't show what bandwidth does, so they count as one.
-import decimal { Unbounded }
 import extra/dual { Dual, Elementary }
+import ./fraction { Fraction }
 import ./migration { max_throttle }
 import ./model { Coefficients, Model, Term, Units, relative_rate, term_count }
-import ./samples { Sample, Samples }
+import ./samples { PageRate, Sample, Samples }
 
-// Errors count in proportion to the rate, down to about this share of the highest rate. Without it,
-// one sample of 0 would outweigh all the rest.
-const quiet_rate = 0.01
+// A rate is quiet if it's under one part in this many of the highest, which is 1%. Errors count in
+// proportion to the rate only down to about there, or one sample of 0 would outweigh all the rest.
+const quiet_parts = 100
+const quiet_rate = 1.0 / F64(quiet_parts)
 
 // No term is added to explain a relative error that's smaller than this.
 const negligible_error = 0.001
@@ -31,6 +32,11 @@ const max_damping = 1e12
 
 // The errors are roughly relative ones, so 0.02 means 2%.
 pub data Fit { model: Model, typical_error: F64, worst_error: F64 }
+
+// This goes by the numbers as they're written, since as floats 0.57 is under 1% of 57.
+pub fn is_quiet(rate: PageRate, highest: PageRate) -> Bool {
+  Fraction.as_written(rate).mul_int(quiet_parts).is_below(Fraction.as_written(highest))
+}
 
 // A sample in the model's units.
 data Point { percent: F64, log_bandwidth: F64, log_rate: F64 }
@@ -253,7 +259,7 @@ fn choose_terms(points: [Point]) -> Candidate {
 }
 
 fn units_for(measured: Samples) -> Units {
-  highest = samples.span(measured, sample => sample.dirty_rate).high
+  highest = samples.highest_rate(measured)
   Units {
     dirty_rate: if highest > 0.0 { highest } else { 1.0 },
     bandwidth: (measured.sum(sample => sample.bandwidth.ln()) / F64(measured.size)).exp(),
@@ -280,17 +286,14 @@ fn fit_as_given(given: Samples) -> Fit {
   }
 }
 
-// Multiplies the number as it's written, with no rounding.
-fn exact_product(megabits: F64, factor: Int) -> Unbounded {
-  (digits, exponent) = megabits.decimal_digits() else panic("bandwidths are finite")
-  Unbounded.read("{digits * factor}e{exponent}") else panic("that's a number")
-}
+// The highest bandwidth has to be this many times the lowest for them to count as different.
+const least_bandwidth_ratio = 1.25
 
-// Returns whether the highest bandwidth is less than 1.25 times the lowest. Floats would get this
-// wrong of pairs such as 0.28 and 0.35.
+// This goes by the numbers as they're written, since as floats 0.35 is under 1.25 times 0.28.
 fn has_one_bandwidth(measured: Samples) -> Bool {
-  bandwidths = samples.span(measured, sample => sample.bandwidth)
-  exact_product(bandwidths.high, 4).compare(exact_product(bandwidths.low, 5)) < 0
+  bandwidths = samples.bandwidth_span(measured)
+  (lowest, highest) = (Fraction.as_written(bandwidths.low), Fraction.as_written(bandwidths.high))
+  highest.is_below(lowest.mul(Fraction.as_written(least_bandwidth_ratio)))
 }
 
 // The logarithm of 1 is exactly 0, so not even rounding gives a power of the bandwidth any pull.

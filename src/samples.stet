@@ -62,6 +62,15 @@ pub fn span(samples: Samples, measure: fn(Sample) -> F64) -> Span {
   Span { low, high }
 }
 
+pub fn throttle_span(measured: Samples) -> Span { span(measured, sample => sample.throttle) }
+
+pub fn bandwidth_span(measured: Samples) -> Span { span(measured, sample => sample.bandwidth) }
+
+pub fn highest_rate(measured: Samples) -> PageRate {
+  top = measured.max_by(sample => sample.dirty_rate) else panic("there are samples")
+  top.dirty_rate
+}
+
 // The decoder can only allow repeated names in every column or in none. It still finds those that
 // differ by the spaces around them.
 fn check_needed_columns(text: Str) {

@@ -31,12 +31,12 @@ fn are_mostly_quiet(measured: Samples) -> Bool {
   claim any top in measured {
     measured.all(sample => sample.dirty_rate <= top.dirty_rate)
       and result
-        == (2 * measured.count(sample => fit.is_quiet(sample.dirty_rate, top.dirty_rate))
+        == (2 * measured.count(sample => samples.is_quiet(sample.dirty_rate, top.dirty_rate))
           > measured.size)
   }
 
   highest = samples.highest_rate(measured)
-  measured.count(sample => fit.is_quiet(sample.dirty_rate, highest)) > measured.size / 2
+  measured.count(sample => samples.is_quiet(sample.dirty_rate, highest)) > measured.size / 2
 }
 
 // Returns a line for each reason to doubt the model, whatever the plan is.

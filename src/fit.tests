@@ -1,4 +1,5 @@
 import random
+import ./fit/least_squares { misfit, quiet_rate }
 import ./samples { Sample }
 
 // Made-up machines. The formula can only approximate the first four.

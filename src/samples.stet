@@ -1,6 +1,7 @@
 // The operator's measurements, which are read from CSV.
 import csv
 import system
+import ./fraction { Fraction }
 
 pub type Percent = F64 where 0.0 <= it <= 100.0, "has to be from 0 to 100"
 pub type Megabits = F64 where it > 0.0 and it.is_finite(), "has to be a finite number above 0"
@@ -69,6 +70,15 @@ pub fn bandwidth_span(measured: Samples) -> Span { span(measured, sample => samp
 pub fn highest_rate(measured: Samples) -> PageRate {
   top = measured.max_by(sample => sample.dirty_rate) else panic("there are samples")
   top.dirty_rate
+}
+
+// A rate is quiet if it's under one part in this many of the highest, which is 1%. The fit gives
+// such rates little weight.
+pub const quiet_parts = 100
+
+// This goes by the numbers as they're written, since as floats 0.57 is under 1% of 57.
+pub fn is_quiet(rate: PageRate, highest: PageRate) -> Bool {
+  Fraction.as_written(rate).mul_int(quiet_parts).is_below(Fraction.as_written(highest))
 }
 
 // The decoder can only allow repeated names in every column or in none. It still finds those that

@@ -1,5 +1,7 @@
 import random
 import ./fit/least_squares { misfit, quiet_rate }
+import ./fit/terms { fit_terms }
+import ./model { Term }
 import ./samples { Sample }
 
 // Made-up machines. The formula can only approximate the first four.

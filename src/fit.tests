@@ -474,6 +474,6 @@ test "whatever the samples, the coefficients are finite and keep their signs" (
 
   for term in Term.all {
     value = fitted.model.coefficients.values[Int(term)]
-    expect value.is_finite() and (value >= 0.0 or term.may_be_negative)
+    expect value.is_finite() and (value >= 0.0 or term.is_bandwidth_power)
   }
 }

@@ -9,15 +9,12 @@
 //
 // Only the powers of b may be negative. So `writes` is convex in t, and the rate, which rises with
 // it, has a single valley. The planner relies on that, so a new term has to keep it.
-//
-// On logarithmic scales, the rate's slope against b is always between `link` and `link + coupling`.
-// Both are kept from -1 to 1, so a link k times as fast changes the rate by at most k times.
+// fit/bounds.stet keeps those signs, and limits the powers of b.
 import extra/dual { Elementary }
 import ./forecast { Forecast, Rates, throttle_count }
 import ./migration { Migration, Throttle, bits_per_byte }
-import ./samples { Span }
 
-pub table Term | may_be_negative: Bool {
+pub table Term | is_bandwidth_power: Bool {
   baseline     | false  // writes that go on with the vCPUs stopped, such as those of devices
   guest        | false  // writes by the vCPUs
   link         | true   // how the whole rate follows the bandwidth
@@ -37,14 +34,6 @@ pub data Coefficients { values: [F64; term_count] = [0.0; term_count] }
 pub Coefficients is vector
 
 pub fn Coefficients.of(self, term: Term) -> F64 { @values[Int(term)] }
-
-// Returns the values that a term's coefficient may have, while the others stay as they are.
-pub fn Coefficients.bounds(self, term: Term) -> Span {
-  if not term.may_be_negative { return Span { low: 0.0, high: F64.infinity() } }
-
-  other_power = if term is :coupling { @of(:link) } else { 0.0 }
-  Span { low: -1.0 - other_power, high: 1.0 - other_power }
-}
 
 // Coefficients are relative to these units, which keeps them near 1 on any machine.
 pub data Units {

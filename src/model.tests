@@ -73,7 +73,7 @@ test "the forecast is the model's own rate at every throttle" (
 ) {
   terms = Term.all.map(term => {
     size = F64(sizes[Int(term)]) / 64.0
-    (term, if term.may_be_negative { size / 2.0 - 1.0 } else { size })
+    (term, if term.is_bandwidth_power { size / 2.0 - 1.0 } else { size })
   })
 
   expect_own_rates(model_of(terms), (Int(megabits) + 1) * 20)

@@ -1,5 +1,7 @@
 // Fits the coefficients of a given set of terms, by Levenberg-Marquardt least squares.
 import extra/dual { Dual, Elementary }
+import ./bounds { BoundedSteps }
+import ./equations { Equations }
 import ../model { Coefficients, Term, Units, relative_rate, term_count }
 import ../samples { Sample, quiet_parts }
 
@@ -37,10 +39,6 @@ pub fn misfit(points: [Point], coefficients: Coefficients) -> F64 {
   points.sum(point => point.error(coefficients.values).powi(2)) / F64(points.size)
 }
 
-// The normal equations, `rows * step = downhill`, of the step that would be best if the errors were
-// linear in the coefficients.
-data Equations { rows: [Coefficients; term_count], downhill: Coefficients }
-
 fn linearize(points: [Point], coefficients: Coefficients) -> Equations {
   variables = Dual.variables(coefficients.values)
   var rows = [Coefficients {}; term_count], downhill = Coefficients {}
@@ -54,75 +52,12 @@ fn linearize(points: [Point], coefficients: Coefficients) -> Equations {
   Equations { rows, downhill }
 }
 
-// Returns a step in the `free` coefficients alone. More damping gives a shorter and safer one. The
-// damped matrix is positive definite, so elimination needs no pivoting.
-fn Equations.solve(self, free: [Int], damping: F64) -> Coefficients {
-  var rows = @rows, step = Coefficients {}
-  for i in free {
-    rows[i].values[i] += damping
-    step.values[i] = @downhill.values[i]
-  }
-
-  for pivot in free {
-    for i in free {
-      if i == pivot { continue }
-      factor = rows[i].values[pivot] / rows[pivot].values[pivot]
-      rows[i] -= rows[pivot] * factor
-      step.values[i] -= step.values[pivot] * factor
-    }
-  }
-
-  for i in free { step.values[i] /= rows[i].values[i] }
-  step
-}
-
-// Returns the equations for a step that takes from `coupling` whatever it adds to `link`.
-fn Equations.tied(self) -> Equations {
-  (link, coupling) = (Int(Term.link), Int(Term.coupling))
-  var rows = @rows, downhill = @downhill
-  rows[link] -= rows[coupling]
-  for edit row in rows { row.values[link] -= row.values[coupling] }
-  downhill.values[link] -= downhill.values[coupling]
-  Equations { rows, downhill }
-}
-
-// Stops each coefficient at its bounds. The link's power comes before the coupling, whose bounds
-// depend on it.
-fn within_bounds(take coefficients: Coefficients) -> Coefficients {
-  for term in Term.all {
-    bounds = coefficients.bounds(term)
-    coefficients.values[Int(term)] = coefficients.of(term).clamp(bounds.low, bounds.high)
-  }
-
-  coefficients
-}
-
-// A coefficient that's pressing against its bound is held there, so that the others can move.
-fn Candidate.holds(self, term: Term, equations: Equations) -> Bool {
-  bounds = @coefficients.bounds(term)
-  (value, pull) = (@coefficients.of(term), equations.downhill.of(term))
-  (value == bounds.low and pull <= 0.0) or (value == bounds.high and pull >= 0.0)
-}
-
 // Returns a candidate that fits better, or none if no step finds one. The damping that worked is
 // eased, and carried on to the next step.
 fn Candidate.improved(self, points: [Point], edit damping: F64) -> Candidate? {
-  var equations = linearize(points, @coefficients)
-
-  // The coupling's bound moves with the link's power, so to stay on it, it has to move too.
-  is_tied = @terms.has(:coupling) and @holds(:coupling, equations)
-  if is_tied { equations = equations.tied() }
-
-  free = @terms.filter(term => not @holds(term, equations)).map(term => Int(term))
+  steps = BoundedSteps(@coefficients, @terms, linearize(points, @coefficients))
   while damping <= max_damping {
-    step = equations.solve(free, damping * F64(points.size))
-    var coefficients = within_bounds(@coefficients + step)
-    if is_tied {
-      bounds = coefficients.bounds(:coupling)
-      is_high = @coefficients.of(:coupling) == @coefficients.bounds(:coupling).high
-      coefficients.values[Int(Term.coupling)] = if is_high { bounds.high } else { bounds.low }
-    }
-
+    coefficients = steps.end_at(damping * F64(points.size))
     trial_misfit = misfit(points, coefficients)
     if trial_misfit < @misfit {  // This is false for a step that overflowed.
       damping = max(damping / 10.0, F64.epsilon())

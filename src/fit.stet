@@ -47,10 +47,10 @@ pub proof fn close_bandwidths_change_nothing(measured: Samples, others: Samples)
     identical(others[i], Sample { ..sample, bandwidth: others[i].bandwidth })
   }
 
-  claim if has_one_bandwidth(measured)
-      and has_one_bandwidth(others)
-      and fit(measured) returns ours
-      and fit(others) returns theirs {
+  claim if fit(measured) returns ours
+      and fit(others) returns theirs
+      and has_one_bandwidth(measured)
+      and has_one_bandwidth(others) {
     identical(ours, theirs)
   }
 

@@ -1,5 +1,5 @@
 // Works out all that the command prints, and its exit code, from the options and the samples.
-import ./doubts
+import ./doubts { Evidence }
 import ./fit
 import ./lines
 import ./migration { Throttle }
@@ -23,9 +23,16 @@ pub fn Answer.new(options: Options, measured: Samples) -> Answer {
     shown = plan.choose(asked, rates)
     needed = plan.suggested_cap(asked, rates)
     gets_there = asked.fits_budget(shown.pages_left()) and asked.meets_deadline(shown.total_pages())
-    highest = max(asked.cap, needed else 0)
-    due = doubts.warnings(options.bandwidth, measured, their_fit, shown, highest)
-      + doubts.contradiction(options.bandwidth, asked, measured, rates, shown)
+    due = Evidence {
+      migration: asked,
+      megabits: options.bandwidth,
+      measured,
+      fitted: their_fit,
+      predicted: rates,
+      chosen: shown,
+      suggested_cap: needed,
+    }.warnings()
+
     succeeds
       and result.exit_code == (if gets_there { 0 } else { 1 })
       and if options.brief {
@@ -57,9 +64,18 @@ pub fn Answer.new(options: Options, measured: Samples) -> Answer {
   predicted = fitted.model.forecast(job)
   chosen = plan.choose(job, predicted)
   suggested_cap = plan.suggested_cap(job, predicted)
-  highest_cap = suggested_cap else job.cap
-  warnings = doubts.warnings(options.bandwidth, measured, fitted, chosen, highest_cap)
-    + doubts.contradiction(options.bandwidth, job, measured, predicted, chosen)
+  megabits = options.bandwidth
+  evidence = Evidence {
+    migration: job,
+    megabits,
+    measured,
+    fitted,
+    predicted,
+    chosen,
+    suggested_cap,
+  }
+
+  warnings = evidence.warnings()
   exit_code = if chosen.is_reachable() { 0 } else { exit_unreachable }
   if options.brief {
     return Answer { text: report.brief(chosen), aside: warnings, exit_code }
@@ -192,9 +208,18 @@ pub proof fn never_promises_unwarned(options: Options, measured: Samples) {
     chosen = plan.choose(job, predicted)
     prove if given.text.starts_with("Reachable") { given.text[0] == 'R' }
     prove if given.text[0] == 'R' { chosen.is_reachable() }
-    prove given.text.ends_with(
-      doubts.contradiction(options.bandwidth, job, measured, predicted, chosen)
-    )
+    evidence = Evidence {
+      migration: job,
+      megabits: options.bandwidth,
+      measured,
+      fitted: fit.fit(measured),
+      predicted,
+      chosen,
+      suggested_cap: plan.suggested_cap(job, predicted),
+    }
+
+    prove given.text.ends_with(evidence.warnings())
+    doubts.long_pause_comes_last(evidence)
   }
 }
 
@@ -221,8 +246,17 @@ pub proof fn never_denies_a_sample_unwarned(options: Options, measured: Samples,
       chosen.verdict is :over_budget and predicted.always_outruns(job)
     }
 
-    prove given.text.ends_with(
-      doubts.contradiction(options.bandwidth, job, measured, predicted, chosen)
-    )
+    evidence = Evidence {
+      migration: job,
+      megabits: options.bandwidth,
+      measured,
+      fitted: fit.fit(measured),
+      predicted,
+      chosen,
+      suggested_cap: plan.suggested_cap(job, predicted),
+    }
+
+    prove given.text.ends_with(evidence.warnings())
+    doubts.slow_sample_comes_last(evidence, at)
   }
 }

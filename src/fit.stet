@@ -1,4 +1,6 @@
 // Fits the model to the samples. The modules in fit/ each do one part of that.
+part proofs/fit
+
 import ./fit/least_squares { Point }
 import ./fit/one_bandwidth { has_one_bandwidth, without_bandwidths }
 import ./fit/terms
@@ -38,21 +40,4 @@ pub fn fit(measured: Samples) -> Fit {
 
   if not has_one_bandwidth(measured) { return fit_as_given(measured) }
   fit_as_given(without_bandwidths(measured))
-}
-
-// Samples that count as one bandwidth get the same fit, whatever their bandwidths are.
-pub proof fn close_bandwidths_change_nothing(measured: Samples, others: Samples) {
-  require measured.size == others.size
-  require every i, sample in measured {
-    identical(others[i], Sample { ..sample, bandwidth: others[i].bandwidth })
-  }
-
-  claim if fit(measured) returns ours
-      and fit(others) returns theirs
-      and has_one_bandwidth(measured)
-      and has_one_bandwidth(others) {
-    identical(ours, theirs)
-  }
-
-  prove identical(without_bandwidths(measured), without_bandwidths(others))
 }

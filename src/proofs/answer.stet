@@ -50,9 +50,32 @@ pub proof fn never_gives_up_wrongly(options: Options, measured: Samples, rival: 
   }
 }
 
-// Nor are they told that no throttle would do, if the model has one under their cap that the link
-// outruns. A cap that's short of the valley's bottom goes by the forecast, whose dents are filled
-// in.
+// A report only begins with "at every throttle" if that's the planner's reason.
+proof fn at_every_throttle_is_meant(options: Options, measured: Samples) {
+  require not options.brief
+
+  spec job = options.migration()
+  claim if Answer(options, measured) returns given
+      and given.text.starts_with("Unreachable: at every throttle")
+      and fit.fit(measured).model.forecast(job) returns predicted {
+    plan.choose(job, predicted).verdict is :over_budget and predicted.always_outruns(job)
+  }
+
+  if Answer(options, measured) returns given
+      and fit.fit(measured).model.forecast(job) returns predicted {
+    // The verdicts differ at their first letter. So does this reason from the others, which begin
+    // with "no", and its first letter comes after the 13 of "Unreachable: ".
+    has_its_initials = given.text[0] == 'U' and given.text[13] == 'a'
+    prove if given.text.starts_with("Unreachable: at every throttle") { has_its_initials }
+    prove if has_its_initials {
+      plan.choose(job, predicted).verdict is :over_budget and predicted.always_outruns(job)
+    }
+  }
+}
+
+// The operator is never told that no throttle would do, if the model has one under their cap that
+// the link outruns. A cap that's short of the valley's bottom goes by the forecast, whose dents are
+// filled in.
 pub proof fn never_blames_the_link_wrongly(
   options: Options,
   measured: Samples,
@@ -68,15 +91,7 @@ pub proof fn never_blames_the_link_wrongly(
     rate + (if job.cap < predicted.best { 1 + rate / 1_000_000_000 } else { 0 }) >= job.bandwidth
   }
 
-  if Answer(options, measured) returns given
-      and fit.fit(measured).model.forecast(job) returns predicted {
-    // The two reasons differ at their first letter, as the two verdicts do.
-    prove if given.text.starts_with("Unreachable: at every throttle") {
-      given.text[0] == 'U' and given.text[13] == 'a'
-    }
-
-    prove if given.text[0] == 'U' and given.text[13] == 'a' { predicted.always_outruns(job) }
-  }
+  at_every_throttle_is_meant(options, measured)
 }
 
 // Running the command again with the suggested cap gives "Reachable", and with a lower one doesn't.
@@ -139,7 +154,7 @@ pub proof fn never_promises_unwarned(options: Options, measured: Samples) {
   }
 }
 
-// Nor does "at every throttle", if a sample at or below the cap is slower than the link.
+// "At every throttle" never goes unwarned if a sample at or below the cap is slower than the link.
 pub proof fn never_denies_a_sample_unwarned(options: Options, measured: Samples, at: Int) {
   require not options.brief
   require 0 <= at < measured.size and measured[at].throttle <= F64(options.max_throttle)
@@ -154,14 +169,7 @@ pub proof fn never_denies_a_sample_unwarned(options: Options, measured: Samples,
   if Answer(options, measured) returns given
       and fit.fit(measured).model.forecast(job) returns predicted {
     chosen = plan.choose(job, predicted)
-    prove if given.text.starts_with("Unreachable: at every throttle") {
-      given.text[0] == 'U' and given.text[13] == 'a'
-    }
-
-    prove if given.text[0] == 'U' and given.text[13] == 'a' {
-      chosen.verdict is :over_budget and predicted.always_outruns(job)
-    }
-
+    at_every_throttle_is_meant(options, measured)
     evidence = Evidence {
       migration: job,
       megabits: options.bandwidth,

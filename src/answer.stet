@@ -12,8 +12,7 @@ import ./samples { Samples }
 
 const exit_unreachable: u8 = 1
 
-// `text` is for standard output, and `aside` is for standard error.
-pub data Answer { text: Text, aside: Text, exit_code: u8 }
+pub data Answer { stdout: Text, stderr: Text, exit_code: u8 }
 
 pub fn Answer.new(options: Options, measured: Samples) -> Answer {
   // It reports the plan that's chosen for these options and these samples' model, and fails only if
@@ -38,10 +37,10 @@ pub fn Answer.new(options: Options, measured: Samples) -> Answer {
     succeeds
       and result.exit_code == (if gets_there { 0 } else { 1 })
       and if options.brief {
-        result.text == report.brief(shown) and result.aside == due
+        result.stdout == report.brief(shown) and result.stderr == due
       } else {
-        result.text == report.describe(asked, their_fit, rates, shown, needed) + due
-          and result.aside == ""
+        result.stdout == report.describe(asked, their_fit, rates, shown, needed) + due
+          and result.stderr == ""
       }
   } else {
     fails
@@ -52,13 +51,13 @@ pub fn Answer.new(options: Options, measured: Samples) -> Answer {
 
   // A script that goes by the exit code and an operator who reads the first word never disagree.
   claim if succeeds and not options.brief {
-    (result.exit_code == 0 and result.text.starts_with("Reachable"))
-      or (result.exit_code == 1 and result.text.starts_with("Unreachable"))
+    (result.exit_code == 0 and result.stdout.starts_with("Reachable"))
+      or (result.exit_code == 1 and result.stdout.starts_with("Unreachable"))
   }
 
   claim if succeeds and options.brief {
-    (result.exit_code == 0 and result.text.starts_with("reachable"))
-      or (result.exit_code == 1 and result.text.starts_with("unreachable"))
+    (result.exit_code == 0 and result.stdout.starts_with("reachable"))
+      or (result.exit_code == 1 and result.stdout.starts_with("unreachable"))
   }
 
   job = options.migration()
@@ -80,9 +79,9 @@ pub fn Answer.new(options: Options, measured: Samples) -> Answer {
   warnings = evidence.warnings()
   exit_code = if chosen.is_reachable() { 0 } else { exit_unreachable }
   if options.brief {
-    return Answer { text: report.brief(chosen), aside: warnings, exit_code }
+    return Answer { stdout: report.brief(chosen), stderr: warnings, exit_code }
   }
 
-  text = report.describe(job, fitted, predicted, chosen, suggested_cap) + warnings
-  Answer { text, aside: "", exit_code }
+  stdout = report.describe(job, fitted, predicted, chosen, suggested_cap) + warnings
+  Answer { stdout, stderr: "", exit_code }
 }

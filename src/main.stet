@@ -27,10 +27,10 @@ fn main() -> u8 {
   // The line of --brief is never printed until its warnings have been written.
   claim before io.with_stdout(_) {
     any Answer.new(_, _) returned found {
-      if found.aside.is_empty() {
+      if found.stderr.is_empty() {
         Stderr.write never called
       } else {
-        Stderr.write(found.aside.bytes) returned :done
+        Stderr.write(found.stderr.bytes) returned :done
       }
     }
   }
@@ -45,9 +45,9 @@ fn main() -> u8 {
         if input.utf8() is some(csv)
             and samples.parse(csv) returns parsed
             and Answer(given, parsed) returns expected {
-          (io.printed() == expected.text.bytes and result == expected.exit_code)
+          (io.printed() == expected.stdout.bytes and result == expected.exit_code)
             or (io.with_stdout failed _ and result == 3)
-            or (Stderr.write(expected.aside.bytes) returned :failed(_) and result is 3 | 141)
+            or (Stderr.write(expected.stderr.bytes) returned :failed(_) and result is 3 | 141)
         } else {
           result == 2 and io.with_stdout never called
         }
@@ -64,12 +64,12 @@ fn main() -> u8 {
   answer = Answer(options, measured) catch e { return complain(exit_bad_input, "{e}") }
 
   // These come first, so that a script never gets a verdict whose warnings were lost.
-  if not answer.aside.is_empty() and Stderr.write(answer.aside) is :failed(reason) {
+  if not answer.stderr.is_empty() and Stderr.write(answer.stderr) is :failed(reason) {
     if reason is :closed { return exit_reader_gone }
     return complain(exit_output_lost, "the output is incomplete: a warning couldn't be written")
   }
 
-  io.with_stdout(add => add(answer.text)) catch e {
+  io.with_stdout(add => add(answer.stdout)) catch e {
     return complain(exit_output_lost, "the output is incomplete: {e}")
   }
 

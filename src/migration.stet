@@ -8,7 +8,7 @@ pub type Throttle = Int where 0 <= it <= max_throttle, "has to be from 0 to 99"
 pub type Pages = Int where it >= 0
 pub type Positive = Int where it >= 1, "has to be at least 1"
 pub type Step = Int where it >= 0, "can't be negative"
-pub type Budget = Duration where it >= 0s, "can't be negative"
+pub type TimeLimit = Duration where it >= 0s, "can't be negative"
 
 // How fast memory is dirtied, in bits per second like the link, so that the two compare exactly.
 pub type DirtyRate = Int where it >= 0
@@ -21,11 +21,11 @@ pub data Migration {
   pages: Positive,
   page_bytes: Positive,
   bandwidth: Positive,  // bits per second
-  downtime: Budget,
+  downtime: TimeLimit,
   max_step: Step,  // percentage points
   max_rounds: Positive,
   cap: Throttle = max_throttle,  // the highest throttle that a plan may use
-  deadline: Budget? = none,      // the longest total time, with the pause
+  deadline: TimeLimit? = none,   // the longest total time, with the pause
 }
 
 pub fn Migration.with_cap(self, cap: Throttle) -> Migration { Migration { ..self, cap } }
@@ -88,7 +88,7 @@ pub fn Migration.pages_in_budget(self) -> i128 {
   @pages_sent_in(@downtime)
 }
 
-fn Migration.pages_sent_in(self, time: Budget) -> i128 {
+fn Migration.pages_sent_in(self, time: TimeLimit) -> i128 {
   claim every pages: Int {
     (pages <= result) == (pages * @page_bytes * 8 * 1_000_000 <= time.micros() * @bandwidth)
   }

@@ -1,7 +1,7 @@
 // The command line, and the migration that it describes.
 import cli
 import settings
-import ./migration { Budget, Migration, Positive, Step, Throttle, bits_per_megabit }
+import ./migration { TimeLimit, Migration, Positive, Step, Throttle, bits_per_megabit }
 
 data ByteCount { bytes: Positive }
 
@@ -42,9 +42,9 @@ pub data Options {
   samples: cli.FileOrDash,  // CSV with throttle_percent, bandwidth_mbps and dirty_pages_per_sec
   memory: MemorySize,       // the machine's memory, with a unit, such as 16GiB
   bandwidth: LinkMegabits,  // the link's speed, in megabits per second
-  downtime: Budget,         // the longest final pause, such as 300ms
+  downtime: TimeLimit,      // the longest final pause, such as 300ms
   // the longest total time, with the pause, which the plan meets with as low a throttle as it can
-  deadline: Budget?,
+  deadline: TimeLimit?,
   // the most that the throttle may rise in a round, in percentage points
   max_step: Step = 10,
   max_rounds: Positive = 30,  // the most copy rounds

@@ -166,7 +166,7 @@ fn lowest_cap(migration: Migration, forecast: Forecast) -> Throttle? {
     }
 
     middle = (low + high) / 2
-    proof higher_caps_get_there(migration, forecast, middle)
+    proof one_cap_settles_one_side(migration, forecast, middle)
     if is_within_reach(migration.with_cap(middle), forecast) {
       high = middle
     } else {

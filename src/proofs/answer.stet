@@ -14,9 +14,9 @@ pub proof fn brief_agrees_with_report(options: Options, measured: Samples) {
       and fitted.model.forecast(job) returns predicted {
     shown = plan.choose(job, predicted)
     needed = plan.suggested_cap(job, predicted)
-    word = if full.text.starts_with("Reachable") { "reachable" } else { "unreachable" }
-    full.text == report.describe(job, fitted, predicted, shown, needed) + line.aside
-      and line.text == word + report.throttles_text(shown.rounds) + "\n"
+    word = if full.stdout.starts_with("Reachable") { "reachable" } else { "unreachable" }
+    full.stdout == report.describe(job, fitted, predicted, shown, needed) + line.stderr
+      and line.stdout == word + report.throttles_text(shown.rounds) + "\n"
       and line.exit_code == full.exit_code
   }
 
@@ -25,9 +25,9 @@ pub proof fn brief_agrees_with_report(options: Options, measured: Samples) {
       and Answer(briefly, measured) returns line
       and fitted.model.forecast(job) returns predicted {
     shown = plan.choose(job, predicted)
-    prove line.text == report.brief(shown)
-    prove full.text.starts_with("Reachable") == (full.text[0] == 'R')
-    prove (full.text[0] == 'R') == shown.is_reachable()
+    prove line.stdout == report.brief(shown)
+    prove full.stdout.starts_with("Reachable") == (full.stdout[0] == 'R')
+    prove (full.stdout[0] == 'R') == shown.is_reachable()
   }
 }
 
@@ -39,7 +39,7 @@ pub proof fn never_gives_up_wrongly(options: Options, measured: Samples, rival: 
   claim if Answer(options, measured) returns given
       and fit.fit(measured).model.forecast(job) returns predicted
       and plan.gets_there(job, predicted, rival) {
-    given.text.starts_with(if options.brief { "reachable" } else { "Reachable" })
+    given.stdout.starts_with(if options.brief { "reachable" } else { "Reachable" })
       and given.exit_code == 0
   }
 
@@ -56,7 +56,7 @@ proof fn at_every_throttle_is_meant(options: Options, measured: Samples) {
 
   spec job = options.migration()
   claim if Answer(options, measured) returns given
-      and given.text.starts_with("Unreachable: at every throttle")
+      and given.stdout.starts_with("Unreachable: at every throttle")
       and fit.fit(measured).model.forecast(job) returns predicted {
     plan.choose(job, predicted).verdict is :over_budget and predicted.always_outruns(job)
   }
@@ -65,8 +65,8 @@ proof fn at_every_throttle_is_meant(options: Options, measured: Samples) {
       and fit.fit(measured).model.forecast(job) returns predicted {
     // The verdicts differ at their first letter. So does this reason from the others, which begin
     // with "no", and its first letter comes after the 13 of "Unreachable: ".
-    has_its_initials = given.text[0] == 'U' and given.text[13] == 'a'
-    prove if given.text.starts_with("Unreachable: at every throttle") { has_its_initials }
+    has_its_initials = given.stdout[0] == 'U' and given.stdout[13] == 'a'
+    prove if given.stdout.starts_with("Unreachable: at every throttle") { has_its_initials }
     prove if has_its_initials {
       plan.choose(job, predicted).verdict is :over_budget and predicted.always_outruns(job)
     }
@@ -85,7 +85,7 @@ pub proof fn never_blames_the_link_wrongly(
 
   spec job = options.migration()
   claim if Answer(options, measured) returns given
-      and given.text.starts_with("Unreachable: at every throttle")
+      and given.stdout.starts_with("Unreachable: at every throttle")
       and fit.fit(measured).model.forecast(job) returns predicted {
     rate = fit.fit(measured).model.counted_rate(job, throttle)
     rate + (if job.cap < predicted.best { 1 + rate / 1_000_000_000 } else { 0 }) >= job.bandwidth
@@ -103,7 +103,7 @@ pub proof fn suggested_cap_is_lowest(options: Options, measured: Samples, cap: T
   claim if fit.fit(measured).model.forecast(job) returns predicted
       and plan.suggested_cap(job, predicted) returns some(suggested)
       and Answer(again, measured) returns given {
-    given.text.starts_with("Reachable") == (cap >= suggested)
+    given.stdout.starts_with("Reachable") == (cap >= suggested)
   }
 
   prove identical(again.migration(), job.with_cap(cap))
@@ -115,7 +115,7 @@ pub proof fn suggested_cap_is_lowest(options: Options, measured: Samples, cap: T
 
     // So the planner's own proof carries over.
     plan.suggestion_is_lowest(job, predicted, cap)
-    prove given.text.starts_with("Reachable") == (given.text[0] == 'R')
+    prove given.stdout.starts_with("Reachable") == (given.stdout[0] == 'R')
   }
 }
 
@@ -125,11 +125,11 @@ pub proof fn never_promises_unwarned(options: Options, measured: Samples) {
 
   spec job = options.migration()
   claim if Answer(options, measured) returns given
-      and given.text.starts_with("Reachable")
+      and given.stdout.starts_with("Reachable")
       and fit.fit(measured).model.forecast(job) returns predicted
       and lines.left_at_lowest_rates(job, measured, plan.choose(job, predicted)) returns some(left)
       and job.is_over_twice_budget(left) {
-    given.text.ends_with(
+    given.stdout.ends_with(
       "Warning: on straight lines between the samples, the pause is over twice the budget.\n"
     )
   }
@@ -137,8 +137,8 @@ pub proof fn never_promises_unwarned(options: Options, measured: Samples) {
   if Answer(options, measured) returns given
       and fit.fit(measured).model.forecast(job) returns predicted {
     chosen = plan.choose(job, predicted)
-    prove if given.text.starts_with("Reachable") { given.text[0] == 'R' }
-    prove if given.text[0] == 'R' { chosen.is_reachable() }
+    prove if given.stdout.starts_with("Reachable") { given.stdout[0] == 'R' }
+    prove if given.stdout[0] == 'R' { chosen.is_reachable() }
     evidence = Evidence {
       migration: job,
       megabits: options.bandwidth,
@@ -149,7 +149,7 @@ pub proof fn never_promises_unwarned(options: Options, measured: Samples) {
       suggested_cap: plan.suggested_cap(job, predicted),
     }
 
-    prove given.text.ends_with(evidence.warnings())
+    prove given.stdout.ends_with(evidence.warnings())
     doubts.long_pause_comes_last(evidence)
   }
 }
@@ -161,9 +161,11 @@ pub proof fn never_denies_a_sample_unwarned(options: Options, measured: Samples,
 
   spec job = options.migration()
   claim if Answer(options, measured) returns given
-      and given.text.starts_with("Unreachable: at every throttle")
+      and given.stdout.starts_with("Unreachable: at every throttle")
       and doubts.is_slower_than_link(measured[at], options.bandwidth, job.page_bytes) {
-    given.text.ends_with("Warning: a sample dirties memory more slowly than the link copies it.\n")
+    given.stdout.ends_with(
+      "Warning: a sample dirties memory more slowly than the link copies it.\n"
+    )
   }
 
   if Answer(options, measured) returns given
@@ -180,7 +182,7 @@ pub proof fn never_denies_a_sample_unwarned(options: Options, measured: Samples,
       suggested_cap: plan.suggested_cap(job, predicted),
     }
 
-    prove given.text.ends_with(evidence.warnings())
+    prove given.stdout.ends_with(evidence.warnings())
     doubts.slow_sample_comes_last(evidence, at)
   }
 }

@@ -196,7 +196,7 @@ proof fn higher_cap_is_no_worse(
   }
 }
 
-proof fn higher_cap_gets_there(
+proof fn raising_the_cap_still_gets_there(
   migration: Migration,
   forecast: Forecast,
   low: Throttle,
@@ -216,13 +216,13 @@ proof fn higher_cap_gets_there(
   }
 }
 
-// What one cap shows about all the others.
-proof fn higher_caps_get_there(migration: Migration, forecast: Forecast, tried: Throttle) {
+// If the tried cap gets there, so does every higher one. If it doesn't, nor does any lower one.
+proof fn one_cap_settles_one_side(migration: Migration, forecast: Forecast, tried: Throttle) {
   claim every cap: Throttle {
     if steepest_ever_gets_there(migration.with_cap(min(cap, tried)), forecast) {
       steepest_ever_gets_there(migration.with_cap(max(cap, tried)), forecast)
     }
   } by {
-    higher_cap_gets_there(migration, forecast, min(cap, tried), max(cap, tried))
+    raising_the_cap_still_gets_there(migration, forecast, min(cap, tried), max(cap, tried))
   }
 }

@@ -97,7 +97,7 @@ fn Evidence.pauses_long_on_lines(self) -> Bool {
     and @migration.micros_to_send(left) > 2 * i128(@migration.downtime.micros())
 }
 
-// The reason that's given is "at every throttle", but a sample under the cap says otherwise.
+// The reason that's given is "at every throttle", but a sample up to the cap says otherwise.
 fn Evidence.denies_slow_sample(self) -> Bool {
   claim result == (@blames_link() and @has_slow_sample())
 

@@ -66,6 +66,8 @@ proof fn at_every_throttle_is_meant(options: Options, measured: Samples) {
     // The verdicts differ at their first letter. So does this reason from the others, which begin
     // with "no", and its first letter comes after the 13 of "Unreachable: ".
     has_its_initials = given.stdout[0] == 'U' and given.stdout[13] == 'a'
+
+    // So those two letters are enough to tell which reason was given.
     prove if given.stdout.starts_with("Unreachable: at every throttle") { has_its_initials }
     prove if has_its_initials {
       plan.choose(job, predicted).verdict is :over_budget and predicted.always_outruns(job)
@@ -137,6 +139,8 @@ pub proof fn never_promises_unwarned(options: Options, measured: Samples) {
   if Answer(options, measured) returns given
       and fit.fit(measured).model.forecast(job) returns predicted {
     chosen = plan.choose(job, predicted)
+
+    // The two verdicts differ at their first letter.
     prove if given.stdout.starts_with("Reachable") { given.stdout[0] == 'R' }
     prove if given.stdout[0] == 'R' { chosen.is_reachable() }
     evidence = Evidence {

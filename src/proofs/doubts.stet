@@ -90,7 +90,6 @@ pub proof fn long_pause_comes_last(evidence: Evidence) {
     last = "Warning: on straight lines between the samples, the pause is over twice the budget.\n"
     prove evidence.due_against_verdict() == last
     prove text == evidence.due_about_model() + last
-    prove text.ends_with(last)
   }
 }
 

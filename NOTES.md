@@ -16,19 +16,19 @@
 11. With `--brief`, standard output is one line, and every warning goes to standard error. The verdict, the throttles and the exit code are those that the same command gives without it, unless the line or a warning can't be written.
 
 ## Other rules
-- `--brief` gives just the report's warnings, so one about throttles may be there for a suggested cap that the line doesn't show.
+- The line of `--brief` has no number for the final pause, no reason and no suggested cap. So a warning about throttles may be there for a cap that the line doesn't show.
 - A round leaves its dirty rate times its length, rounded up to a whole page, and never more than the whole memory. So a budget that's too short for one page is unreachable unless nothing is dirtied.
 - The pause is just the time to send the pages that are left. Nothing is allowed for device state or protocol overhead.
-- Memory that isn't a whole number of pages is rounded up, and printed times are rounded up to a microsecond. The total time is rounded once, so it can be a little under the sum of the table's times and the pause.
-- The guest's loss is rounded once too, so it can be a little under what the table's times give.
+- Printed times are rounded up to a microsecond, and rates to the nearest page. The total time and the guest's loss are each rounded once, so they can be a little under what the table's times give.
 - A deadline of 0s is accepted, as a budget of 0s is, and no plan meets it.
 - A suggested cap goes by my deadline as well as my budget. So none is suggested if a higher cap would fit the budget but still be late.
-- The plan takes the link's speed to the nearest bit per second, but the warnings about bandwidth and about a slow sample go by the number as it's given.
-- The straight lines' rates are exact, going by the samples' decimal numbers as they're written, to 15 significant digits. Unlike the model's, they aren't taken to the nearest bit per second. Their link is the plan's.
+- Warnings 4 and 6 go by the link's speed as it's given, and not rounded as the plan's is. Warning 4 goes by the true sampled range, even if that's so narrow that it counts as one bandwidth.
+- The straight lines' rates are exact, going by the samples' decimal numbers as they're written, to 15 significant digits. Unlike the model's, they aren't taken to the nearest bit per second. Their link is the plan's. Warning 5 goes by the pause after all of the plan's rounds, even if an earlier one fits on the lines.
 - A sample's throttle may be any number from 0 to 100. The order of the rows makes no difference.
 - The fit's errors are the logarithm of the model's rate over each sample's. That's close to a percentage when it's small, and double or half is 69%. But a rate under about 1% of the highest counts for less.
 - A slope or a curve that can't be told from the samples' noise is left out of the model. If throttling has no clear effect, the plan doesn't throttle. But a curve with a term for every sample can follow their noise exactly, so an error of 0.0% from a few samples says little.
-- A few samples' line that's within 5% is only compared with a constant rate, and never with a power of the bandwidth. So a small real effect of the bandwidth is missed, or taken for a slope if the harder throttles were sampled at other bandwidths.
+- A few samples' line times a power of the bandwidth also has to be within 5%. If it isn't, they're fitted as twelve or more would be.
+- A few samples' plain line that's within 5% is only compared with a constant rate, and never with a power of the bandwidth. So a small real effect of the bandwidth is missed, or taken for a slope if the harder throttles were sampled at other bandwidths.
 - The 5% for a few samples' line applies before rounding, so a line that's 5.04% off misses it. If its slope is then left out, the error that's printed is the flat model's, which may be above 5%.
 - The 1.25 times between bandwidths goes by the decimal numbers as they're written, to 15 significant digits, so 0.28 and 0.35 count as different bandwidths. So does the 1% of the highest rate, so 0.57 isn't under 1% of 57.
 - The limit on a dip between samples is applied at the lowest and the highest sampled bandwidth, and at the samples' geometric mean. If no curve keeps it and fits well, the fit is a poor one, with its warning.
